@@ -1,0 +1,14 @@
+# Notes
+
+## Open questions
+- Does "nearer" mean distance or depth? Here it's the straight distance from the camera to the
+  sphere's center, so turning on the spot never changes a level.
+- Are orthographic or off-center cameras needed, as for shadow maps or headsets? Here a camera has
+  a centered perspective.
+
+## Rules that must always hold
+1. An object whose sphere reaches into the view is never dropped, not even by rounding.
+2. An object that's clearly beyond one of the view's six planes is never returned.
+3. The objects and levels are exactly those picked by testing one sphere at a time.
+4. Of two visible objects of the same size, the nearer never gets less detail.
+5. An object is judged where it was last put, is returned at most once, and is gone once removed.
