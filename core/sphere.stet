@@ -1,0 +1,38 @@
+// Points and bounding spheres.
+import vectors { Vec3 }
+
+pub type Vector = Vec3<F32>
+
+// The largest coordinate or radius. Much beyond it, a squared distance would overflow an F32.
+pub const max_length: F32 = 1e18
+
+// A NaN isn't in range.
+pub fn is_in_range(point: Vector) -> Bool {
+  point.x.abs() <= max_length and point.y.abs() <= max_length and point.z.abs() <= max_length
+}
+
+// A sphere that encloses an object. A radius of 0 makes it a point.
+pub type Sphere { pub readonly center: Vector, pub readonly radius: F32 }
+  claim is_in_range(@center) and 0.0 <= @radius <= max_length
+
+pub Sphere is Equal
+
+pub type BadSphere = center | radius
+
+pub BadSphere is Shown {
+  fn text(self) -> Text {
+    match self {
+      :center => "a sphere's coordinates must be from -1e18 to 1e18"
+      :radius => "a sphere's radius must be from 0 to 1e18"
+    }
+  }
+}
+
+pub fn Sphere.new(center: Vector, radius: F32) -> Sphere fails BadSphere {
+  claim succeeds == (is_in_range(center) and 0.0 <= radius <= max_length)
+  claim if succeeds { result.center == center and result.radius == radius }
+
+  if not is_in_range(center) { fail :center }
+  if not 0.0 <= radius <= max_length { fail :radius }
+  Sphere { center, radius }
+}
