@@ -4,8 +4,10 @@ pub module
 
 import ./core/camera
 import ./core/sphere
+import ./core/view
 
 pub type Sphere = sphere.Sphere
 pub type BadSphere = sphere.BadSphere
 pub type Camera = camera.Camera
 pub type BadCamera = camera.BadCamera
+pub type View = view.View

@@ -1,0 +1,60 @@
+import random
+import vectors { vec3 }
+import visibility { Camera, Sphere, View }
+import ./geometry { Face, any_camera, any_contact, any_magnitude, grazing_sphere, simple_camera }
+
+test "a point on each face is kept, and one just past it is dropped" {
+  view = View(simple_camera)
+  (point, step) = each(
+    (vec3(-20.0, 0.0, -10.0), vec3(-0.001, 0.0, 0.0)),
+    (vec3(20.0, 0.0, -10.0), vec3(0.001, 0.0, 0.0)),
+    (vec3(0.0, -10.0, -10.0), vec3(0.0, -0.001, 0.0)),
+    (vec3(0.0, 10.0, -10.0), vec3(0.0, 0.001, 0.0)),
+    (vec3(0.0, 0.0, -1.0), vec3(0.0, 0.0, 0.001)),
+    (vec3(0.0, 0.0, -100.0), vec3(0.0, 0.0, -0.001)),
+  )
+
+  expect view.may_show(Sphere(point.to_f32(), 0.0))
+  expect not view.may_show(Sphere((point + step).to_f32(), 0.0))
+}
+
+test "a sphere around the whole view is kept" {
+  expect View(simple_camera).may_show(Sphere(vec3(0.0, 0.0, 5000.0), 1e18))
+}
+
+test "a view with no end reaches the edge of the world, but only ahead" {
+  view = View(Camera { ..simple_camera, far: each(F32.infinity(), F32.max_value()) })
+  expect view.may_show(Sphere(vec3(0.0, 0.0, -1e18), 0.0))
+  expect not view.may_show(Sphere(vec3(0.0, 0.0, 1.0), 1.0))
+}
+
+expect View(Camera { ..simple_camera, field_of_view: 60.0 }) fails :field_of_view
+expect View(Camera { ..simple_camera, forward: vec3(0.0, -1.0, 0.0) }) fails :up
+
+test "a sphere that barely reaches the view is never dropped" (seed: u64) {
+  var rng = random.new(seed)
+  camera = any_camera(edit rng)
+  view = View(camera)
+  for face in Face.all {
+    for _ in 0..20 {
+      contact = any_contact(edit rng, camera, face)
+      expect view.may_show(grazing_sphere(edit rng, camera, contact))
+    }
+  }
+}
+
+test "a sphere that misses a plane by 1/100,000 of its distance and radius is dropped" (seed: u64) {
+  var rng = random.new(seed)
+  camera = any_camera(edit rng)
+  view = View(camera)
+  for face in Face.all {
+    for _ in 0..20 {
+      contact = any_contact(edit rng, camera, face)
+      center = grazing_sphere(edit rng, camera, contact).center
+      offset = center.to_f64() - camera.position.to_f64()
+      beyond = (offset - contact.point).dot(contact.outward)
+      radius = beyond - (offset.length() + beyond) * 1e-5 - 1e-37
+      if radius >= 0.0 { expect not view.may_show(Sphere(center, F32(radius))) }
+    }
+  }
+}
