@@ -3,6 +3,7 @@
 pub module
 
 import ./core/camera
+import ./core/detail
 import ./core/sphere
 import ./core/view
 
@@ -11,3 +12,5 @@ pub type BadSphere = sphere.BadSphere
 pub type Camera = camera.Camera
 pub type BadCamera = camera.BadCamera
 pub type View = view.View
+pub type Level = detail.Level
+pub type BadCutoffs = detail.BadCutoffs

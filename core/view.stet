@@ -1,14 +1,30 @@
 // A camera that's ready to test spheres, and the plain test of one sphere at a time.
 import ./camera as cameras { BadCamera, Camera }
+import ./detail { BadCutoffs, Boundary, Level, max_cutoffs }
 import ./frustum { Plane }
 import ./sphere { Sphere, Vector }
 
-pub type View { internal readonly position: Vector, internal readonly planes: [Plane; 6] }
+pub type View {
+  internal readonly position: Vector,
+  internal readonly planes: [Plane; 6],
+  internal readonly boundaries: List<Boundary>,
+} where boundaries.size <= max_cutoffs
 
-pub fn View.new(camera: Camera) -> View fails BadCamera {
+// Each cutoff is a share of the screen's height, and the largest comes first. An object loses one
+// level of detail for each cutoff that it appears smaller than.
+pub fn View.new(camera: Camera, cutoffs: [F32] = [0.2, 0.05, 0.01]) -> View
+    fails BadCamera | BadCutoffs {
+  claim if succeeds { result.level_count() == cutoffs.size + 1 }
+
   cameras.check(camera)
-  View { position: camera.position, planes: frustum.planes(camera, cameras.axes(camera)) }
+  View {
+    position: camera.position,
+    planes: frustum.planes(camera, cameras.axes(camera)),
+    boundaries: detail.boundaries(cutoffs, cameras.half_height(camera)),
+  }
 }
+
+pub fn View.level_count(self) -> Int { @boundaries.size + 1 }
 
 // True if the sphere reaches into the view, and for some spheres just outside its edges and
 // corners.
@@ -16,4 +32,11 @@ pub fn View.may_show(self, sphere: Sphere) -> Bool {
   offset = sphere.center - @position
   reach = frustum.reach(offset, sphere.radius)
   @planes.all(plane => plane.admits(offset, reach))
+}
+
+// The detail that a sphere deserves, whether or not it's in view.
+pub fn View.level_of(self, sphere: Sphere) -> Level {
+  claim result < @level_count()
+
+  detail.level(@boundaries, @position, sphere)
 }

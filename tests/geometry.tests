@@ -81,3 +81,12 @@ fn any_fraction(edit rng: Rng) -> F64 {
 }
 
 fn unit(vector: Vec3<F64>) -> Vec3<F64> { vector / vector.length() }
+
+// Spheres of one radius, all around the camera, that each appear this large to within rounding.
+pub fn shell(edit rng: Rng, camera: Camera, apparent_size: F64, count: Size) -> List<Sphere> {
+  distance = F64(camera.far) * any_magnitude(edit rng, -1.0, 0.0)
+  radius = F32(apparent_size * distance * (F64(camera.field_of_view) / 2.0).tan())
+  List.filled_by(count, _ => {
+    Sphere((camera.position.to_f64() + any_direction(edit rng) * distance).to_f32(), radius)
+  })
+}

@@ -1,0 +1,80 @@
+// Chooses a detail level from how large a sphere appears.
+//
+// Its apparent size is radius / (distance * half_height), which is about the share of the screen's
+// height that it would cover in the middle of the view. Squared distances are compared instead, so
+// there's no division or square root.
+import math
+import ./sphere { Sphere, Vector }
+
+// 0 is the most detail. It's the number of cutoffs that a sphere's apparent size is under.
+pub type Level = u8
+
+pub const max_cutoffs = 255
+
+pub type BadCutoffs = too_many | out_of_range | out_of_order
+
+pub BadCutoffs is Shown {
+  fn text(self) -> Text {
+    match self {
+      :too_many => "a level is one byte, so there can be at most 255 cutoffs"
+      :out_of_range => "each cutoff must be finite and over 0"
+      :out_of_order => "each cutoff must be smaller than the one before it"
+    }
+  }
+}
+
+// A cutoff as one lens sees it: the squared distance beyond which a unit sphere loses a level.
+pub data Boundary { factor: F32 }
+
+pub fn boundaries(cutoffs: [F32], half_height: F64) -> List<Boundary> fails BadCutoffs {
+  claim if succeeds { result.size == cutoffs.size and result.size <= max_cutoffs }
+
+  if cutoffs.size > max_cutoffs { fail :too_many }
+  for i, cutoff in cutoffs {
+    if not 0.0 < cutoff < F32.infinity() { fail :out_of_range }
+    if i > 0 and cutoff >= cutoffs[i - 1] { fail :out_of_order }
+  }
+
+  // A factor stays finite, since infinity times a radius of 0 would be a NaN.
+  cutoffs.map(cutoff => {
+    Boundary { factor: min(F32((half_height * cutoff).powi(-2)), F32.max_value()) }
+  })
+}
+
+// The squared distance beyond which a sphere of this radius loses a level.
+pub inline fn Boundary.limit(self, radius: F32) -> F32 { radius * radius * @factor }
+
+// The true squared distance is somewhere from `low` to `high`.
+pub data Estimate { low: F32, high: F32 }
+
+// Five roundings of 2^-24 each go into a squared distance. This allows for eight.
+const tolerance = 1.0 / 2_097_152.0
+
+pub inline fn squared_distance(offset: Vector) -> Estimate {
+  rounded = offset.x * offset.x + offset.y * offset.y + offset.z * offset.z
+  error = rounded * tolerance + F32.smallest_normal()
+  Estimate { low: rounded - error, high: rounded + error }
+}
+
+// Rounding can put two almost equal distances in the wrong order, and the nearer sphere could then
+// get less detail. So when the estimate is too close to a limit to tell, the exact distance
+// decides.
+pub fn level(all: [Boundary], position: Vector, sphere: Sphere) -> Level {
+  require all.size <= max_cutoffs
+
+  claim result <= all.size
+
+  distance = squared_distance(sphere.center - position)
+  Level(all.count(boundary => {
+    limit = boundary.limit(sphere.radius)
+    distance.low > limit or (distance.high > limit and is_beyond(position, sphere.center, limit))
+  }))
+}
+
+// Whether the squared distance between two points is over the limit, with no rounding at all. It
+// multiplies (a - b)^2 out, since a product of two F32s is exact in an F64.
+fn is_beyond(from: Vector, to: Vector, limit: F32) -> Bool {
+  (a, b) = (from.to_f64(), to.to_f64())
+  (aa, ab, bb) = (a.times(a), a.times(b) * -2.0, b.times(b))
+  math.exact_sum([aa.x, ab.x, bb.x, aa.y, ab.y, bb.y, aa.z, ab.z, bb.z, -F64(limit)]) > 0.0
+}
