@@ -1,0 +1,82 @@
+import random { Rng }
+import vectors { vec3 }
+import visibility { Camera, Id, Level, Scene, Sphere, View, Visible }
+import ./geometry { Face, any_camera, any_contact, grazing_sphere, simple_camera }
+
+fn culled(scene: Scene, view: View) -> List<(Id, Level)> {
+  var visible = Visible()
+  scene.cull(view, edit visible)
+  List.filled_by(visible.ids.size, i => (visible.ids[i], visible.levels[i])).sorted()
+}
+
+// The plain version, which tests one sphere at a time.
+fn plainly_culled(spheres: Map<Id, Sphere>, view: View) -> List<(Id, Level)> {
+  var found = List<(Id, Level)>()
+  for id, sphere in spheres {
+    if view.may_show(sphere) { found.push((id, view.level_of(sphere))) }
+  }
+
+  found.sorted()
+}
+
+expect culled(Scene(), View(simple_camera)).is_empty()
+
+test "an object is judged where it was last put, until it's removed" {
+  view = View(simple_camera)
+  id = each(Id(0), Id.max_value())
+  var scene = Scene()
+  scene.put(id, Sphere(vec3(0.0, 0.0, 10.0), 1.0))
+  expect culled(scene, view).is_empty()
+  scene.put(id, Sphere(vec3(0.0, 0.0, -10.0), 1.0))
+  expect culled(scene, view) == [(id, 1)]
+  scene.put(id, Sphere(vec3(0.0, 0.0, 10.0), 12.0))
+  expect culled(scene, view) == [(id, 0)]
+  scene.remove(id)
+  expect culled(scene, view).is_empty()
+}
+
+test "a Visible forgets the frame before" {
+  var scene = Scene(), visible = Visible()
+  scene.put(1, Sphere(vec3(0.0, 0.0, -10.0), 1.0))
+  scene.put(2, Sphere(vec3(0.0, 0.0, 50.0), 1.0))
+  scene.cull(View(simple_camera), edit visible)
+  scene.cull(View(Camera { ..simple_camera, forward: vec3(0.0, 0.0, 1.0) }), edit visible)
+  expect visible.ids == [2] and visible.levels == [2]
+}
+
+// A step changes a run of ids, so that a few steps make a scene grow and shrink by hundreds.
+data Run { first: u8, count: u8 }
+type Step = put(Run) | remove(Run)
+
+fn Run.ids(self) -> List<Id> { List.filled_by(@count, i => Id(i + @first)) }
+
+fn any_sphere(edit rng: Rng, camera: Camera) -> Sphere {
+  contact = any_contact(edit rng, camera, Face.all[rng.below(6)])
+  sphere = grazing_sphere(edit rng, camera, contact)
+
+  // Some are clearly out of view, and some are about where the margin for rounding ends.
+  shrink = [0.0, 0.5, 3e-6 * rng.float()][rng.below(3)]
+  Sphere(sphere.center, sphere.radius * F32(1.0 - shrink))
+}
+
+test "a changing scene agrees with the plain version" (seed: u64, steps: List<Step>) {
+  var rng = random.new(seed), scene = Scene(), model = Map<Id, Sphere>()
+  camera = any_camera(edit rng)
+  view = View(camera)
+  for step in steps {
+    match step {
+      :put(run) => for id in run.ids() {
+        model[id] = any_sphere(edit rng, camera)
+        scene.put(id, model[id])
+      }
+      :remove(run) => for id in run.ids() {
+        model.swap_remove(id)
+        scene.remove(id)
+      }
+    }
+
+    expect culled(scene, view) == plainly_culled(model, view)
+  }
+
+  expect scene.size() == model.size and model.all((id, sphere) => scene.get(id) == sphere)
+}
