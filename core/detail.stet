@@ -3,8 +3,9 @@
 // Its apparent size is radius / (distance * half_height), which is about the share of the screen's
 // height that it would cover in the middle of the view. Squared distances are compared instead, so
 // there's no division or square root.
+import hint
 import math
-import ./sphere { Sphere, Vector }
+import ./sphere { Vector }
 
 // 0 is the most detail. It's the number of cutoffs that a sphere's apparent size is under.
 pub type Level = u8
@@ -59,21 +60,22 @@ pub inline fn squared_distance(offset: Vector) -> Estimate {
 // Rounding can put two almost equal distances in the wrong order, and the nearer sphere could then
 // get less detail. So when the estimate is too close to a limit to tell, the exact distance
 // decides.
-pub fn level(all: [Boundary], position: Vector, sphere: Sphere) -> Level {
+pub fn level(all: [Boundary], position: Vector, center: Vector, radius: F32) -> Level {
   require all.size <= max_cutoffs
 
   claim result <= all.size
 
-  distance = squared_distance(sphere.center - position)
+  distance = squared_distance(center - position)
   Level(all.count(boundary => {
-    limit = boundary.limit(sphere.radius)
-    distance.low > limit or (distance.high > limit and is_beyond(position, sphere.center, limit))
+    limit = boundary.limit(radius)
+    distance.low > limit or (distance.high > limit and is_beyond(position, center, limit))
   }))
 }
 
 // Whether the squared distance between two points is over the limit, with no rounding at all. It
 // multiplies (a - b)^2 out, since a product of two F32s is exact in an F64.
 fn is_beyond(from: Vector, to: Vector, limit: F32) -> Bool {
+  hint.no_inline()  // It's seldom called, and would crowd the hot loops.
   (a, b) = (from.to_f64(), to.to_f64())
   (aa, ab, bb) = (a.times(a), a.times(b) * -2.0, b.times(b))
   math.exact_sum([aa.x, ab.x, bb.x, aa.y, ab.y, bb.y, aa.z, ab.z, bb.z, -F64(limit)]) > 0.0

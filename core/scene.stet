@@ -1,14 +1,17 @@
 // The bounding spheres of a world's objects.
+import ./batch { Batch, first_lanes, lanes }
 import ./sphere { Sphere }
 import ./view { View }
 import ./visible { Id, Visible }
 
-pub type Scene { spheres: Map<Id, Sphere> }
+// An object's "slot" is its position in `spheres`. The batches hold the same objects in the same
+// order, laid out for vector instructions, so only the last batch has lanes that aren't in use.
+pub type Scene { spheres: Map<Id, Sphere>, batches: List<Batch> }
 
 pub fn Scene.new() -> Scene {
   claim every id: Id { result.get(id) is none }
 
-  Scene { spheres: Map() }
+  Scene { spheres: Map(), batches: [] }
 }
 
 pub fn Scene.size(self) -> Size { @spheres.size }
@@ -20,7 +23,9 @@ pub fn Scene.put(edit self, id: Id, sphere: Sphere) {
   claim identical(@get(id), some(sphere))
   claim every other: Id { other == id or identical(@get(other), (old self).get(other)) }
 
-  @spheres[id] = sphere
+  slot = @spheres.position_or_insert(id, sphere)
+  @spheres.value_at(slot) = sphere
+  @copy_to_batch(slot)
 }
 
 // Does nothing if no object has this id.
@@ -28,13 +33,23 @@ pub fn Scene.remove(edit self, id: Id) {
   claim @get(id) is none
   claim every other: Id { other == id or identical(@get(other), (old self).get(other)) }
 
-  @spheres.swap_remove(id)
+  slot = @spheres.position(id) else return
+  @spheres.swap_remove(id)  // The last object takes its slot.
+  if slot < @spheres.size { @copy_to_batch(slot) }
+  @batches.truncate(@spheres.size.ceil_div(lanes))
+}
+
+fn Scene.copy_to_batch(edit self, slot: Size) {
+  require slot < @spheres.size
+
+  if slot / lanes == @batches.size { @batches.push(Batch()) }
+  @batches[slot / lanes].set(slot % lanes, @spheres.key_at(slot), @spheres.value_at(slot))
 }
 
 // Replaces what's in `visible` with the objects that may be in view, and their levels.
 pub fn Scene.cull(self, view: View, edit visible: Visible) {
   visible.clear()
-  for id, sphere in @spheres {
-    if view.may_show(sphere) { visible.push(id, view.level_of(sphere)) }
+  for index, batch in @batches {
+    batch.cull(first_lanes(@spheres.size - index * lanes), view, edit visible)
   }
 }

@@ -38,5 +38,5 @@ pub fn View.may_show(self, sphere: Sphere) -> Bool {
 pub fn View.level_of(self, sphere: Sphere) -> Level {
   claim result < @level_count()
 
-  detail.level(@boundaries, @position, sphere)
+  detail.level(@boundaries, @position, sphere.center, sphere.radius)
 }

@@ -1,4 +1,5 @@
 // The answer for one frame.
+import masks
 import ./detail { Level }
 
 // The game's own number for an object, such as its index in a list of entities.
@@ -16,7 +17,19 @@ internal fn Visible.clear(edit self) {
   @levels.clear()
 }
 
-internal inline fn Visible.push(edit self, id: Id, level: Level) {
-  @ids.push(id)
-  @levels.push(level)
+// Adds the object in each lane whose bit is set in the mask.
+internal inline fn Visible.add_lanes(edit self, mask: u64, ids: [Id; 64], levels: [Level; 64]) {
+  if mask == u64.max_value() {
+    @ids.extend(ids)
+    @levels.extend(levels)
+    return
+  }
+
+  var left = mask
+  while left != 0 {
+    lane = masks.first_set_bit(left)
+    @ids.push(ids[lane])
+    @levels.push(levels[lane])
+    left = masks.clear_first_set_bit(left)
+  }
 }

@@ -1,7 +1,7 @@
 import random { Rng }
 import vectors { vec3 }
 import visibility { Camera, Id, Level, Scene, Sphere, View, Visible }
-import ./geometry { Face, any_camera, any_contact, grazing_sphere, simple_camera }
+import ./geometry { Face, any_camera, any_contact, grazing_sphere, shell, simple_camera }
 
 fn culled(scene: Scene, view: View) -> List<(Id, Level)> {
   var visible = Visible()
@@ -42,6 +42,37 @@ test "a Visible forgets the frame before" {
   scene.cull(View(simple_camera), edit visible)
   scene.cull(View(Camera { ..simple_camera, forward: vec3(0.0, 0.0, 1.0) }), edit visible)
   expect visible.ids == [2] and visible.levels == [2]
+}
+
+test "a batch that's partly used returns only its objects" {
+  // The view includes the origin, which is where a lane that was never used would be.
+  view = View(Camera { ..simple_camera, position: vec3(0.0, 0.0, 10.0) })
+  count = each(1, 63, 64, 65, 128, 129)
+  var scene = Scene()
+  for id in 0..=count { scene.put(Id(id), Sphere(vec3(0.0, 0.0, 0.0), 1.0)) }
+  scene.remove(0)
+  expect culled(scene, view) == List.filled_by(count, i => (Id(i + 1), Level(1)))
+}
+
+test "levels within rounding of a cutoff agree with the plain version" (seed: u64) {
+  var rng = random.new(seed), scene = Scene(), model = Map<Id, Sphere>()
+  camera = Camera { ..any_camera(edit rng), field_of_view: 3.0 }
+  for id, sphere in shell(edit rng, camera, 0.05, 150) {
+    model[Id(id)] = sphere
+    scene.put(Id(id), sphere)
+  }
+
+  // Three of these are so close that a sphere can be within rounding of them all.
+  view = View(camera, [0.5, 0.050000004, 0.05, 0.049999997, 0.01])
+  expect culled(scene, view) == plainly_culled(model, view)
+}
+
+test "a scene can use from 1 to 256 levels" {
+  count = each(0, 255)
+  var scene = Scene()
+  scene.put(7, Sphere(vec3(0.0, 0.0, -50.0), 1.0))
+  view = View(simple_camera, List.filled_by(count, i => F32(300 - i)))
+  expect culled(scene, view) == [(7, Level(count))]
 }
 
 // A step changes a run of ids, so that a few steps make a scene grow and shrink by hundreds.

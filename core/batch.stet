@@ -1,0 +1,80 @@
+// Tests a batch of spheres side by side, with the same arithmetic that View uses for one.
+//
+// A mask has a bit for each lane. The loops over all the lanes become vector instructions.
+import masks { Lane64 }
+import vectors { vec3 }
+import ./detail { Level }
+import ./frustum
+import ./sphere { Sphere, Vector }
+import ./view { View }
+import ./visible { Id, Visible }
+
+pub const lanes = 64
+
+pub type Batch {
+  x: [F32; lanes] = [0.0; lanes],
+  y: [F32; lanes] = [0.0; lanes],
+  z: [F32; lanes] = [0.0; lanes],
+  radius: [F32; lanes] = [0.0; lanes],
+  ids: [Id; lanes] = [0; lanes],
+}
+
+pub fn Batch.new() -> Batch { Batch {} }
+
+pub fn Batch.set(edit self, lane: Lane64, id: Id, sphere: Sphere) {
+  (@x[lane], @y[lane], @z[lane]) = (sphere.center.x, sphere.center.y, sphere.center.z)
+  @radius[lane] = sphere.radius
+  @ids[lane] = id
+}
+
+inline fn Batch.center(self, lane: Lane64) -> Vector { vec3(@x[lane], @y[lane], @z[lane]) }
+
+// The mask of the first `count` lanes, or of them all if there are fewer.
+pub inline fn first_lanes(count: Size) -> u64 {
+  if count >= lanes { u64.max_value() } else { (u64(1) << count) - 1 }
+}
+
+// Adds the spheres in the `used` lanes that may be in view to `visible`.
+pub simd fn Batch.cull(self, used: u64, view: View, edit visible: Visible) {
+  var kept = used
+  for plane in view.planes {
+    kept &= masks.bitmask_x64(lane => {
+      offset = @center(lane) - view.position
+      plane.admits(offset, frustum.reach(offset, @radius[lane]))
+    })
+  }
+
+  if kept != 0 { visible.add_lanes(kept, @ids, @levels(kept, view)) }
+}
+
+// Only the `wanted` lanes are sure to be right.
+inline fn Batch.levels(self, wanted: u64, view: View) -> [Level; lanes] {
+  var low = [F32(0); lanes], high = [F32(0); lanes]
+  for lane in 0..lanes {
+    distance = detail.squared_distance(@center(lane) - view.position)
+    (low[lane], high[lane]) = (distance.low, distance.high)
+  }
+
+  // These count at most 255 boundaries, so nothing wraps, and a guard would only slow the loop.
+  var least = [u32(0); lanes], most = [u32(0); lanes]
+  for boundary in view.boundaries {
+    for lane in 0..lanes {
+      limit = boundary.limit(@radius[lane])
+      least[lane] +%= u32(low[lane] > limit)
+      most[lane] +%= u32(high[lane] > limit)
+    }
+  }
+
+  var levels = [Level(0); lanes]
+  for lane in 0..lanes { levels[lane] = Level.wrap(least[lane]) }
+
+  // About one sphere in a million is too close to a limit for the estimate to decide.
+  var unsure = wanted & masks.bitmask_x64(lane => least[lane] != most[lane])
+  while unsure != 0 {
+    lane = masks.first_set_bit(unsure)
+    levels[lane] = detail.level(view.boundaries, view.position, @center(lane), @radius[lane])
+    unsure = masks.clear_first_set_bit(unsure)
+  }
+
+  levels
+}
