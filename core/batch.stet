@@ -1,15 +1,12 @@
 // Tests a batch of spheres side by side, with the same arithmetic that View uses for one.
-//
-// A mask has a bit for each lane. The loops over all the lanes become vector instructions.
-import masks { Lane64 }
+// The loops over all the lanes become vector instructions.
 import vectors { vec3 }
 import ./detail { Level }
 import ./frustum
+import ./mask { Lane, Mask, each_lane, lanes, lanes_where }
 import ./sphere { Sphere, Vector }
 import ./view { View }
 import ./visible { Id, Visible }
-
-pub const lanes = 64
 
 pub type Batch {
   x: [F32; lanes] = [0.0; lanes],
@@ -21,24 +18,19 @@ pub type Batch {
 
 pub fn Batch.new() -> Batch { Batch {} }
 
-pub fn Batch.set(edit self, lane: Lane64, id: Id, sphere: Sphere) {
+pub fn Batch.set(edit self, lane: Lane, id: Id, sphere: Sphere) {
   (@x[lane], @y[lane], @z[lane]) = (sphere.center.x, sphere.center.y, sphere.center.z)
   @radius[lane] = sphere.radius
   @ids[lane] = id
 }
 
-inline fn Batch.center(self, lane: Lane64) -> Vector { vec3(@x[lane], @y[lane], @z[lane]) }
-
-// The mask of the first `count` lanes, or of them all if there are fewer.
-pub inline fn first_lanes(count: Size) -> u64 {
-  if count >= lanes { u64.max_value() } else { (u64(1) << count) - 1 }
-}
+inline fn Batch.center(self, lane: Lane) -> Vector { vec3(@x[lane], @y[lane], @z[lane]) }
 
 // Adds the spheres in the `used` lanes that may be in view to `visible`.
-pub simd fn Batch.cull(self, used: u64, view: View, edit visible: Visible) {
+pub simd fn Batch.cull(self, used: Mask, view: View, edit visible: Visible) {
   var kept = used
   for plane in view.planes {
-    kept &= masks.bitmask_x64(lane => {
+    kept &= lanes_where(lane => {
       offset = @center(lane) - view.position
       plane.admits(offset, frustum.reach(offset, @radius[lane]))
     })
@@ -48,7 +40,7 @@ pub simd fn Batch.cull(self, used: u64, view: View, edit visible: Visible) {
 }
 
 // Only the `wanted` lanes are sure to be right.
-inline fn Batch.levels(self, wanted: u64, view: View) -> [Level; lanes] {
+inline fn Batch.levels(self, wanted: Mask, view: View) -> [Level; lanes] {
   var low = [F32(0); lanes], high = [F32(0); lanes]
   for lane in 0..lanes {
     distance = detail.squared_distance(@center(lane) - view.position)
@@ -69,12 +61,10 @@ inline fn Batch.levels(self, wanted: u64, view: View) -> [Level; lanes] {
   for lane in 0..lanes { levels[lane] = Level.wrap(least[lane]) }
 
   // About one sphere in a million is too close to a limit for the estimate to decide.
-  var unsure = wanted & masks.bitmask_x64(lane => least[lane] != most[lane])
-  while unsure != 0 {
-    lane = masks.first_set_bit(unsure)
+  unsure = wanted & lanes_where(lane => least[lane] != most[lane])
+  each_lane(unsure, lane => {
     levels[lane] = detail.level(view.boundaries, view.position, @center(lane), @radius[lane])
-    unsure = masks.clear_first_set_bit(unsure)
-  }
+  })
 
   levels
 }

@@ -1,5 +1,6 @@
 // The bounding spheres of a world's objects.
-import ./batch { Batch, first_lanes, lanes }
+import ./batch { Batch }
+import ./mask { first_lanes, lanes }
 import ./sphere { Sphere }
 import ./view { View }
 import ./visible { Id, Visible }

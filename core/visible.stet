@@ -1,6 +1,6 @@
 // The answer for one frame.
-import masks
 import ./detail { Level }
+import ./mask { Mask, all_lanes, each_lane, lanes }
 
 // The game's own number for an object, such as its index in a list of entities.
 pub type Id = u32
@@ -17,19 +17,20 @@ internal fn Visible.clear(edit self) {
   @levels.clear()
 }
 
-// Adds the object in each lane whose bit is set in the mask.
-internal inline fn Visible.add_lanes(edit self, mask: u64, ids: [Id; 64], levels: [Level; 64]) {
-  if mask == u64.max_value() {
+internal inline fn Visible.add_lanes(
+  edit self,
+  kept: Mask,
+  ids: [Id; lanes],
+  levels: [Level; lanes],
+) {
+  if kept == all_lanes {
     @ids.extend(ids)
     @levels.extend(levels)
     return
   }
 
-  var left = mask
-  while left != 0 {
-    lane = masks.first_set_bit(left)
+  each_lane(kept, lane => {
     @ids.push(ids[lane])
     @levels.push(levels[lane])
-    left = masks.clear_first_set_bit(left)
-  }
+  })
 }

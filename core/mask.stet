@@ -1,0 +1,29 @@
+// Vector code here works on 64 lanes at a time, and a mask has a bit for each of them.
+import masks
+
+pub const lanes = 64
+
+pub type Lane = masks.Lane64
+pub type Mask = u64
+
+pub const all_lanes = Mask.max_value()
+
+// The first `count` lanes, or all of them if there aren't that many.
+pub inline fn first_lanes(count: Size) -> Mask {
+  if count >= lanes { all_lanes } else { (Mask(1) << count) - 1 }
+}
+
+// With a test on F32s, two halves compile to far better code than `bitmask_x64` does.
+pub inline fn lanes_where(is_set: fn(Lane) -> Bool) -> Mask {
+  low = masks.bitmask_x32(lane => is_set(lane))
+  high = masks.bitmask_x32(lane => is_set(lane + 32))
+  Mask(low) | (Mask(high) << 32)
+}
+
+pub inline fn each_lane(mask: Mask, visit: fn(Lane)) {
+  var left = mask
+  while left != 0 {
+    visit(masks.first_set_bit(left))
+    left = masks.clear_first_set_bit(left)
+  }
+}
