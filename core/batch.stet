@@ -26,10 +26,12 @@ pub fn Batch.set(edit self, lane: Lane, id: Id, sphere: Sphere) {
 
 inline fn Batch.center(self, lane: Lane) -> Vector { vec3(@x[lane], @y[lane], @z[lane]) }
 
-// Adds the spheres in the `used` lanes that may be in view to `visible`.
-pub simd fn Batch.cull(self, used: Mask, view: View, edit visible: Visible) {
+// Adds the spheres in the `used` lanes that may be in view to `visible`. It skips the planes that
+// the whole batch is known to be inside.
+pub simd fn Batch.cull(self, used: Mask, is_inside: [Bool; 6], view: View, edit visible: Visible) {
   var kept = used
-  for plane in view.planes {
+  for i, plane in view.planes {
+    if is_inside[i] { continue }
     kept &= lanes_where(lane => {
       offset = @center(lane) - view.position
       plane.admits(offset, frustum.reach(offset, @radius[lane]))

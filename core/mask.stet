@@ -13,6 +13,8 @@ pub inline fn first_lanes(count: Size) -> Mask {
   if count >= lanes { all_lanes } else { (Mask(1) << count) - 1 }
 }
 
+pub inline fn has_lane(mask: Mask, lane: Lane) -> Bool { ((mask >> lane) & 1) == 1 }
+
 // With a test on F32s, two halves compile to far better code than `bitmask_x64` does.
 pub inline fn lanes_where(is_set: fn(Lane) -> Bool) -> Mask {
   low = masks.bitmask_x32(lane => is_set(lane))

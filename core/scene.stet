@@ -1,18 +1,21 @@
 // The bounding spheres of a world's objects.
+import arrays
 import ./batch { Batch }
-import ./mask { first_lanes, lanes }
+import ./bounds { Bounds }
+import ./mask { each_lane, first_lanes, has_lane, lanes }
 import ./sphere { Sphere }
 import ./view { View }
 import ./visible { Id, Visible }
 
 // An object's "slot" is its position in `spheres`. The batches hold the same objects in the same
 // order, laid out for vector instructions, so only the last batch has lanes that aren't in use.
-pub type Scene { spheres: Map<Id, Sphere>, batches: List<Batch> }
+// In the same way, each batch has a lane in `bounds`.
+pub type Scene { spheres: Map<Id, Sphere>, batches: List<Batch>, bounds: List<Bounds> }
 
 pub fn Scene.new() -> Scene {
   claim every id: Id { result.get(id) is none }
 
-  Scene { spheres: Map(), batches: [] }
+  Scene { spheres: Map(), batches: [], bounds: [] }
 }
 
 pub fn Scene.size(self) -> Size { @spheres.size }
@@ -38,19 +41,36 @@ pub fn Scene.remove(edit self, id: Id) {
   @spheres.swap_remove(id)  // The last object takes its slot.
   if slot < @spheres.size { @copy_to_batch(slot) }
   @batches.truncate(@spheres.size.ceil_div(lanes))
+  @bounds.truncate(@batches.size.ceil_div(lanes))
 }
 
 fn Scene.copy_to_batch(edit self, slot: Size) {
   require slot < @spheres.size
 
-  if slot / lanes == @batches.size { @batches.push(Batch()) }
-  @batches[slot / lanes].set(slot % lanes, @spheres.key_at(slot), @spheres.value_at(slot))
+  index = slot / lanes
+  if index == @batches.size { @add_batch() }
+  sphere = @spheres.value_at(slot)
+  @batches[index].set(slot % lanes, @spheres.key_at(slot), sphere)
+  @bounds[index / lanes].include(index % lanes, sphere)
+}
+
+fn Scene.add_batch(edit self) {
+  index = @batches.size
+  @batches.push(Batch())
+  if index % lanes == 0 { @bounds.push(Bounds()) }
+  @bounds[index / lanes].clear(index % lanes)
 }
 
 // Replaces what's in `visible` with the objects that may be in view, and their levels.
 pub fn Scene.cull(self, view: View, edit visible: Visible) {
   visible.clear()
-  for index, batch in @batches {
-    batch.cull(first_lanes(@spheres.size - index * lanes), view, edit visible)
+  for group, bounds in @bounds {
+    survey = bounds.survey(first_lanes(@batches.size - group * lanes), view)
+    each_lane(survey.reached, lane => {
+      index = group * lanes + lane
+      used = first_lanes(@spheres.size - index * lanes)
+      is_inside = arrays.map(survey.inside, boxes => has_lane(boxes, lane))
+      @batches[index].cull(used, is_inside, view, edit visible)
+    })
   }
 }

@@ -77,7 +77,7 @@ test "a scene can use from 1 to 256 levels" {
 
 // A step changes a run of ids, so that a few steps make a scene grow and shrink by hundreds.
 data Run { first: u8, count: u8 }
-type Step = put(Run) | remove(Run)
+type Step = put(Run) | pile_up(Run) | remove(Run)
 
 fn Run.ids(self) -> List<Id> { List.filled_by(@count, i => Id(i + @first)) }
 
@@ -90,6 +90,39 @@ fn any_sphere(edit rng: Rng, camera: Camera) -> Sphere {
   Sphere(sphere.center, sphere.radius * F32(1.0 - shrink))
 }
 
+test "the box around one or two spheres decides as they would themselves" (seed: u64) {
+  var rng = random.new(seed)
+  camera = any_camera(edit rng)
+  view = View(if rng.chance(0.2) { Camera { ..camera, far: F32.infinity() } } else { camera })
+  for _ in 0..50 {
+    var scene = Scene(), model = Map<Id, Sphere>()
+    for id in 0..rng.between(1, 2) {
+      model[Id(id)] = any_sphere(edit rng, camera)
+      scene.put(Id(id), model[Id(id)])
+    }
+
+    expect culled(scene, view) == plainly_culled(model, view)
+  }
+}
+
+test "a scene grows past 64 batches, shrinks back and grows again" {
+  view = View(Camera { ..simple_camera, position: vec3(4090.0, 0.0, 0.0) })
+  var scene = Scene(), model = Map<Id, Sphere>()
+  for size in [4200, 4097, 4096, 4000, 4097, 4200] {
+    for id in model.size..size {
+      model[Id(id)] = Sphere(vec3(F32(id), 0.0, -50.0), 1.0)
+      scene.put(Id(id), model[Id(id)])
+    }
+
+    for id in size..model.size {
+      model.swap_remove(Id(id))
+      scene.remove(Id(id))
+    }
+
+    expect culled(scene, view) == plainly_culled(model, view)
+  }
+}
+
 test "a changing scene agrees with the plain version" (seed: u64, steps: List<Step>) {
   var rng = random.new(seed), scene = Scene(), model = Map<Id, Sphere>()
   camera = any_camera(edit rng)
@@ -99,6 +132,14 @@ test "a changing scene agrees with the plain version" (seed: u64, steps: List<St
       :put(run) => for id in run.ids() {
         model[id] = any_sphere(edit rng, camera)
         scene.put(id, model[id])
+      }
+      // A batch of equal spheres has the tightest box that there can be.
+      :pile_up(run) => {
+        sphere = any_sphere(edit rng, camera)
+        for id in run.ids() {
+          model[id] = sphere
+          scene.put(id, sphere)
+        }
       }
       :remove(run) => for id in run.ids() {
         model.swap_remove(id)
