@@ -2,6 +2,7 @@
 import arrays
 import ./batch { Batch }
 import ./bounds { Bounds }
+import ./grouping
 import ./mask { each_lane, first_lanes, has_lane, lanes }
 import ./sphere { Sphere }
 import ./view { View }
@@ -42,6 +43,18 @@ pub fn Scene.remove(edit self, id: Id) {
   if slot < @spheres.size { @copy_to_batch(slot) }
   @batches.truncate(@spheres.size.ceil_div(lanes))
   @bounds.truncate(@batches.size.ceil_div(lanes))
+}
+
+// Gathers neighbors into the same batches, so that `cull` can skip most of the world. Call it after
+// loading, and again once many objects have come, gone or moved far. It changes how fast `cull` is
+// and the order of its answer, but never which objects or levels it picks.
+pub fn Scene.regroup(edit self) {
+  var objects = replace(edit @spheres, Map()).into_list()
+  grouping.arrange(edit objects)
+  @spheres = Map.of_pairs(objects)
+  @batches.clear()
+  @bounds.clear()
+  for slot in 0..@spheres.size { @copy_to_batch(slot) }
 }
 
 fn Scene.copy_to_batch(edit self, slot: Size) {

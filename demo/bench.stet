@@ -27,14 +27,29 @@ fn fly(scene: Scene, views: [View]) -> Int {
 fn main() {
   spheres = sample.asteroids()
   drifted = spheres.map(sphere => Sphere(sphere.center + 1.0, sphere.radius))
-  scene = sample.scene_of(spheres)
+  ungrouped = sample.scene_of(spheres)
+  var scene = copy ungrouped
+  scene.regroup()
+
   flight = timing.inputs([List.filled_by(frame_count, frame => View(sample.camera_at(frame)))])
   places = timing.inputs([drifted, spheres])
+  loaded = timing.inputs([ungrouped])
   var moving = copy scene
 
   report = timing.run(timing.Options { rounds: 10 }, (edit bench) => {
     bench.time("flight, one at a time", flight, views => fly_plainly(spheres, views))
+    bench.time("flight, never regrouped", flight, views => fly(ungrouped, views))
     bench.time("flight", flight, views => fly(scene, views))
+    bench.time_with_setup(
+      "regroup",
+      loaded,
+      original => copy original,
+      (take fresh) => {
+        fresh.regroup()
+        fresh.get(0)
+      },
+    )
+
     bench.time("move every object", places, moved => {
       for i, sphere in moved { moving.put(Id(i), sphere) }
       moving.get(0)

@@ -5,7 +5,9 @@ import ./sample { frame_count }
 fn print_row(cells: [Text]) { Console.print(cells.map(cell => cell.pad_start(9)).join("")) }
 
 fn main() {
-  scene = sample.scene_of(sample.asteroids())
+  var scene = sample.scene_of(sample.asteroids())
+  scene.regroup()
+
   var visible = Visible(), culling_time = 0s
   print_row(["frame", "visible", "level 0", "level 1", "level 2", "level 3"])
 

@@ -7,7 +7,9 @@ data EmptyFrame { frame: Int }
 
 fn main() {
   spheres = sample.asteroids()
-  scene = sample.scene_of(spheres)
+  var scene = sample.scene_of(spheres)
+  scene.regroup()
+
   var visible = Visible()
   for frame in 0..frame_count {
     view = View(sample.camera_at(frame))

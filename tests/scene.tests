@@ -77,7 +77,7 @@ test "a scene can use from 1 to 256 levels" {
 
 // A step changes a run of ids, so that a few steps make a scene grow and shrink by hundreds.
 data Run { first: u8, count: u8 }
-type Step = put(Run) | pile_up(Run) | remove(Run)
+type Step = put(Run) | pile_up(Run) | remove(Run) | regroup
 
 fn Run.ids(self) -> List<Id> { List.filled_by(@count, i => Id(i + @first)) }
 
@@ -145,6 +145,7 @@ test "a changing scene agrees with the plain version" (seed: u64, steps: List<St
         model.swap_remove(id)
         scene.remove(id)
       }
+      :regroup => scene.regroup()
     }
 
     expect culled(scene, view) == plainly_culled(model, view)
