@@ -3,16 +3,16 @@
 import vectors { vec3 }
 import ./detail { Level }
 import ./frustum
-import ./mask { Lane, Mask, each_lane, lanes, lanes_where }
+import ./mask { Lane, Mask, Row, all_lanes, each_lane, lanes, lanes_where, zeros }
 import ./sphere { Sphere, Vector }
 import ./view { View }
 import ./visible { Id, Visible }
 
 pub type Batch {
-  x: [F32; lanes] = [0.0; lanes],
-  y: [F32; lanes] = [0.0; lanes],
-  z: [F32; lanes] = [0.0; lanes],
-  radius: [F32; lanes] = [0.0; lanes],
+  x: Row = zeros,
+  y: Row = zeros,
+  z: Row = zeros,
+  radius: Row = zeros,
   ids: [Id; lanes] = [0; lanes],
 }
 
@@ -29,21 +29,30 @@ inline fn Batch.center(self, lane: Lane) -> Vector { vec3(@x[lane], @y[lane], @z
 // Adds the spheres in the `used` lanes that may be in view to `visible`. It skips the planes that
 // the whole batch is known to be inside.
 pub simd fn Batch.cull(self, used: Mask, is_inside: [Bool; 6], view: View, edit visible: Visible) {
-  var kept = used
-  for i, plane in view.planes {
-    if is_inside[i] { continue }
-    kept &= lanes_where(lane => {
-      offset = @center(lane) - view.position
-      plane.admits(offset, frustum.reach(offset, @radius[lane]))
-    })
+  kept = if is_inside.has(false) { used & @admitted(is_inside, view) } else { used }
+  if kept != 0 { visible.add_lanes(kept, @ids, @levels(kept, view)) }
+}
+
+inline fn Batch.admitted(self, is_inside: [Bool; 6], view: View) -> Mask {
+  var x = zeros, y = zeros, z = zeros, reach = zeros
+  for lane in 0..lanes {
+    offset = @center(lane) - view.position
+    (x[lane], y[lane], z[lane]) = (offset.x, offset.y, offset.z)
+    reach[lane] = frustum.reach(offset, @radius[lane])
   }
 
-  if kept != 0 { visible.add_lanes(kept, @ids, @levels(kept, view)) }
+  var admitted = all_lanes
+  for i, plane in view.planes {
+    if is_inside[i] { continue }
+    admitted &= lanes_where(lane => plane.admits(vec3(x[lane], y[lane], z[lane]), reach[lane]))
+  }
+
+  admitted
 }
 
 // Only the `wanted` lanes are sure to be right.
 inline fn Batch.levels(self, wanted: Mask, view: View) -> [Level; lanes] {
-  var low = [F32(0); lanes], high = [F32(0); lanes]
+  var low = zeros, high = zeros
   for lane in 0..lanes {
     distance = detail.squared_distance(@center(lane) - view.position)
     (low[lane], high[lane]) = (distance.low, distance.high)

@@ -6,11 +6,9 @@
 // other formula, such as one with the box's middle and half its size, would lose that.
 import vectors { Axis, vec3 }
 import ./frustum
-import ./mask { Lane, Mask, lanes, lanes_where }
+import ./mask { Lane, Mask, Row, lanes, lanes_where, zeros }
 import ./sphere { Sphere, Vector }
 import ./view { View }
-
-type Row = [F32; lanes]
 
 // An end of a box along one axis.
 type End = Int where 0 <= it <= 1
@@ -20,9 +18,7 @@ const high: End = 1
 // A box holds its spheres' centers, and `radius` is at least the largest of their radii.
 pub type Bounds { ends: [[Row; 2]; 3], radius: Row }
 
-pub fn Bounds.new() -> Bounds {
-  Bounds { ends: [[[0.0; lanes]; 2]; 3], radius: [0.0; lanes] }
-}
+pub fn Bounds.new() -> Bounds { Bounds { ends: [[zeros; 2]; 3], radius: zeros } }
 
 // Leaves a box with nothing in it.
 pub fn Bounds.clear(edit self, lane: Lane) {
@@ -48,7 +44,7 @@ pub fn Bounds.include(edit self, lane: Lane, sphere: Sphere) {
 pub data Survey { reached: Mask, inside: [Mask; 6] }
 
 pub simd fn Bounds.survey(self, used: Mask, view: View) -> Survey {
-  var reach: Row = [0.0; lanes]
+  var reach = zeros
   for lane in 0..lanes {
     farthest = vec3(
       @farthest(0, lane, view.position.x),

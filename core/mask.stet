@@ -5,8 +5,10 @@ pub const lanes = 64
 
 pub type Lane = masks.Lane64
 pub type Mask = u64
+pub type Row = [F32; lanes]
 
 pub const all_lanes = Mask.max_value()
+pub const zeros: Row = [0.0; lanes]
 
 // The first `count` lanes, or all of them if there aren't that many.
 pub inline fn first_lanes(count: Size) -> Mask {
