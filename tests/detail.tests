@@ -1,7 +1,7 @@
 import random
 import vectors { vec3 }
 import visibility { Camera, Level, Sphere, View }
-import ./geometry { any_camera, shell, simple_camera }
+import ./geometry { any_camera, any_direction, any_magnitude, shell, simple_camera }
 
 fn level_at(view: View, distance: F32, radius: F32 = 1.0) -> Level {
   view.level_of(Sphere(vec3(0.0, 0.0, -distance), radius))
@@ -12,6 +12,22 @@ test "by default, detail drops under 20%, 5% and 1% of the screen's height" {
     each((0.0, 0), (4.99, 0), (5.01, 1), (19.9, 1), (20.1, 2), (99.9, 2), (100.1, 3))
   radius = each(F32(0.001), F32(1.0), F32(1e15))
   expect level_at(View(simple_camera), F32(distance) * radius, radius) == level
+}
+
+test "a level counts the cutoffs that the apparent size is under, in any direction" (seed: u64) {
+  var rng = random.new(seed)
+  position = (any_direction(edit rng) * 100.0).to_f32()
+  camera = Camera { ..any_camera(edit rng), position }
+  view = View(camera, [2.0, 0.25, 0.03125])
+  half_height = (F64(camera.field_of_view) / 2.0).tan()
+  for _ in 0..100 {
+    center = position + (any_direction(edit rng) * any_magnitude(edit rng, -2.0, 12.0)).to_f32()
+    distance = (center.to_f64() - position.to_f64()).length()
+    size = any_magnitude(edit rng, -2.0, 1.0)
+    level = view.level_of(Sphere(center, F32(size * distance * half_height)))
+    expect level >= [2.0, 0.25, 0.03125].count(cutoff => size * 1.000001 < cutoff)
+    expect level <= [2.0, 0.25, 0.03125].count(cutoff => size * 0.999999 < cutoff)
+  }
 }
 
 test "zooming in brings detail back" {

@@ -75,6 +75,15 @@ test "a scene can use from 1 to 256 levels" {
   expect culled(scene, view) == [(7, Level(count))]
 }
 
+test "the largest lengths don't overflow" {
+  corner = vec3<F32>(1e18, 1e18, 1e18)
+  view = View(Camera { ..simple_camera, position: -corner, forward: corner, far: F32.infinity() })
+  var scene = Scene()
+  scene.put(1, Sphere(corner, 1e18))
+  scene.put(2, Sphere(corner, 1.0))
+  expect culled(scene, view) == [(1, 0), (2, 3)]
+}
+
 // A step changes a run of ids, so that a few steps make a scene grow and shrink by hundreds.
 data Run { first: u8, count: u8 }
 type Step = put(Run) | pile_up(Run) | remove(Run) | regroup
