@@ -9,6 +9,8 @@ pub type Object = (Id, Sphere)
 
 // Halves the objects along their widest axis, and then each half in turn, as a k-d tree does.
 pub fn arrange(edit objects: [Object]) {
+  claim terminates
+
   if objects.size <= lanes { return }
 
   // The cut falls between batches, and if it can, between the groups that share a Bounds.
@@ -20,6 +22,7 @@ pub fn arrange(edit objects: [Object]) {
     else => sorted.select_nth(edit objects, cut, (a, b) => a.1.center.z < b.1.center.z)
   }
 
+  // allow(deep-input): each call halves the batches, so a million objects take 15 levels.
   arrange(edit objects[..cut])
   arrange(edit objects[cut..])
 }

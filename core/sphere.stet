@@ -8,6 +8,8 @@ pub const max_length: F32 = 1e18
 
 // A NaN isn't in range.
 pub fn is_in_range(point: Vector) -> Bool {
+  claim result == [point.x, point.y, point.z].all(at => -1e18 <= at <= 1e18)
+
   point.x.abs() <= max_length and point.y.abs() <= max_length and point.z.abs() <= max_length
 }
 
