@@ -12,3 +12,10 @@
 3. The objects and levels are exactly those picked by testing one sphere at a time.
 4. Of two visible objects of the same size, the nearer never gets less detail.
 5. An object is judged where it was last put, is returned at most once, and is gone once removed.
+
+## Other rules
+- A sphere that only touches the view counts as reaching into it.
+- No object is dropped for being small. It just gets the last level.
+- Levels have no memory, so an object that hovers at a cutoff can change level in each frame.
+- Removing an id that isn't in the scene does nothing.
+- A scene never regroups by itself, since that could make a frame late.

@@ -8,10 +8,15 @@ import ./sphere { Sphere }
 import ./view { View }
 import ./visible { Id, Visible }
 
-// An object's "slot" is its position in `spheres`. The batches hold the same objects in the same
-// order, laid out for vector instructions, so only the last batch has lanes that aren't in use.
-// In the same way, each batch has a lane in `bounds`.
-pub type Scene { spheres: Map<Id, Sphere>, batches: List<Batch>, bounds: List<Bounds> }
+// Holds one sphere for each object, under the game's own id for it.
+pub type Scene {
+  // An object's "slot" is its position in this map.
+  spheres: Map<Id, Sphere>,
+  // The same objects in the same order, so only the last batch has lanes that aren't in use.
+  batches: List<Batch>,
+  // A box for each batch. Boxes grow as objects move, and `regroup` makes them tight again.
+  bounds: List<Bounds>,
+}
 
 pub fn Scene.new() -> Scene {
   claim every id: Id { result.get(id) is none }
