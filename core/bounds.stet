@@ -6,7 +6,7 @@
 // other formula, such as one with the box's middle and half its size, would lose that.
 import vectors { Axis, vec3 }
 import ./frustum
-import ./mask { Lane, Mask, Row, lanes, lanes_where, zeros }
+import ./mask { Lane, Mask, Row, has_lane, lanes, lanes_where, zeros }
 import ./sphere { Sphere, Vector }
 import ./view { View }
 
@@ -42,6 +42,12 @@ pub fn Bounds.include(edit self, lane: Lane, sphere: Sphere) {
 // `reached` has the boxes that may have a sphere in view. For each plane, `inside` has the boxes
 // whose spheres it's sure to admit.
 pub data Survey { reached: Mask, inside: [Mask; 6] }
+
+pub inline fn Survey.is_inside(self, lane: Lane) -> [Bool; 6] {
+  var by_plane = [false; 6]
+  for i, boxes in @inside { by_plane[i] = has_lane(boxes, lane) }
+  by_plane
+}
 
 pub simd fn Bounds.survey(self, used: Mask, view: View) -> Survey {
   var reach = zeros

@@ -3,7 +3,6 @@
 // Its apparent size is radius / (distance * half_height), which is about the share of the screen's
 // height that it would cover in the middle of the view. Squared distances are compared instead, so
 // there's no division or square root.
-import hint
 import math
 import ./sphere { Vector }
 
@@ -75,7 +74,6 @@ pub fn level(all: [Boundary], position: Vector, center: Vector, radius: F32) -> 
 // Whether the squared distance between two points is over the limit, with no rounding at all. It
 // multiplies (a - b)^2 out, since a product of two F32s is exact in an F64.
 fn is_beyond(from: Vector, to: Vector, limit: F32) -> Bool {
-  hint.no_inline()  // It's seldom called, and would crowd the hot loops.
   (a, b) = (from.to_f64(), to.to_f64())
   (aa, ab, bb) = (a.times(a), a.times(b) * -2.0, b.times(b))
   math.exact_sum([aa.x, ab.x, bb.x, aa.y, ab.y, bb.y, aa.z, ab.z, bb.z, -F64(limit)]) > 0.0

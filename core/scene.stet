@@ -1,9 +1,8 @@
 // The bounding spheres of a world's objects.
-import arrays
 import ./batch { Batch }
 import ./bounds { Bounds }
 import ./grouping
-import ./mask { each_lane, first_lanes, has_lane, lanes }
+import ./mask { each_lane, first_lanes, lanes }
 import ./sphere { Sphere }
 import ./view { View }
 import ./visible { Id, Visible }
@@ -87,8 +86,7 @@ pub fn Scene.cull(self, view: View, edit visible: Visible) {
     each_lane(survey.reached, lane => {
       index = group * lanes + lane
       used = first_lanes(@spheres.size - index * lanes)
-      is_inside = arrays.map(survey.inside, boxes => has_lane(boxes, lane))
-      @batches[index].cull(used, is_inside, view, edit visible)
+      @batches[index].cull(used, survey.is_inside(lane), view, edit visible)
     })
   }
 }
