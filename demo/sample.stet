@@ -1,20 +1,22 @@
 // The sample scene: a field of asteroids, 4 km across and 1 km thick, and a flight through it.
 import math { tau }
-import random
+import random { Rng }
 import vectors { Vec3, vec3 }
 import visibility { Camera, Id, Scene, Sphere }
 
 pub const object_count = 100_000
 pub const frame_count = 1000
 
-// Radii run from half a meter to 20 m, and most are small.
 pub fn asteroids(count: Size = object_count) -> List<Sphere> {
   var rng = random.new(1)
-  List.filled_by(count, _ => {
-    place = vec3(rng.float() - 0.5, rng.float() - 0.5, rng.float() - 0.5)
-    radius = 0.5 * F64(40.0).pow(rng.float().powi(2))
-    Sphere(place.times(vec3(4000.0, 1000.0, 4000.0)).to_f32(), F32(radius))
-  })
+  List.filled_by(count, _ => any_asteroid(edit rng))
+}
+
+// Radii run from half a meter to 20 m, and most are small.
+pub fn any_asteroid(edit rng: Rng) -> Sphere {
+  place = vec3(rng.float() - 0.5, rng.float() - 0.5, rng.float() - 0.5)
+  radius = 0.5 * F64(40.0).pow(rng.float().powi(2))
+  Sphere(place.times(vec3(4000.0, 1000.0, 4000.0)).to_f32(), F32(radius))
 }
 
 // Each sphere's id is its index.
