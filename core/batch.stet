@@ -3,28 +3,16 @@
 import vectors { vec3 }
 import ./detail { Level }
 import ./frustum
-import ./mask { Lane, Mask, Row, all_lanes, each_lane, lanes, lanes_where, zeros }
+import ./mask { Lane, Mask, all_lanes, each_lane, lanes, lanes_where, zeros }
 import ./sphere { Sphere, Vector }
 import ./view { View }
 import ./visible { Id, Visible }
 
-pub type Batch {
-  x: Row = zeros,
-  y: Row = zeros,
-  z: Row = zeros,
-  radius: Row = zeros,
-  ids: [Id; lanes] = [0; lanes],
-}
+// A sphere's numbers are stored together, so that moving it touches one cache line. They're only
+// sorted into rows here, in registers.
+pub data Batch { spheres: [Sphere], ids: [Id] } where spheres.size == lanes and ids.size == lanes
 
-pub fn Batch.new() -> Batch { Batch {} }
-
-pub fn Batch.set(edit self, lane: Lane, id: Id, sphere: Sphere) {
-  (@x[lane], @y[lane], @z[lane]) = (sphere.center.x, sphere.center.y, sphere.center.z)
-  @radius[lane] = sphere.radius
-  @ids[lane] = id
-}
-
-inline fn Batch.center(self, lane: Lane) -> Vector { vec3(@x[lane], @y[lane], @z[lane]) }
+inline fn Batch.center(self, lane: Lane) -> Vector { @spheres[lane].center }
 
 // Adds the spheres in the `used` lanes that may be in view to `visible`. It skips the planes that
 // the whole batch is known to be inside.
@@ -38,7 +26,7 @@ inline fn Batch.admitted(self, is_inside: [Bool; 6], view: View) -> Mask {
   for lane in 0..lanes {
     offset = @center(lane) - view.position
     (x[lane], y[lane], z[lane]) = (offset.x, offset.y, offset.z)
-    reach[lane] = frustum.reach(offset, @radius[lane])
+    reach[lane] = frustum.reach(offset, @spheres[lane].radius)
   }
 
   var admitted = all_lanes
@@ -62,7 +50,7 @@ inline fn Batch.levels(self, wanted: Mask, view: View) -> [Level; lanes] {
   var least = [u32(0); lanes], most = [u32(0); lanes]
   for boundary in view.boundaries {
     for lane in 0..lanes {
-      limit = boundary.limit(@radius[lane])
+      limit = boundary.limit(@spheres[lane].radius)
       least[lane] +%= u32(low[lane] > limit)
       most[lane] +%= u32(high[lane] > limit)
     }
@@ -74,7 +62,8 @@ inline fn Batch.levels(self, wanted: Mask, view: View) -> [Level; lanes] {
   // About one sphere in a million is too close to a limit for the estimate to decide.
   unsure = wanted & lanes_where(lane => least[lane] != most[lane])
   each_lane(unsure, lane => {
-    levels[lane] = detail.level(view.boundaries, view.position, @center(lane), @radius[lane])
+    levels[lane] =
+      detail.level(view.boundaries, view.position, @center(lane), @spheres[lane].radius)
   })
 
   levels

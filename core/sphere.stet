@@ -1,5 +1,5 @@
 // Points and bounding spheres.
-import vectors { Vec3 }
+import vectors { Vec3, vec3 }
 
 pub type Vector = Vec3<F32>
 
@@ -18,6 +18,9 @@ pub type Sphere { pub readonly center: Vector, pub readonly radius: F32 }
   claim is_in_range(@center) and 0.0 <= @radius <= max_length
 
 pub Sphere is Equal
+
+// Fills a place that no object is using.
+internal const placeholder = Sphere { center: vec3(0.0, 0.0, 0.0), radius: 0.0 }
 
 pub type BadSphere = center | radius
 

@@ -17,12 +17,9 @@ internal fn Visible.clear(edit self) {
   @levels.clear()
 }
 
-internal inline fn Visible.add_lanes(
-  edit self,
-  kept: Mask,
-  ids: [Id; lanes],
-  levels: [Level; lanes],
-) {
+internal inline fn Visible.add_lanes(edit self, kept: Mask, ids: [Id], levels: [Level; lanes]) {
+  require ids.size == lanes
+
   if kept == all_lanes {
     @ids.extend(ids)
     @levels.extend(levels)

@@ -162,3 +162,28 @@ test "a changing scene agrees with the plain version" (seed: u64, steps: List<St
 
   expect scene.size() == model.size and model.all((id, sphere) => scene.get(id) == sphere)
 }
+
+type Edit = put(u8) | remove(u8) | regroup
+
+test "get finds what was last put, and an edit leaves other ids alone" (edits: List<Edit>) {
+  // The ids are in a row, share their low bits, end at the largest, or are scattered.
+  stride = each(Id(1), Id(1 << 24), Id.max_value(), Id(2_654_435_761))
+  ids = List.filled_by(40, i => Id(i) *% stride)
+  var scene = Scene(), model = Map<Id, Sphere>()
+  for i, change in edits {
+    match change {
+      :put(n) => {
+        sphere = Sphere(vec3(F32(i), 0.0, -50.0), 1.0)
+        model[ids[n % 40]] = sphere
+        scene.put(ids[n % 40], sphere)
+      }
+      :remove(n) => {
+        model.swap_remove(ids[n % 40])
+        scene.remove(ids[n % 40])
+      }
+      :regroup => scene.regroup()
+    }
+
+    expect scene.size() == model.size and ids.all(id => scene.get(id) == model.get(id))
+  }
+}
