@@ -1,68 +1,101 @@
 // Stores objects in batches of 64, and keeps a box around each batch.
 import masks
-import ./batch { Batch }
-import ./bounds { Bounds }
-import ./mask { Mask, all_lanes, each_lane, first_lanes, lanes }
-import ./sphere { Sphere, placeholder }
+import ./batch
+import ./bounds { Bounds, Survey }
+import ./detail { Level }
+import ./frustum { all_planes }
+import ./mask { Mask, all_lanes, each_lane, lanes }
+import ./sphere { Packed, placeholder }
 import ./view { View }
 import ./visible { Id, Visible }
 
+// A group is the batches whose boxes are tested together.
+const group_size = bounds.width
+
 pub type Batches {
-  // An object's "slot" is its position in these two lists. It keeps it until the next regroup.
-  pub readonly spheres: List<Sphere>,
-  pub readonly ids: List<Id>,
+  // An object's "slot" is its position in these two lists. It keeps it until the next regroup. A
+  // sphere's numbers are together, so that moving it touches one cache line.
+  pub readonly spheres: List<Packed> = [],
+  pub readonly ids: List<Id> = [],
   // The lanes of each batch that hold an object.
-  pub readonly used: List<Mask>,
-  // Boxes grow as objects move, and a regroup makes them tight again.
-  bounds: List<Bounds>,
+  pub readonly used: List<Mask> = [],
+  // A box around each batch, and one around each group. Both lists are padded with empty ones to
+  // fill a survey. Boxes grow as objects move, and a regroup makes them tight again.
+  boxes: List<Bounds> = [],
+  group_boxes: List<Bounds> = [],
 }
 
-pub fn Batches.new() -> Batches { Batches { spheres: [], ids: [], used: [], bounds: [] } }
+pub fn Batches.new() -> Batches { Batches {} }
 
 pub fn Batches.count(self) -> Size { @used.size }
 
-pub fn Batches.is_full(self, batch: Size) -> Bool { @used[batch] == all_lanes }
+pub fn Batches.is_full(self, index: Size) -> Bool { @used[index] == all_lanes }
 
 pub fn Batches.add_empty(edit self) {
-  batch = @count()
   @spheres.grow_by(lanes, placeholder)
   @ids.grow_by(lanes, 0)
   @used.push(0)
-  if batch % lanes == 0 { @bounds.push(Bounds()) }
-  @bounds[batch / lanes].clear(batch % lanes)
+  @boxes.grow_to(@count().round_up(group_size), bounds.empty)
+  @group_boxes.grow_to((@boxes.size / group_size).round_up(bounds.width), bounds.empty)
 }
 
-// Returns the new object's slot.
-pub inline fn Batches.add(edit self, batch: Size, id: Id, sphere: Sphere) -> Size {
-  require not @is_full(batch)
+// Adds an object to the batch with this index, and returns its slot.
+pub inline fn Batches.add(edit self, index: Size, id: Id, sphere: Packed) -> Size {
+  require not @is_full(index)
 
-  lane = masks.first_set_bit(~@used[batch])
-  slot = batch * lanes + lane
-  @used[batch] |= Mask(1) << lane
+  lane = masks.first_set_bit(~@used[index])
+  slot = index * lanes + lane
+  @used[index] |= Mask(1) << lane
   @ids[slot] = id
   @move(slot, sphere)
   slot
 }
 
-pub inline fn Batches.move(edit self, slot: Size, sphere: Sphere) {
+pub inline fn Batches.move(edit self, slot: Size, sphere: Packed) {
   @spheres[slot] = sphere
-  @bounds[slot / lanes / lanes].include(slot / lanes % lanes, sphere)
+  @boxes[slot / lanes].include(sphere)
+  @group_boxes[slot / (lanes * group_size)].include(sphere)
 }
 
 // This leaves a gap. Filling it with an object from elsewhere would stretch the batch's box.
 pub fn Batches.remove(edit self, slot: Size) {
-  batch = slot / lanes
-  @used[batch] &= ~(Mask(1) << (slot % lanes))
-  if @used[batch] == 0 { @bounds[batch / lanes].clear(batch % lanes) }
+  index = slot / lanes
+  @used[index] &= ~(Mask(1) << (slot % lanes))
+  if @used[index] == 0 {
+    @boxes[index] = bounds.empty
+    @fit_group_box(index / group_size)
+  }
 }
 
+fn Batches.fit_group_box(edit self, group: Size) {
+  var around = bounds.empty
+  for box in @boxes.chunk(group, group_size) { around.merge(box) }
+  @group_boxes[group] = around
+}
+
+// Replaces what's in `visible` with the objects that may be in view, and their levels.
 pub fn Batches.cull(self, view: View, edit visible: Visible) {
-  for group, bounds in @bounds {
-    survey = bounds.survey(first_lanes(@count() - group * lanes), view)
-    each_lane(survey.reached, lane => {
-      index = group * lanes + lane
-      batch = Batch { spheres: @spheres.chunk(index, lanes), ids: @ids.chunk(index, lanes) }
-      batch.cull(@used[index], survey.is_inside(lane), view, edit visible)
+  var found: Size = 0, groups = Survey(), members = Survey(), levels = [Level(0); lanes]
+  for first in 0..@group_boxes.size by bounds.width {
+    groups.run(@group_boxes[first..first + bounds.width], all_planes, view)
+    each_lane(groups.reached, k => {
+      members.run(@boxes.chunk(first + k, group_size), groups.outlook(k).planes, view)
+      visible.grow_to(found + members.reached.count_ones() * lanes)
+      each_lane(members.reached, member => {
+        index = (first + k) * group_size + member
+        kept = batch.cull(
+          @spheres.chunk(index, lanes),
+          @used[index],
+          members.outlook(member),
+          view,
+          edit levels,
+        )
+        if kept != 0 {
+          found = visible.write_lanes(found, kept, @ids.chunk(index, lanes), levels)
+        }
+      })
     })
   }
+
+  visible.truncate(found)
 }

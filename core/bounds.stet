@@ -1,96 +1,132 @@
-// Boxes around 64 batches, one in each lane, so that most spheres never have to be tested.
+// Boxes around spheres, so that most spheres never have to be tested.
 //
 // Skipping by a box can't change an answer. Rounding never reverses an order: if a <= b, then
 // a + c <= b + c in F32 too, and likewise for a product by c >= 0. So the very test that a sphere
-// gets, given a box's best or worst corner, bounds its answer for every sphere in the box. Any
-// other formula, such as one with the box's middle and half its size, would lose that.
-import vectors { Axis, vec3 }
-import ./frustum
-import ./mask { Lane, Mask, Row, has_lane, lanes, lanes_where, zeros }
-import ./sphere { Sphere, Vector }
+// gets, with each product at its best or its worst, bounds its answer for every sphere in the box.
+// Any other formula, such as one with the box's middle and half its size, would lose that.
+import masks
+import vectors { vec3 }
+import ./detail
+import ./frustum { PlaneSet }
+import ./mask { each_lane, larger, smaller }
+import ./sphere { Packed, Vector }
 import ./view { View }
 
-// An end of a box along one axis.
-type End = Int where 0 <= it <= 1
-const low: End = 0
-const high: End = 1
+// A box holds its spheres' centers, and knows their largest radius. Its limits are the largest x,
+// y, z and radius, and then the largest of their negatives, so one instruction grows all of them.
+pub type Bounds { limits: [F32; 8] }
 
-// A box holds its spheres' centers, and `radius` is at least the largest of their radii.
-pub type Bounds { ends: [[Row; 2]; 3], radius: Row }
+pub const empty = Bounds { limits: [-F32.infinity(); 8] }
 
-pub fn Bounds.new() -> Bounds { Bounds { ends: [[zeros; 2]; 3], radius: zeros } }
+const signs: [F32; 8] = [1.0, 1.0, 1.0, 1.0, -1.0, -1.0, -1.0, -1.0]
 
-// Leaves a box with nothing in it.
-pub fn Bounds.clear(edit self, lane: Lane) {
-  for edit axis in @ends {
-    (axis[low][lane], axis[high][lane]) = (F32.infinity(), -F32.infinity())
-  }
-
-  @radius[lane] = 0.0
+pub inline fn Bounds.include(edit self, sphere: Packed) {
+  numbers = [sphere.x, sphere.y, sphere.z, sphere.radius]
+  for k in 0..8 { @limits[k] = larger(numbers[k % 4] * signs[k], @limits[k]) }
 }
 
-pub fn Bounds.include(edit self, lane: Lane, sphere: Sphere) {
+pub inline fn Bounds.merge(edit self, other: Bounds) {
+  for k in 0..8 { @limits[k] = larger(other.limits[k], @limits[k]) }
+}
+
+// How many boxes are tested side by side.
+pub const width = 16
+
+type Row = [F32; width]
+const zeros: Row = [0.0; width]
+
+// What a box leaves to be settled for its spheres.
+pub data Outlook {
+  // The planes that may not admit them all.
+  planes: PlaneSet,
+  // None of them has a lower level.
+  least_level: u32,
+  // The `frustum.estimate_error` of each is at most this.
+  error: F32,
+}
+
+// An Outlook for each of the boxes that may have a sphere in view.
+pub type Survey {
+  pub readonly reached: u16 = 0,
+  planes: [u32; width] = [0; width],
+  least_level: [u32; width] = [0; width],
+  error: Row = zeros,
+}
+
+pub fn Survey.new() -> Survey { Survey {} }
+
+pub inline fn Survey.outlook(self, box: Size) -> Outlook {
+  Outlook { planes: @planes[box], least_level: @least_level[box], error: @error[box] }
+}
+
+// Tests the boxes against these planes. The other planes have to admit all of their spheres.
+pub simd fn Survey.run(edit self, boxes: [Bounds], planes: PlaneSet, view: View) {
+  require boxes.size == width
+
+  var offsets = Offsets { low: [zeros; 3], high: [zeros; 3] }, radius = zeros, reach = zeros
   for axis in 0..3 {
-    at = sphere.center.component(axis)
-    if at < @ends[axis][low][lane] { @ends[axis][low][lane] = at }
-    if at > @ends[axis][high][lane] { @ends[axis][high][lane] = at }
+    from = view.position.component(axis)
+    for k in 0..width { offsets.high[axis][k] = boxes[k].limits[axis] - from }
+    for k in 0..width { offsets.low[axis][k] = -boxes[k].limits[axis + 4] - from }
   }
 
-  if sphere.radius > @radius[lane] { @radius[lane] = sphere.radius }
-}
+  for k in 0..width { radius[k] = boxes[k].limits[3] }
+  for k in 0..width { reach[k] = frustum.reach(offsets.farthest(k), radius[k]) }
 
-// `reached` has the boxes that may have a sphere in view. For each plane, `inside` has the boxes
-// whose spheres it's sure to admit.
-pub data Survey { reached: Mask, inside: [Mask; 6] }
+  // An empty box has no radius.
+  var reached = masks.bitmask_x16(k => radius[k] >= 0.0), cut = [u32(0); width]
+  each_lane(planes, i => {
+    plane = view.planes[i]
+    var best = zeros, worst = zeros
+    for k in 0..width {
+      (a, b) =
+        (plane.normal.times(offsets.low_corner(k)), plane.normal.times(offsets.high_corner(k)))
+      best[k] = larger(a.x, b.x) + larger(a.y, b.y) + larger(a.z, b.z) + plane.camera_depth
+      worst[k] = smaller(a.x, b.x) + smaller(a.y, b.y) + smaller(a.z, b.z) + plane.camera_depth
+    }
 
-pub inline fn Survey.is_inside(self, lane: Lane) -> [Bool; 6] {
-  var by_plane = [false; 6]
-  for i, boxes in @inside { by_plane[i] = has_lane(boxes, lane) }
-  by_plane
-}
+    reached &= masks.bitmask_x16(k => best[k] >= -reach[k])
+    bit = u32(1) << i
+    for k in 0..width {
+      cut[k] |= if worst[k] < 0.0 { bit } else { 0 }
+    }
+  })
 
-pub simd fn Bounds.survey(self, used: Mask, view: View) -> Survey {
-  var reach = zeros
-  for lane in 0..lanes {
-    farthest = vec3(
-      @farthest(0, lane, view.position.x),
-      @farthest(1, lane, view.position.y),
-      @farthest(2, lane, view.position.z),
-    )
+  @reached = reached
+  if reached == 0 { return }
 
-    reach[lane] = frustum.reach(farthest, @radius[lane])
+  var nearest = zeros, least_level = [u32(0); width]
+  for k in 0..width { nearest[k] = detail.squared_distance(offsets.nearest(k)).low }
+  for boundary in view.boundaries {
+    // This counts at most 255 boundaries, so nothing wraps, and a guard would only slow the loop.
+    for k in 0..width {
+      least_level[k] +%= u32(nearest[k] > boundary.limit(radius[k]))
+    }
   }
 
-  var survey = Survey { reached: used, inside: [0; 6] }
-  for i, plane in view.planes {
-    survey.reached &= lanes_where(lane => {
-      plane.admits(@corner(lane, plane.normal) - view.position, reach[lane])
-    })
-
-    if survey.reached == 0 { break }
-    survey.inside[i] = lanes_where(lane => {
-      plane.admits(@corner(lane, -plane.normal) - view.position, 0.0)
-    })
+  (@planes, @least_level) = (cut, least_level)
+  for k in 0..width {
+    @error[k] = frustum.estimate_error(offsets.farthest(k), radius[k])
   }
-
-  survey
 }
 
-// The corner of a box that's farthest in this direction.
-inline fn Bounds.corner(self, lane: Lane, toward: Vector) -> Vector {
-  vec3(
-    @ends[0][end_toward(toward.x)][lane],
-    @ends[1][end_toward(toward.y)][lane],
-    @ends[2][end_toward(toward.z)][lane],
-  )
+// The ends of each box along each axis, measured from the camera.
+type Offsets { low: [Row; 3], high: [Row; 3] }
+
+inline fn Offsets.low_corner(self, k: Size) -> Vector { vec3(@low[0][k], @low[1][k], @low[2][k]) }
+
+inline fn Offsets.high_corner(self, k: Size) -> Vector {
+  vec3(@high[0][k], @high[1][k], @high[2][k])
 }
 
-inline fn end_toward(direction: F32) -> End {
-  if direction > 0.0 { high } else { low }
+// The distance along each axis to the farthest point of a box.
+inline fn Offsets.farthest(self, k: Size) -> Vector { largest(-@low_corner(k), @high_corner(k)) }
+
+// The distance along each axis to the nearest point of a box.
+inline fn Offsets.nearest(self, k: Size) -> Vector {
+  largest(largest(@low_corner(k), -@high_corner(k)), Vector.zero())
 }
 
-// The distance along one axis to the farther end of a box.
-inline fn Bounds.farthest(self, axis: Axis, lane: Lane, from: F32) -> F32 {
-  (below, above) = (from - @ends[axis][low][lane], @ends[axis][high][lane] - from)
-  if below > above { below } else { above }
+inline fn largest(a: Vector, b: Vector) -> Vector {
+  vec3(larger(a.x, b.x), larger(a.y, b.y), larger(a.z, b.z))
 }

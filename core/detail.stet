@@ -56,6 +56,16 @@ pub inline fn squared_distance(offset: Vector) -> Estimate {
   Estimate { low: rounded - error, high: rounded + error }
 }
 
+// The same in fewer instructions, and so with fewer roundings. It's only used to skip `level`,
+// whose answer depends on the true distance alone.
+pub inline fn fused_squared_distance(offset: Vector) -> Estimate {
+  rounded = offset.x.mul_add(offset.x, offset.y.mul_add(offset.y, offset.z * offset.z))
+  Estimate {
+    low: rounded.mul_add(1.0 - tolerance, -F32.smallest_normal()),
+    high: rounded.mul_add(1.0 + tolerance, F32.smallest_normal()),
+  }
+}
+
 // Rounding can put two almost equal distances in the wrong order, and the nearer sphere could then
 // get less detail. So when the estimate is too close to a limit to tell, the exact distance
 // decides.

@@ -14,6 +14,11 @@ const margin = 1.0 / 1_048_576.0
 // The normal points into the view. `camera_depth` is how far inside the plane the camera is.
 pub data Plane { normal: Vector, camera_depth: F32 }
 
+// Has a bit for each of a view's planes.
+pub type PlaneSet = u32
+
+pub const all_planes: PlaneSet = 0b11_1111
+
 pub fn planes(camera: Camera, axes: Axes) -> [Plane; 6] {
   height = half_height(camera)
   width = height * camera.aspect
@@ -47,4 +52,18 @@ pub inline fn reach(offset: Vector, radius: F32) -> F32 {
 pub inline fn Plane.admits(self, offset: Vector, sphere_reach: F32) -> Bool {
   depth = @normal.x * offset.x + @normal.y * offset.y + @normal.z * offset.z + @camera_depth
   depth >= -sphere_reach
+}
+
+// A quicker test, for many spheres at once. The plane admits a sphere if this is over
+// `-camera_depth` by more than `estimate_error`, and doesn't if it's under by more than that.
+pub inline fn Plane.estimate(self, offset: Vector, radius: F32) -> F32 {
+  @normal.x.mul_add(offset.x, @normal.y.mul_add(offset.y, @normal.z.mul_add(offset.z, radius)))
+}
+
+// In units of 2^-24 of these lengths, the margin is 16, and the roundings of the two tests come to
+// under 16 more. This allows 64. That covers the rounding of `camera_depth` too, since a sphere
+// is only close to a plane if its lengths add up to about that much or more.
+pub inline fn estimate_error(offset: Vector, radius: F32) -> F32 {
+  (offset.x.abs() + offset.y.abs() + offset.z.abs() + radius) * (4.0 * margin)
+    + F32.smallest_normal()
 }

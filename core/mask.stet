@@ -31,3 +31,12 @@ pub inline fn each_lane(mask: Mask, visit: fn(Lane)) {
     left = masks.clear_first_set_bit(left)
   }
 }
+
+// Each of these is one instruction, unlike `max` and `min`, which have to look for a NaN.
+pub inline fn larger(a: F32, b: F32) -> F32 {
+  if a > b { a } else { b }
+}
+
+pub inline fn smaller(a: F32, b: F32) -> F32 {
+  if a < b { a } else { b }
+}

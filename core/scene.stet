@@ -27,11 +27,11 @@ pub fn Scene.new() -> Scene {
 
 pub fn Scene.size(self) -> Size { @count }
 
-pub fn Scene.get(self, id: Id) -> Sphere? { @batches.spheres[try @slots.find(id)] }
+pub fn Scene.get(self, id: Id) -> Sphere? { @batches.spheres[try @slots.find(id)].unpack() }
 
 // Adds an object, or moves and resizes the one that has this id.
 pub fn Scene.put(edit self, id: Id, sphere: Sphere) {
-  if @slots.find(id) is some(slot) { @batches.move(slot, sphere) } else { @add(id, sphere) }
+  if @slots.find(id) is some(slot) { @batches.move(slot, sphere.pack()) } else { @add(id, sphere) }
 }
 
 // Does nothing if no object has this id.
@@ -50,7 +50,9 @@ pub fn Scene.regroup(edit self) {
   var objects = List<Object>()
   for batch, used in @batches.used {
     each_lane(used, lane => {
-      objects.push((@batches.ids[batch * lanes + lane], @batches.spheres[batch * lanes + lane]))
+      objects.push(
+        (@batches.ids[batch * lanes + lane], @batches.spheres[batch * lanes + lane].unpack())
+      )
     })
   }
 
@@ -62,14 +64,11 @@ pub fn Scene.regroup(edit self) {
 }
 
 // Replaces what's in `visible` with the objects that may be in view, and their levels.
-pub fn Scene.cull(self, view: View, edit visible: Visible) {
-  visible.clear()
-  @batches.cull(view, edit visible)
-}
+pub fn Scene.cull(self, view: View, edit visible: Visible) { @batches.cull(view, edit visible) }
 
 fn Scene.add(edit self, id: Id, sphere: Sphere) {
   batch = @open.last() else @open_a_batch()
-  @slots.add(id, @batches.add(batch, id, sphere))
+  @slots.add(id, @batches.add(batch, id, sphere.pack()))
   if @batches.is_full(batch) { @open.pop() }
   @count += 1
 }

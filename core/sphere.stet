@@ -19,9 +19,6 @@ pub type Sphere { pub readonly center: Vector, pub readonly radius: F32 }
 
 pub Sphere is Equal
 
-// Fills a place that no object is using.
-internal const placeholder = Sphere { center: vec3(0.0, 0.0, 0.0), radius: 0.0 }
-
 pub type BadSphere = center | radius
 
 pub BadSphere is Shown {
@@ -41,3 +38,24 @@ pub fn Sphere.new(center: Vector, radius: F32) -> Sphere fails BadSphere {
   if not 0.0 <= radius <= max_length { fail :radius }
   Sphere { center, radius }
 }
+
+// A Sphere as it's stored. The compiler can load a run of these as vectors, but it would read a
+// record inside a record one number at a time.
+internal type Packed {
+  pub readonly x: F32,
+  pub readonly y: F32,
+  pub readonly z: F32,
+  pub readonly radius: F32,
+}
+  claim is_in_range(vec3(@x, @y, @z)) and 0.0 <= @radius <= max_length
+
+// Fills a place that no object is using.
+internal const placeholder = Packed { x: 0.0, y: 0.0, z: 0.0, radius: 0.0 }
+
+internal inline fn Sphere.pack(self) -> Packed {
+  Packed { x: @center.x, y: @center.y, z: @center.z, radius: @radius }
+}
+
+internal inline fn Packed.center(self) -> Vector { vec3(@x, @y, @z) }
+
+internal inline fn Packed.unpack(self) -> Sphere { Sphere { center: @center(), radius: @radius } }

@@ -1,6 +1,6 @@
 // The answer for one frame.
 import ./detail { Level }
-import ./mask { Mask, all_lanes, each_lane, lanes }
+import ./mask { Mask, each_lane, lanes }
 
 // The game's own number for an object, such as its index in a list of entities.
 pub type Id = u32
@@ -12,22 +12,60 @@ pub type Visible { pub readonly ids: List<Id>, pub readonly levels: List<Level> 
 
 pub fn Visible.new() -> Visible { Visible { ids: [], levels: [] } }
 
-internal fn Visible.clear(edit self) {
-  @ids.clear()
-  @levels.clear()
+// A cull writes over the last frame's answer, so that the lists needn't be cleared or grown for
+// each object, and then cuts them to size.
+internal inline fn Visible.grow_to(edit self, size: Size) {
+  @ids.grow_to(size, 0)
+  @levels.grow_to(size, 0)
 }
 
-internal inline fn Visible.add_lanes(edit self, kept: Mask, ids: [Id], levels: [Level; lanes]) {
+internal fn Visible.truncate(edit self, size: Size) {
+  @ids.truncate(size)
+  @levels.truncate(size)
+}
+
+// Writes the `kept` lanes from `at` on, and returns where they end. What's after them, up to a
+// whole batch, is overwritten too.
+internal simd fn Visible.write_lanes(
+  edit self,
+  at: Size,
+  kept: Mask,
+  ids: [Id],
+  levels: [Level; lanes],
+) -> Size {
   require ids.size == lanes
 
-  if kept == all_lanes {
-    @ids.extend(ids)
-    @levels.extend(levels)
-    return
+  edit id_room = @ids[at..at + lanes]
+  edit level_room = @levels[at..at + lanes]
+  var count: Size = 0
+  for part in 0..lanes / 8 {
+    mask = u8.wrap(kept >> (part * 8))
+    shuffle(ids.chunk(part, 8), packing_orders[mask], edit id_room[count..count + 8])
+    shuffle(levels.chunk(part, 8), packing_orders[mask], edit level_room[count..count + 8])
+    count += mask.count_ones()
   }
 
-  each_lane(kept, lane => {
-    @ids.push(ids[lane])
-    @levels.push(levels[lane])
+  at + count
+}
+
+// This is one instruction. The copy and the mask show the compiler that it can be.
+inline fn shuffle<T: Plain>(items: [T], order: [u8; 8], edit shuffled: [T]) {
+  require items.size == 8, shuffled.size == 8
+
+  var row = [items[0]; 8]
+  for k in 0..8 { row[k] = items[k] }
+  for k in 0..8 { shuffled[k] = row[order[k] & 7] }
+}
+
+// For each mask of eight lanes, the lanes that it has, in order.
+const packing_orders: List<[u8; 8]> = List.filled_by(256, mask => packing_order(Mask(mask)))
+
+fn packing_order(mask: Mask) -> [u8; 8] {
+  var order = [u8(0); 8], count = 0
+  each_lane(mask, lane => {
+    order[count] = u8(lane)
+    count += 1
   })
+
+  order
 }

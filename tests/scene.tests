@@ -187,3 +187,41 @@ test "get finds what was last put, and an edit leaves other ids alone" (edits: L
     expect scene.size() == model.size and ids.all(id => scene.get(id) == model.get(id))
   }
 }
+
+test "spheres within rounding of a plane agree with the plain version" (seed: u64) {
+  var rng = random.new(seed), scene = Scene(), model = Map<Id, Sphere>()
+  camera = any_camera(edit rng)
+  view = View(camera)
+  for id in 0..3 {
+    // Find the smallest radius that's kept at this spot, and try those on both sides of it.
+    center = any_sphere(edit rng, camera).center
+    var dropped: u32 = 0, kept = F32(1e18).bits()
+    while kept - dropped > 1 {
+      middle = (dropped + kept) / 2
+      if view.may_show(Sphere(center, F32.from_bits(middle))) {
+        kept = middle
+      } else {
+        dropped = middle
+      }
+    }
+
+    for step in 0..64 {
+      sphere = Sphere(center, min(F32.from_bits(max(kept, 32) - 32 + u32(step)), 1e18))
+      model[Id(id * 64 + step)] = sphere
+      scene.put(Id(id * 64 + step), sphere)
+    }
+  }
+
+  expect culled(scene, view) == plainly_culled(model, view)
+}
+
+test "an object at the edge of the world doesn't blur the rest of its batch" {
+  view = View(simple_camera)
+  var scene = Scene(), model = Map<Id, Sphere>()
+  for id in 0..128 {
+    model[Id(id)] = Sphere(vec3(if id == 5 { 1e18 } else { F32(id) }, 0.0, -30.0), 1.0)
+    scene.put(Id(id), model[Id(id)])
+  }
+
+  expect culled(scene, view) == plainly_culled(model, view)
+}
