@@ -52,6 +52,7 @@ pub inline fn Batches.add(edit self, index: Size, id: Id, sphere: Packed) -> Siz
 }
 
 pub inline fn Batches.move(edit self, slot: Size, sphere: Packed) {
+  @spheres.prefetch(slot)  // Stores wait their turn, but this doesn't.
   @spheres[slot] = sphere
   @boxes[slot / lanes].include(sphere)
   @group_boxes[slot / (lanes * group_size)].include(sphere)
@@ -73,23 +74,22 @@ fn Batches.fit_group_box(edit self, group: Size) {
   @group_boxes[group] = around
 }
 
-// Replaces what's in `visible` with the objects that may be in view, and their levels.
-pub fn Batches.cull(self, view: View, edit visible: Visible) {
+// Replaces what's in `visible` with the objects that may be in view, and their levels. It leaves
+// out the few in the `hidden` slots.
+pub fn Batches.cull(self, view: View, hidden: [Size], edit visible: Visible) {
   var found: Size = 0, groups = Survey(), members = Survey(), levels = [Level(0); lanes]
   for first in 0..@group_boxes.size by bounds.width {
     groups.run(@group_boxes[first..first + bounds.width], all_planes, view)
     each_lane(groups.reached, k => {
-      members.run(@boxes.chunk(first + k, group_size), groups.outlook(k).planes, view)
+      group = first + k
+      members.run(@boxes.chunk(group, group_size), groups.outlook(k).planes, view)
       visible.grow_to(found + members.reached.count_ones() * lanes)
+      hidden_lanes = lanes_in_group(hidden, group)
       each_lane(members.reached, member => {
-        index = (first + k) * group_size + member
-        kept = batch.cull(
-          @spheres.chunk(index, lanes),
-          @used[index],
-          members.outlook(member),
-          view,
-          edit levels,
-        )
+        index = group * group_size + member
+        shown = @used[index] & ~hidden_lanes[member]
+        spheres = @spheres.chunk(index, lanes)
+        kept = batch.cull(spheres, shown, members.outlook(member), view, edit levels)
         if kept != 0 {
           found = visible.write_lanes(found, kept, @ids.chunk(index, lanes), levels)
         }
@@ -98,4 +98,15 @@ pub fn Batches.cull(self, view: View, edit visible: Visible) {
   }
 
   visible.truncate(found)
+}
+
+// For each batch of a group, its lanes that are among these slots.
+inline fn lanes_in_group(slots: [Size], group: Size) -> [Mask; group_size] {
+  var by_member = [Mask(0); group_size]
+  for slot in slots {
+    index = slot / lanes
+    if index / group_size == group { by_member[index % group_size] |= Mask(1) << (slot % lanes) }
+  }
+
+  by_member
 }

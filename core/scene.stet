@@ -1,14 +1,17 @@
 // The bounding spheres of a world's objects.
 import ./batches { Batches }
 import ./grouping { Object }
-import ./mask { each_lane, lanes }
+import ./mask { Mask, each_lane, lanes }
+import ./queue { Queue }
 import ./slots { Slots }
-import ./sphere { Sphere }
+import ./sphere { Packed, Sphere }
 import ./view { View }
 import ./visible { Id, Visible }
 
 // Holds one sphere for each object, under the game's own id for it.
 pub type Scene {
+  // Puts that aren't in the other fields yet, and that override them.
+  queue: Queue = Queue(),
   count: Size = 0,
   batches: Batches = Batches(),
   slots: Slots = Slots(),
@@ -25,17 +28,26 @@ pub fn Scene.new() -> Scene {
   Scene {}
 }
 
-pub fn Scene.size(self) -> Size { @count }
+pub fn Scene.size(self) -> Size {
+  var size = @count
+  @queue.each_latest((id, _) => { size += Int(@slots.find(id) is none) })
+  size
+}
 
-pub fn Scene.get(self, id: Id) -> Sphere? { @batches.spheres[try @slots.find(id)].unpack() }
+pub fn Scene.get(self, id: Id) -> Sphere? {
+  (@queue.get(id) else @batches.spheres[try @slots.find(id)]).unpack()
+}
 
 // Adds an object, or moves and resizes the one that has this id.
-pub fn Scene.put(edit self, id: Id, sphere: Sphere) {
-  if @slots.find(id) is some(slot) { @batches.move(slot, sphere.pack()) } else { @add(id, sphere) }
+pub inline fn Scene.put(edit self, id: Id, sphere: Sphere) {
+  @slots.prefetch(id)
+  @queue.push(id, sphere.pack())
+  if @queue.is_due() { @apply_queue() }
 }
 
 // Does nothing if no object has this id.
 pub fn Scene.remove(edit self, id: Id) {
+  @apply_queue()
   slot = @slots.remove(id) else return
   batch = slot / lanes
   if batch >= @first_loose and @batches.is_full(batch) { @open.push(batch) }
@@ -47,6 +59,7 @@ pub fn Scene.remove(edit self, id: Id) {
 // loading, and again once many objects have come, gone or moved far. It changes how fast `cull` is
 // and the order of its answer, but never which objects or levels it picks.
 pub fn Scene.regroup(edit self) {
+  @apply_queue()
   var objects = List<Object>()
   for batch, used in @batches.used {
     each_lane(used, lane => {
@@ -58,17 +71,53 @@ pub fn Scene.regroup(edit self) {
 
   grouping.arrange(edit objects)
   self = Scene()
-  for (id, sphere) in objects { @add(id, sphere) }
+  for (id, sphere) in objects { @add(id, sphere.pack()) }
   @first_loose = @batches.count()
   @open.clear()
 }
 
 // Replaces what's in `visible` with the objects that may be in view, and their levels.
-pub fn Scene.cull(self, view: View, edit visible: Visible) { @batches.cull(view, edit visible) }
+pub fn Scene.cull(self, view: View, edit visible: Visible) {
+  var stale = [Size(0); queue.capacity], stale_count: Size = 0
+  for id in @queue.ids[..@queue.size] {
+    stale[stale_count] = @slots.find(id) else continue
+    stale_count += 1
+  }
 
-fn Scene.add(edit self, id: Id, sphere: Sphere) {
+  @batches.cull(view, stale[..stale_count], edit visible)
+  @queue.each_latest((id, packed) => {
+    sphere = packed.unpack()
+    if view.may_show(sphere) { visible.push(id, view.level_of(sphere)) }
+  })
+}
+
+fn Scene.apply_queue(edit self) {
+  each_lane(move_most(@queue, @slots, edit @batches), i => {
+    (id, sphere) = (@queue.ids[i], @queue.spheres[i])
+    if @slots.find(id) is some(slot) { @batches.move(slot, sphere) } else { @add(id, sphere) }
+  })
+
+  @queue.restart(@count)
+}
+
+// Applies the puts whose slots are quick to find, and returns a mask of the rest. All the puts for
+// one id are treated alike, so they stay in order.
+simd fn move_most(puts: Queue, slots: Slots, edit batches: Batches) -> Mask {
+  var rest: Mask = 0
+  for i in 0..puts.size {
+    if slots.find_in_entries(puts.ids[i]) is some(slot) {
+      batches.move(slot, puts.spheres[i])
+    } else {
+      rest |= Mask(1) << i
+    }
+  }
+
+  rest
+}
+
+fn Scene.add(edit self, id: Id, sphere: Packed) {
   batch = @open.last() else @open_a_batch()
-  @slots.add(id, @batches.add(batch, id, sphere.pack()))
+  @slots.add(id, @batches.add(batch, id, sphere))
   if @batches.is_full(batch) { @open.pop() }
   @count += 1
 }

@@ -1,4 +1,5 @@
 import vectors { vec3 }
+import ./camera { Camera }
 
 test "objects that come and go reuse the gaps, even if the scene is never regrouped again" {
   sphere = Sphere(vec3(0.0, 0.0, 0.0), 1.0)
@@ -11,4 +12,43 @@ test "objects that come and go reuse the gaps, even if the scene is never regrou
   }
 
   expect scene.size() == 200 and scene.batches.count() <= 8
+}
+
+data Put { id: u8, is_ahead: Bool }
+
+test "puts count at once, while they wait in the queue and after" (
+  before: List<Put>,
+  later: List<Put>,
+) {
+  view = View(Camera {
+    position: vec3(0.0, 0.0, 0.0),
+    forward: vec3(0.0, 0.0, -1.0),
+    field_of_view: 1.0,
+    aspect: 1.0,
+    near: 0.0,
+    far: F32.infinity(),
+  })
+
+  stride = each(Id(1), Id(1 << 24))  // The second makes them all collide.
+  var scene = Scene(), model = Map<Id, Sphere>(), visible = Visible()
+  for i, put in before + later {
+    if i == before.size { scene.queue.restart(1_000_000) }  // A large scene's queue is long.
+    id = Id(put.id % 32) * stride
+    model[id] = Sphere(vec3(0.0, 0.0, F32(i + 2) * if put.is_ahead { -5.0 } else { 5.0 }), 1.0)
+    scene.put(id, model[id])
+  }
+
+  expected = model.filter_map((id, sphere) => if view.may_show(sphere) {
+    some((id, view.level_of(sphere)))
+  } else {
+    none
+  })
+
+  for _ in 0..2 {
+    scene.cull(view, edit visible)
+    expect List.filled_by(visible.ids.size, i => (visible.ids[i], visible.levels[i])).sorted()
+      == expected.sorted()
+    expect scene.size() == model.size and model.all((id, sphere) => scene.get(id) == sphere)
+    scene.apply_queue()
+  }
 }

@@ -22,7 +22,11 @@ pub fn Slots.new() -> Slots { Slots { mask: 0, entries: [], others: Map() } }
 
 pub inline fn Slots.find(self, id: Id) -> Size? { @find_in_entries(id) else @others.get(id) }
 
-inline fn Slots.find_in_entries(self, id: Id) -> Size? {
+// Says that this id will be looked up soon.
+pub inline fn Slots.prefetch(self, id: Id) { @entries.prefetch(id & @mask) }
+
+// This is quicker, and misses the few ids that have no entry.
+pub inline fn Slots.find_in_entries(self, id: Id) -> Size? {
   slot = (try @entries.get(id & @mask)) ^ (id & ~@mask)
   if slot < @mask { Size(slot) } else { none }
 }

@@ -12,6 +12,11 @@ pub type Visible { pub readonly ids: List<Id>, pub readonly levels: List<Level> 
 
 pub fn Visible.new() -> Visible { Visible { ids: [], levels: [] } }
 
+internal fn Visible.push(edit self, id: Id, level: Level) {
+  @ids.push(id)
+  @levels.push(level)
+}
+
 // A cull writes over the last frame's answer, so that the lists needn't be cleared or grown for
 // each object, and then cuts them to size.
 internal inline fn Visible.grow_to(edit self, size: Size) {
