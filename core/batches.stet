@@ -4,7 +4,8 @@ import ./batch
 import ./bounds { Bounds, Survey }
 import ./detail { Level }
 import ./frustum { all_planes }
-import ./mask { Mask, all_lanes, each_lane, lanes }
+import ./grouping
+import ./mask { Mask, all_lanes, each_lane, first_lanes, lanes }
 import ./sphere { Packed, placeholder }
 import ./view { View }
 import ./visible { Id, Visible }
@@ -31,11 +32,13 @@ pub fn Batches.count(self) -> Size { @used.size }
 
 pub fn Batches.is_full(self, index: Size) -> Bool { @used[index] == all_lanes }
 
-pub fn Batches.add_empty(edit self) {
-  @spheres.grow_by(lanes, placeholder)
-  @ids.grow_by(lanes, 0)
-  @used.push(0)
-  @boxes.grow_to(@count().round_up(group_size), bounds.empty)
+pub fn Batches.add_empty(edit self) { @grow_to(@count() + 1) }
+
+fn Batches.grow_to(edit self, count: Size) {
+  @spheres.grow_to(count * lanes, placeholder)
+  @ids.grow_to(count * lanes, 0)
+  @used.grow_to(count, 0)
+  @boxes.grow_to(count.round_up(group_size), bounds.empty)
   @group_boxes.grow_to((@boxes.size / group_size).round_up(bounds.width), bounds.empty)
 }
 
@@ -68,7 +71,44 @@ pub fn Batches.remove(edit self, slot: Size) {
   }
 }
 
-fn Batches.fit_group_box(edit self, group: Size) {
+// Gathers neighbors into the same batches, which changes their slots. It works in place.
+pub fn Batches.regroup(edit self) {
+  size = @close_gaps()
+  grouping.arrange(edit @spheres[..size], edit @ids[..size], lanes)
+
+  count = size.ceil_div(lanes)
+  self = Batches { spheres: @spheres.take(), ids: @ids.take() }
+  @spheres.truncate(count * lanes)
+  @ids.truncate(count * lanes)
+  @grow_to(count)
+  for index in 0..count {
+    members = min(size - index * lanes, lanes)
+    @used[index] = first_lanes(members)
+    @boxes[index] = bounds.around(@spheres[index * lanes..][..members])
+  }
+
+  for group in 0..@boxes.size / group_size { @fit_group_box(group) }
+}
+
+// Moves all the objects to the front, and returns how many there are. It leaves `used` out of date.
+fn Batches.close_gaps(edit self) -> Size {
+  var size: Size = 0
+  for index, used in @used {
+    if used == all_lanes and size == index * lanes {
+      size += lanes
+      continue
+    }
+
+    each_lane(used, lane => {
+      (@spheres[size], @ids[size]) = (@spheres[index * lanes + lane], @ids[index * lanes + lane])
+      size += 1
+    })
+  }
+
+  size
+}
+
+simd fn Batches.fit_group_box(edit self, group: Size) {
   var around = bounds.empty
   for box in @boxes.chunk(group, group_size) { around.merge(box) }
   @group_boxes[group] = around

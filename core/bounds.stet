@@ -25,8 +25,18 @@ pub inline fn Bounds.include(edit self, sphere: Packed) {
   for k in 0..8 { @limits[k] = larger(numbers[k % 4] * signs[k], @limits[k]) }
 }
 
+pub simd fn around(spheres: [Packed]) -> Bounds {
+  var box = empty
+  for sphere in spheres { box.include(sphere) }
+  box
+}
+
 pub inline fn Bounds.merge(edit self, other: Bounds) {
   for k in 0..8 { @limits[k] = larger(other.limits[k], @limits[k]) }
+}
+
+pub inline fn Bounds.size(self) -> Vector {
+  vec3(@limits[0] + @limits[4], @limits[1] + @limits[5], @limits[2] + @limits[6])
 }
 
 // How many boxes are tested side by side.

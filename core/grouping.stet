@@ -1,41 +1,48 @@
 // Orders objects so that each batch holds close neighbors, and so has a small box.
-import sorted
-import vectors { Axis }
-import ./mask { lanes }
-import ./sphere { Sphere }
+import vectors { Axis, vec3 }
+import ./bounds
+import ./median
+import ./sphere { Packed }
 import ./visible { Id }
 
-pub type Object = (Id, Sphere)
-
 // Halves the objects along their widest axis, and then each half in turn, as a k-d tree does.
-pub fn arrange(edit objects: [Object]) {
-  claim terminates
+// Afterward, each `batch_size` of them in a row are neighbors.
+pub fn arrange(edit spheres: [Packed], edit ids: [Id], batch_size: Size) {
+  require ids.size == spheres.size, batch_size >= sample_size
 
-  if objects.size <= lanes { return }
-
-  // The cut falls between batches, and if it can, between the groups that share a Bounds.
-  unit = if objects.size > lanes * lanes { lanes * lanes } else { lanes }
-  cut = objects.size.ceil_div(unit) / 2 * unit
-  match widest_axis(objects) {
-    0 => sorted.select_nth(edit objects, cut, (a, b) => a.1.center.x < b.1.center.x)
-    1 => sorted.select_nth(edit objects, cut, (a, b) => a.1.center.y < b.1.center.y)
-    else => sorted.select_nth(edit objects, cut, (a, b) => a.1.center.z < b.1.center.z)
-  }
-
-  // allow(deep-input): each call halves the batches, so a million objects take 15 levels.
-  arrange(edit objects[..cut])
-  arrange(edit objects[cut..])
+  var keys = List.filled(spheres.size + median.padding, F32(0))
+  halve(edit spheres, edit ids, batch_size, edit keys)
 }
 
-// This only looks at about 64 of the objects, since a wrong guess can't change what's visible.
-fn widest_axis(objects: [Object]) -> Axis {
-  require objects.size >= 64
+fn halve(edit spheres: [Packed], edit ids: [Id], batch_size: Size, edit keys: [F32]) {
+  require ids.size == spheres.size, batch_size >= sample_size
 
-  var low = objects[0].1.center, high = low
-  for i in 0..objects.size by objects.size / 64 {
-    (_, sphere) = objects[i]
-    (low, high) = (low.min(sphere.center), high.max(sphere.center))
+  claim terminates
+
+  if spheres.size <= batch_size { return }
+
+  // The cut falls between batches, and if it can, between the groups that are surveyed together.
+  group_size = batch_size * bounds.width
+  unit = if spheres.size > group_size { group_size } else { batch_size }
+  cut = spheres.size.ceil_div(unit) / 2 * unit
+  _ = median.split(edit spheres, edit ids, widest_axis(spheres), cut, edit keys)
+
+  // allow(deep-input): each call halves the batches, so a million objects take 15 levels.
+  halve(edit spheres[..cut], edit ids[..cut], batch_size, edit keys)
+  halve(edit spheres[cut..], edit ids[cut..], batch_size, edit keys)
+}
+
+const sample_size = 32
+
+// This only looks at a sample, since a wrong guess can't change what's visible. A near tie always
+// goes the same way, so that the next regroup finds most objects on the right side already.
+simd fn widest_axis(spheres: [Packed]) -> Axis {
+  require spheres.size >= sample_size
+
+  var box = bounds.empty
+  for i in 0..sample_size {
+    box.include(spheres[i * (spheres.size - 1) / (sample_size - 1)])
   }
 
-  (high - low).dominant_axis()
+  box.size().times(vec3(1.2, 1.0, 1.1)).dominant_axis()
 }

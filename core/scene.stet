@@ -1,6 +1,5 @@
 // The bounding spheres of a world's objects.
 import ./batches { Batches }
-import ./grouping { Object }
 import ./mask { Mask, each_lane, lanes }
 import ./queue { Queue }
 import ./slots { Slots }
@@ -20,6 +19,8 @@ pub type Scene {
   first_loose: Size = 0,
   // The loose batches that aren't full.
   open: List<Size> = [],
+  // Whether a regroup could do any good.
+  has_changed: Bool = false,
 }
 
 pub fn Scene.new() -> Scene {
@@ -53,6 +54,7 @@ pub fn Scene.remove(edit self, id: Id) {
   if batch >= @first_loose and @batches.is_full(batch) { @open.push(batch) }
   @batches.remove(slot)
   @count -= 1
+  @has_changed = true
 }
 
 // Gathers neighbors into the same batches, so that `cull` can skip most of the world. Call it after
@@ -60,20 +62,18 @@ pub fn Scene.remove(edit self, id: Id) {
 // and the order of its answer, but never which objects or levels it picks.
 pub fn Scene.regroup(edit self) {
   @apply_queue()
-  var objects = List<Object>()
+  if not @has_changed { return }
+
+  @slots = Slots()  // Grouping can use its memory in the meantime.
+  @batches.regroup()
+  @slots.make_room(@batches.count() * lanes)
   for batch, used in @batches.used {
-    each_lane(used, lane => {
-      objects.push(
-        (@batches.ids[batch * lanes + lane], @batches.spheres[batch * lanes + lane].unpack())
-      )
-    })
+    each_lane(used, lane => @slots.add(@batches.ids[batch * lanes + lane], batch * lanes + lane))
   }
 
-  grouping.arrange(edit objects)
-  self = Scene()
-  for (id, sphere) in objects { @add(id, sphere.pack()) }
   @first_loose = @batches.count()
   @open.clear()
+  @has_changed = false
 }
 
 // Replaces what's in `visible` with the objects that may be in view, and their levels.
@@ -92,12 +92,15 @@ pub fn Scene.cull(self, view: View, edit visible: Visible) {
 }
 
 fn Scene.apply_queue(edit self) {
+  if @queue.size == 0 { return }
+
   each_lane(move_most(@queue, @slots, edit @batches), i => {
     (id, sphere) = (@queue.ids[i], @queue.spheres[i])
     if @slots.find(id) is some(slot) { @batches.move(slot, sphere) } else { @add(id, sphere) }
   })
 
   @queue.restart(@count)
+  @has_changed = true
 }
 
 // Applies the puts whose slots are quick to find, and returns a mask of the rest. All the puts for

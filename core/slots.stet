@@ -49,13 +49,6 @@ pub fn Slots.remove(edit self, id: Id) -> ignorable Size? {
   slot
 }
 
-// Forgets every id, and keeps the memory for `count` new slots.
-pub fn Slots.reset(edit self, count: Size) {
-  @mask = mask_for(count)
-  @entries.clear()
-  @others.clear()
-}
-
 // Keeps collisions rare while there are up to `count` slots. It only affects speed.
 pub fn Slots.make_room(edit self, count: Size) {
   if mask_for(count) <= @mask { return }

@@ -1,4 +1,4 @@
-type Step = add(u8) | remove(u8) | make_room(u8) | reset(u8)
+type Step = add(u8) | remove(u8) | make_room(u8)
 
 test "slots are found as in a Map, however the ids collide" (steps: List<Step>, scale: u32) {
   // The ids are in a row, share their low bits, end at the largest, or are scattered.
@@ -12,10 +12,6 @@ test "slots are found as in a Map, however the ids collide" (steps: List<Step>, 
       }
       :remove(n) => expect slots.remove(u32(n) *% stride) == model.swap_remove(u32(n) *% stride)
       :make_room(count) => slots.make_room(count)
-      :reset(count) => {
-        slots.reset(count)
-        model.clear()
-      }
     }
   }
 
