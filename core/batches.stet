@@ -4,7 +4,7 @@ import ./batch
 import ./bounds { Bounds, Survey }
 import ./detail { Level }
 import ./frustum { all_planes }
-import ./grouping
+import ./grouping { Regions }
 import ./mask { Mask, all_lanes, each_lane, first_lanes, lanes }
 import ./sphere { Packed, placeholder }
 import ./view { View }
@@ -71,23 +71,31 @@ pub fn Batches.remove(edit self, slot: Size) {
   }
 }
 
-// Gathers neighbors into the same batches, which changes their slots. It works in place.
-pub fn Batches.regroup(edit self) {
+// Gathers neighbors into the same batches, which changes their slots, and leaves `spare` lanes free
+// in each. It works in place.
+pub fn Batches.regroup(edit self, spare: Size) -> Regions {
   size = @close_gaps()
-  grouping.arrange(edit @spheres[..size], edit @ids[..size], lanes)
+  batch_size = lanes - spare
+  regions = grouping.arrange(edit @spheres[..size], edit @ids[..size], batch_size)
 
-  count = size.ceil_div(lanes)
   self = Batches { spheres: @spheres.take(), ids: @ids.take() }
-  @spheres.truncate(count * lanes)
-  @ids.truncate(count * lanes)
-  @grow_to(count)
-  for index in 0..count {
-    members = min(size - index * lanes, lanes)
+  @spheres.truncate(size)
+  @ids.truncate(size)
+  @grow_to(regions.count())
+  for index in reverse 0..regions.count() {
+    (from, to) = (index * batch_size, index * lanes)
+    members = min(size - from, batch_size)
+    if from != to {
+      @spheres.copy_items(from, to, members)
+      @ids.copy_items(from, to, members)
+    }
+
     @used[index] = first_lanes(members)
-    @boxes[index] = bounds.around(@spheres[index * lanes..][..members])
+    @boxes[index] = bounds.around(@spheres[to..to + members])
   }
 
   for group in 0..@boxes.size / group_size { @fit_group_box(group) }
+  regions
 }
 
 // Moves all the objects to the front, and returns how many there are. It leaves `used` out of date.

@@ -1,5 +1,6 @@
 // The bounding spheres of a world's objects.
 import ./batches { Batches }
+import ./grouping { Regions }
 import ./mask { Mask, each_lane, lanes }
 import ./queue { Queue }
 import ./slots { Slots }
@@ -14,9 +15,11 @@ pub type Scene {
   count: Size = 0,
   batches: Batches = Batches(),
   slots: Slots = Slots(),
-  // The batches before this one hold neighbors. The rest are "loose", and take objects from
-  // anywhere.
-  first_loose: Size = 0,
+  // A batch that has a region holds neighbors. The rest are "loose", and take the new objects that
+  // there's no room for there.
+  regions: Regions = Regions(),
+  // How many objects have been added since the regions were made.
+  arrivals: Size = 0,
   // The loose batches that aren't full.
   open: List<Size> = [],
   // Whether a regroup could do any good.
@@ -51,7 +54,7 @@ pub fn Scene.remove(edit self, id: Id) {
   @apply_queue()
   slot = @slots.remove(id) else return
   batch = slot / lanes
-  if batch >= @first_loose and @batches.is_full(batch) { @open.push(batch) }
+  if batch >= @regions.count() and @batches.is_full(batch) { @open.push(batch) }
   @batches.remove(slot)
   @count -= 1
   @has_changed = true
@@ -65,13 +68,13 @@ pub fn Scene.regroup(edit self) {
   if not @has_changed { return }
 
   @slots = Slots()  // Grouping can use its memory in the meantime.
-  @batches.regroup()
+  @regions = @batches.regroup(@spare_lanes())
   @slots.make_room(@batches.count() * lanes)
   for batch, used in @batches.used {
     each_lane(used, lane => @slots.add(@batches.ids[batch * lanes + lane], batch * lanes + lane))
   }
 
-  @first_loose = @batches.count()
+  @arrivals = 0
   @open.clear()
   @has_changed = false
 }
@@ -118,11 +121,23 @@ simd fn move_most(puts: Queue, slots: Slots, edit batches: Batches) -> Mask {
   rest
 }
 
-fn Scene.add(edit self, id: Id, sphere: Packed) {
-  batch = @open.last() else @open_a_batch()
+simd fn Scene.add(edit self, id: Id, sphere: Packed) {
+  batch = if @regions.find(sphere) is some(home) and not @batches.is_full(home) {
+    home
+  } else {
+    @open.last() else @open_a_batch()
+  }
+
   @slots.add(id, @batches.add(batch, id, sphere))
-  if @batches.is_full(batch) { @open.pop() }
+  if batch >= @regions.count() and @batches.is_full(batch) { @open.pop() }
   @count += 1
+  @arrivals += 1
+}
+
+// If n objects come to a batch at random and as many go, it gains or loses about the root of n.
+// This expects as many before the next regroup as there were since the last one.
+fn Scene.spare_lanes(self) -> Size {
+  if @regions.count() == 0 { 0 } else { min((@arrivals / @regions.count()).isqrt(), 8) }
 }
 
 fn Scene.open_a_batch(edit self) -> Size {

@@ -14,6 +14,23 @@ test "objects that come and go reuse the gaps, even if the scene is never regrou
   expect scene.size() == 200 and scene.batches.count() <= 8
 }
 
+test "a new object joins its neighbors, and a regroup then leaves room for more" {
+  var scene = Scene()
+  for id in 0..640 { scene.put(Id(id), Sphere(vec3(F32(id), 0.0, 0.0), 1.0)) }
+  scene.regroup()
+  for id in 0..640 by 4 {
+    scene.remove(Id(id))
+    scene.put(Id(id + 1000), Sphere(vec3(F32(id) + 0.5, 0.0, 0.0), 1.0))
+  }
+
+  expect scene.batches.count() == 10
+  scene.regroup()
+  expect scene.batches.used.all(used => used.count_ones() <= 60)
+  for id in 0..640 by 4 {
+    expect scene.get(Id(id + 1000))?.center == vec3(F32(id) + 0.5, 0.0, 0.0)
+  }
+}
+
 data Put { id: u8, is_ahead: Bool }
 
 test "puts count at once, while they wait in the queue and after" (
