@@ -30,6 +30,11 @@ pub fn Batches.new() -> Batches { Batches {} }
 
 pub fn Batches.count(self) -> Size { @used.size }
 
+// This is always true. A loop that asks first needs no guards on its boxes.
+pub inline fn Batches.has_every_box(self) -> Bool {
+  @spheres.size <= @boxes.size * lanes and @boxes.size <= @group_boxes.size * group_size
+}
+
 pub fn Batches.is_full(self, index: Size) -> Bool { @used[index] == all_lanes }
 
 pub fn Batches.add_empty(edit self) { @grow_to(@count() + 1) }
@@ -78,10 +83,16 @@ pub fn Batches.regroup(edit self, spare: Size) -> Regions {
   batch_size = lanes - spare
   regions = grouping.arrange(edit @spheres[..size], edit @ids[..size], batch_size)
 
+  has_shrunk = regions.count() < @count() / 2
   self = Batches { spheres: @spheres.take(), ids: @ids.take() }
   @spheres.truncate(size)
   @ids.truncate(size)
   @grow_to(regions.count())
+  if has_shrunk {
+    @spheres.shrink_to_fit()
+    @ids.shrink_to_fit()
+  }
+
   for index in reverse 0..regions.count() {
     (from, to) = (index * batch_size, index * lanes)
     members = min(size - from, batch_size)

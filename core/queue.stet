@@ -9,26 +9,25 @@ pub const capacity = 64
 
 pub type Queue {
   pub readonly size: Int where 0 <= it <= capacity = 0,
-  limit: Int where 1 <= it <= capacity = 1,
+  limit: Int where 0 <= it <= capacity = 0,
   pub readonly ids: [Id; capacity] = [0; capacity],
   pub readonly spheres: [Packed; capacity] = [placeholder; capacity],
 }
 
 pub fn Queue.new() -> Queue { Queue {} }
 
-pub inline fn Queue.push(edit self, id: Id, sphere: Packed) {
-  require @size < capacity
-
+// Returns false if there's no room.
+pub inline fn Queue.try_push(edit self, id: Id, sphere: Packed) -> Bool {
+  if @size >= @limit { return false }
   (@ids[@size], @spheres[@size]) = (id, sphere)
   @size += 1
+  true
 }
-
-pub inline fn Queue.is_due(self) -> Bool { @size >= @limit }
 
 // Each cull has to go through the queue, so a smaller scene gets a shorter one.
 pub fn Queue.restart(edit self, scene_size: Size) {
   @size = 0
-  @limit = (scene_size / 256).clamp(1, capacity)
+  @limit = min(scene_size / 256, capacity)
 }
 
 // Where this id was last put.

@@ -45,8 +45,7 @@ pub fn Scene.get(self, id: Id) -> Sphere? {
 // Adds an object, or moves and resizes the one that has this id.
 pub inline fn Scene.put(edit self, id: Id, sphere: Sphere) {
   @slots.prefetch(id)
-  @queue.push(id, sphere.pack())
-  if @queue.is_due() { @apply_queue() }
+  if not @queue.try_push(id, sphere.pack()) { @put_now(id, sphere.pack()) }
 }
 
 // Does nothing if no object has this id.
@@ -69,7 +68,7 @@ pub fn Scene.regroup(edit self) {
 
   @slots = Slots()  // Grouping can use its memory in the meantime.
   @regions = @batches.regroup(@spare_lanes())
-  @slots.make_room(@batches.count() * lanes)
+  @slots = Slots.for_count(@batches.count() * lanes)
   for batch, used in @batches.used {
     each_lane(used, lane => @slots.add(@batches.ids[batch * lanes + lane], batch * lanes + lane))
   }
@@ -94,21 +93,30 @@ pub fn Scene.cull(self, view: View, edit visible: Visible) {
   })
 }
 
+fn Scene.put_now(edit self, id: Id, sphere: Packed) {
+  @apply_queue()
+  @apply(id, sphere)
+  @queue.restart(@count)
+  @has_changed = true
+}
+
 fn Scene.apply_queue(edit self) {
   if @queue.size == 0 { return }
 
-  each_lane(move_most(@queue, @slots, edit @batches), i => {
-    (id, sphere) = (@queue.ids[i], @queue.spheres[i])
-    if @slots.find(id) is some(slot) { @batches.move(slot, sphere) } else { @add(id, sphere) }
-  })
-
+  each_lane(move_most(@queue, @slots, edit @batches), i => @apply(@queue.ids[i], @queue.spheres[i]))
   @queue.restart(@count)
   @has_changed = true
+}
+
+simd fn Scene.apply(edit self, id: Id, sphere: Packed) {
+  if @slots.find(id) is some(slot) { @batches.move(slot, sphere) } else { @add(id, sphere) }
 }
 
 // Applies the puts whose slots are quick to find, and returns a mask of the rest. All the puts for
 // one id are treated alike, so they stay in order.
 simd fn move_most(puts: Queue, slots: Slots, edit batches: Batches) -> Mask {
+  require batches.has_every_box()
+
   var rest: Mask = 0
   for i in 0..puts.size {
     if slots.find_in_entries(puts.ids[i]) is some(slot) {

@@ -20,6 +20,14 @@ const entries_per_slot = 4
 
 pub fn Slots.new() -> Slots { Slots { mask: 0, entries: [], others: Map() } }
 
+// A table for about this many slots. Growing it bit by bit would leave its smaller copies behind in
+// the heap, so this reserves enough for ids in a row, and half as many fresh ones.
+pub fn Slots.for_count(count: Size) -> Slots {
+  var slots = Slots { mask: mask_for(count), entries: [], others: Map() }
+  slots.entries.reserve_exact(count + count / 2)
+  slots
+}
+
 pub inline fn Slots.find(self, id: Id) -> Size? { @find_in_entries(id) else @others.get(id) }
 
 // Says that this id will be looked up soon.
