@@ -5,7 +5,7 @@
 import vectors { vec3 }
 import ./bounds { Outlook }
 import ./detail { Level }
-import ./frustum
+import ./frustum { PlaneSet }
 import ./mask { Mask, all_lanes, each_lane, has_lane, lanes, lanes_where, zeros }
 import ./sphere { Packed }
 import ./view { View }
@@ -24,7 +24,11 @@ pub inline fn cull(
 
   // About one sphere in a million is too close to a limit for the estimate to decide.
   each_lane(guess.unsure_of_level, lane => { levels[lane] = view.level_of(spheres[lane].unpack()) })
-  if guess.unsure_of_planes == 0 { guess.kept } else { guess.kept & admitted(spheres, view) }
+  if guess.unsure_of_planes == 0 {
+    guess.kept
+  } else {
+    guess.kept & admitted(spheres, outlook.planes, view)
+  }
 }
 
 // `kept` has every lane that may be in view. The other masks are parts of it.
@@ -81,9 +85,9 @@ simd fn estimate(
   Guess { kept, unsure_of_planes: kept & unsure_of_planes, unsure_of_level: kept & unsure_of_level }
 }
 
-// The lanes that `view.may_show` accepts. This uses vectors too, since one object that's very far
-// from the rest of its batch leaves doubt about all of them.
-simd fn admitted(spheres: [Packed], view: View) -> Mask {
+// The lanes that these planes admit, by the plain arithmetic. This uses vectors too, since one
+// object that's very far from the rest of its batch leaves doubt about all of them.
+simd fn admitted(spheres: [Packed], planes: PlaneSet, view: View) -> Mask {
   require spheres.size == lanes
 
   var x = zeros, y = zeros, z = zeros, reach = zeros
@@ -94,9 +98,10 @@ simd fn admitted(spheres: [Packed], view: View) -> Mask {
   }
 
   var kept = all_lanes
-  for plane in view.planes {
+  each_lane(planes, i => {
+    plane = view.planes[i]
     kept &= lanes_where(lane => plane.admits(vec3(x[lane], y[lane], z[lane]), reach[lane]))
-  }
+  })
 
   kept
 }

@@ -2,10 +2,11 @@
 //
 // In a large scene, a put misses the cache once to find its slot, and again to store its sphere.
 // In one short loop over many puts, the processor waits for all of those at the same time.
+import ./mask { Mask, first_lanes, lanes, lanes_where }
 import ./sphere { Packed, placeholder }
 import ./visible { Id }
 
-pub const capacity = 64
+pub const capacity = lanes
 
 pub type Queue {
   pub readonly size: Int where 0 <= it <= capacity = 0,
@@ -24,18 +25,20 @@ pub inline fn Queue.try_push(edit self, id: Id, sphere: Packed) -> Bool {
   true
 }
 
-// Each cull has to go through the queue, so a smaller scene gets a shorter one.
-pub fn Queue.restart(edit self, scene_size: Size) {
-  @size = 0
-  @limit = min(scene_size / 256, capacity)
-}
+pub fn Queue.clear(edit self) { @size = 0 }
+
+pub fn Queue.set_limit(edit self, limit: Size) { @limit = min(limit, capacity) }
 
 // Where this id was last put.
-pub fn Queue.get(self, id: Id) -> Packed? { @spheres[try @ids[..@size].find_last(id)] }
+pub inline fn Queue.get(self, id: Id) -> Packed? {
+  if @size == 0 { return none }
+  found = @places_of(id)
+  if found == 0 { none } else { @spheres[found.bit_width() - 1] }
+}
 
-// Visits each id once, with where it was last put.
-pub inline fn Queue.each_latest(self, visit: fn(Id, Packed)) {
-  for i, id in @ids[..@size] {
-    if not @ids[i + 1..@size].has(id) { visit(id, @spheres[i]) }
-  }
+// Whether the put at this place is the last one for its id.
+pub inline fn Queue.is_latest(self, at: Size) -> Bool { @places_of(@ids[at]).bit_width() == at + 1 }
+
+simd fn Queue.places_of(self, id: Id) -> Mask {
+  first_lanes(@size) & lanes_where(at => @ids[at] == id)
 }

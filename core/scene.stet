@@ -34,7 +34,10 @@ pub fn Scene.new() -> Scene {
 
 pub fn Scene.size(self) -> Size {
   var size = @count
-  @queue.each_latest((id, _) => { size += Int(@slots.find(id) is none) })
+  for at, id in @queue.ids[..@queue.size] {
+    if @slots.find(id) is none and @queue.is_latest(at) { size += 1 }
+  }
+
   size
 }
 
@@ -87,24 +90,29 @@ pub fn Scene.cull(self, view: View, edit visible: Visible) {
   }
 
   @batches.cull(view, stale[..stale_count], edit visible)
-  @queue.each_latest((id, packed) => {
-    sphere = packed.unpack()
-    if view.may_show(sphere) { visible.push(id, view.level_of(sphere)) }
-  })
+  for at, id in @queue.ids[..@queue.size] {
+    sphere = @queue.spheres[at].unpack()
+    if view.may_show(sphere) and @queue.is_latest(at) { visible.push(id, view.level_of(sphere)) }
+  }
 }
 
-fn Scene.put_now(edit self, id: Id, sphere: Packed) {
+// `simd` also keeps this from being inlined, where it would crowd the caller's loop.
+simd fn Scene.put_now(edit self, id: Id, sphere: Packed) {
   @apply_queue()
+  count_before = @count
   @apply(id, sphere)
-  @queue.restart(@count)
   @has_changed = true
+
+  // The queue only speeds up moves, so there's none while a game is adding objects. Each cull has
+  // to go through it, so a smaller scene gets a shorter one.
+  @queue.set_limit(if @count > count_before { 0 } else { @count / 256 })
 }
 
 fn Scene.apply_queue(edit self) {
   if @queue.size == 0 { return }
 
   each_lane(move_most(@queue, @slots, edit @batches), i => @apply(@queue.ids[i], @queue.spheres[i]))
-  @queue.restart(@count)
+  @queue.clear()
   @has_changed = true
 }
 

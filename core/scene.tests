@@ -49,7 +49,7 @@ test "puts count at once, while they wait in the queue and after" (
   stride = each(Id(1), Id(1 << 24))  // The second makes them all collide.
   var scene = Scene(), model = Map<Id, Sphere>(), visible = Visible()
   for i, put in before + later {
-    if i == before.size { scene.queue.restart(1_000_000) }  // A large scene's queue is long.
+    if i == before.size { scene.queue.set_limit(queue.capacity) }  // As in a large scene.
     id = Id(put.id % 32) * stride
     model[id] = Sphere(vec3(0.0, 0.0, F32(i + 2) * if put.is_ahead { -5.0 } else { 5.0 }), 1.0)
     scene.put(id, model[id])
