@@ -138,6 +138,9 @@ simd fn swap_across(edit spheres: [Packed], edit ids: [Id], keys: [F32], cut: Si
   var front = 0, front_wrong = first_lanes(cut) & ~lanes_under(keys, 0, pivot)
   var back = cut, back_wrong = first_lanes(spheres.size - cut) & lanes_under(keys, cut, pivot)
   loop {
+    invariant front <= cut and back <= spheres.size
+    decreases (cut - front) + (spheres.size - back)
+
     for _ in 0..min(front_wrong.count_ones(), back_wrong.count_ones()) {
       (i, j) = (front + masks.first_set_bit(front_wrong), back + masks.first_set_bit(back_wrong))
       spheres.swap(i, j)

@@ -27,7 +27,7 @@ pub type Scene {
 }
 
 pub fn Scene.new() -> Scene {
-  tested claim every id: Id { result.get(id) is none }
+  claim every id: Id { result.get(id) is none }
 
   Scene {}
 }

@@ -31,7 +31,7 @@ pub BadSphere is Shown {
 }
 
 pub fn Sphere.new(center: Vector, radius: F32) -> Sphere fails BadSphere {
-  tested claim succeeds == (is_in_range(center) and 0.0 <= radius <= max_length)
+  claim succeeds == (is_in_range(center) and 0.0 <= radius <= max_length)
   claim if succeeds { result.center == center and result.radius == radius }
 
   // A game makes a sphere for each move, so two tests pass all but the very largest.
