@@ -57,27 +57,49 @@ A camera flies for 1,000 frames among 100,000 asteroids, and sees about 6,000 at
 
 | On one core of a Xeon server | AVX-512 | AVX2 |
 |-|-:|-:|
-| A frame | 15 µs | 23 µs |
-| A frame, if the scene was never regrouped | 140 µs | 240 µs |
-| A frame, one sphere at a time | 1,500 µs | 1,500 µs |
-| Moving all 100,000 objects | 3.3 ms | 3.3 ms |
-| `regroup` | 8 ms | 8 ms |
+| A frame | 9 µs | 15 µs |
+| A frame, if the scene was never regrouped | 125 µs | 240 µs |
+| A frame, one sphere at a time | 1,200 µs | 1,200 µs |
+| Moving all 100,000 objects | 0.5 ms | 0.5 ms |
+| `regroup` | 1.8 ms | 2.2 ms |
+
+demo/game.stet plays the flight as a game would. In each frame a tenth of the objects move, one in
+2,000 is replaced, and two cameras are culled and read. It regroups every 300 frames.
+
+    stet build demo/game.stet -o tmp/game && tmp/game 100000 20 moving
+
+| Loading, and 1,000 frames | AVX-512 | AVX2 | Peak memory |
+|-|-:|-:|-:|
+| 100,000 objects | 113 ms | 129 ms | 7 MB |
+| The same, with nothing moving | 24 ms | 37 ms | 7 MB |
+| 1,000,000 objects | 1.7 s | 1.9 s | 70 MB |
+
+About half of that memory is the game's own. A scene takes about 26 bytes an object.
+
+For the best times:
+- Count ids out in order, or keep an index in their low bits. Random ids take up to twice as long to
+  move and twice the memory, and ids that all share their low bits take five times as long.
+- Remove an object that isn't needed, and don't park it far away, which stretches its batch's box.
+- Build for a processor with fused multiply-add, such as one with AVX2. The answers are the same
+  without it, but it has to be emulated.
 
 ## What's proved, and what's tested
 Proved, for calls that return:
 - A sphere is accepted exactly when its numbers are in range.
-- `get` finds what was just `put`, and nothing after a `remove`. Neither call changes what `get`
-  finds for another id. That `regroup` doesn't either is only tested.
+- A new scene has nothing under any id.
 - `visible.ids` and `visible.levels` have the same size, and `level_of` is at most the number of
   cutoffs.
 
-The geometry and the vector code are only tested:
+The storage, the geometry and the vector code are only tested:
+- `get` finds what was last `put`, and nothing after a `remove`. Neither call changes what `get`
+  finds for another id, and nor does `regroup`.
 - A sphere that reaches into the view is kept. The test uses spheres that barely touch the faces,
   edges and corners of random views, which it works out separately in F64.
 - A sphere that misses a plane by 1/100,000 of its distance plus its radius is dropped. One that's
   outside an edge or a corner, but not wholly beyond any one plane, is kept.
 - `cull` picks exactly the plain version's objects and levels, as objects are added, moved, removed
-  and regrouped, and in every frame of the sample flight.
+  and regrouped, in every frame of the sample flight, and in some frames of the game, with up to a
+  million objects.
 - Levels follow the formula above, and of two objects of the same size, the nearer never gets less
   detail, even when their distances differ by less than an F32 can show.
 
