@@ -188,6 +188,38 @@ test "get finds what was last put, and an edit leaves other ids alone" (edits: L
   }
 }
 
+// Puts only wait in the queue of a scene that has 256 objects, and it takes 16,384 to fill one.
+test "a scene that's large enough to queue its puts agrees with a Map" (seed: u64) {
+  var rng = random.new(seed), scene = Scene(), model = Map<Id, Sphere>()
+  size = [300, 1100, 17_000][rng.below(3)]
+  stride = [Id(1), Id(1 << 12), Id.max_value(), Id(2_654_435_761)][rng.below(4)]
+  for n in 0..size {
+    model[Id(n) *% stride] = Sphere(vec3(F32(n % 200), 0.0, F32(n / 200)), 0.5)
+    scene.put(Id(n) *% stride, model[Id(n) *% stride])
+  }
+
+  // The edits are to a few ids, so that one is often in the queue twice. Some of them are new.
+  ids = List.filled_by(20, i => Id(if i < 15 { rng.below(size) } else { size + i }) *% stride)
+  view = View(simple_camera)
+  for step in 1..=300 {
+    id = ids[rng.below(ids.size)]
+    if rng.chance(0.02) {
+      model.swap_remove(id)
+      scene.remove(id)
+    } else if rng.chance(0.003) {
+      scene.regroup()
+    } else {
+      model[id] = Sphere(vec3(0.0, 0.0, F32(rng.between(-150, 50))), 1.0)
+      scene.put(id, model[id])
+    }
+
+    expect scene.size() == model.size and ids.all(other => scene.get(other) == model.get(other))
+    if step % 60 == 0 { expect culled(scene, view) == plainly_culled(model, view) }
+  }
+
+  expect model.all((id, sphere) => scene.get(id) == sphere)
+}
+
 test "spheres within rounding of a plane agree with the plain version" (seed: u64) {
   var rng = random.new(seed), scene = Scene(), model = Map<Id, Sphere>()
   camera = any_camera(edit rng)

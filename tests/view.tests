@@ -43,6 +43,21 @@ test "a sphere that barely reaches the view is never dropped" (seed: u64) {
   }
 }
 
+test "a sphere that a margin of 2^-23 would drop is kept" {
+  view = View(Camera {
+    position: vec3(0.004838969558477402, -0.22848697006702423, 0.0398576520383358),
+    forward: vec3(-0.002276461571455002, -0.011934157460927963, -0.006458153482526541),
+    up: vec3(0.15766480565071106, 0.9612111449241638, -0.22630709409713745),
+    field_of_view: 1.0470000505447388,
+    aspect: 0.9729002118110657,
+    near: 0.0,
+    far: F32.infinity(),
+  })
+
+  center = vec3<F32>(0.5398181676864624, -0.23712573945522308, -0.026112671941518784)
+  expect view.may_show(Sphere(center, 0.48717042803764343))
+}
+
 test "a sphere that misses a plane by 1/100,000 of its distance and radius is dropped" (seed: u64) {
   var rng = random.new(seed)
   camera = any_camera(edit rng)
