@@ -3,23 +3,35 @@
 // An "offset" is a point minus the camera's position. Working with offsets keeps the rounding
 // errors in proportion to the distance from the camera, however far that is from the world's
 // origin.
+part proofs/frustum
+
 import vectors { Vec3 }
-import ./camera { Axes, Camera, half_height }
-import ./sphere { Vector }
+import ./camera as cameras { BadCamera, Camera, half_height }
+import ./sphere { Sphere, Vector, is_in_range }
 
 // Each length in the test of a plane is rounded up to seven times, by at most 2^-24 of itself. The
 // test allows 16 times 2^-24 of each length as a margin, so that rounding can't drop a sphere.
 const margin = 1.0 / 1_048_576.0
 
-// The normal points into the view. `camera_depth` is how far inside the plane the camera is.
+// One of the view's planes before it's rounded. The normal points into the view. `camera_depth` is
+// how far inside the plane the camera is.
+pub data Face { normal: Vec3<F64>, camera_depth: F32 }
+
+// A Face as spheres are tested against it. The bounds on rounding need a normal that's no longer
+// than this. It comes from `tan` and `hypot`, which proofs can't follow, so it's checked.
 pub data Plane { normal: Vector, camera_depth: F32 }
+  where normal.x.abs() <= 1.0,
+    normal.y.abs() <= 1.0,
+    normal.z.abs() <= 1.0,
+    camera_depth >= -F32.max_value()
 
 // Has a bit for each of a view's planes.
 pub type PlaneSet = u32
 
 pub const all_planes: PlaneSet = 0b11_1111
 
-pub fn planes(camera: Camera, axes: Axes) -> [Plane; 6] {
+pub fn faces(camera: Camera) -> [Face; 6] fails BadCamera {
+  axes = cameras.axes(camera)
   height = half_height(camera)
   width = height * camera.aspect
   [
@@ -27,20 +39,75 @@ pub fn planes(camera: Camera, axes: Axes) -> [Plane; 6] {
     side(axes.forward, -axes.right, width),
     side(axes.forward, axes.up, height),
     side(axes.forward, -axes.up, height),
-    rounded(axes.forward, -camera.near),
-    rounded(-axes.forward, camera.far),
+    Face { normal: axes.forward, camera_depth: -camera.near },
+    Face { normal: -axes.forward, camera_depth: camera.far },
   ]
 }
 
 // A plane through the camera, which spreads away from `inward` by `slope` for each unit ahead.
-fn side(forward: Vec3<F64>, inward: Vec3<F64>, slope: F64) -> Plane {
-  rounded((forward * slope + inward) / slope.hypot(1.0), 0.0)
+fn side(forward: Vec3<F64>, inward: Vec3<F64>, slope: F64) -> Face {
+  Face { normal: (forward * slope + inward) / slope.hypot(1.0), camera_depth: 0.0 }
 }
 
-// Moves the plane outward by its share of the margin, and by more than an underflow can lose.
-fn rounded(normal: Vec3<F64>, camera_depth: F32) -> Plane {
-  padding = camera_depth.abs() * margin + F32.smallest_normal()
-  Plane { normal: normal.to_f32(), camera_depth: camera_depth + padding }
+// How far a sphere is from touching the inner side of a face, for a camera at this position.
+pub spec fn Face.gap(self, position: Vector, sphere: Sphere) -> F64 {
+  depth = @normal.dot(sphere.center.to_f64() - position.to_f64()) + F64(@camera_depth)
+  -depth - F64(sphere.radius)
+}
+
+// A sphere's radius, plus its distances from the camera along the three axes.
+pub spec fn lengths(position: Vector, sphere: Sphere) -> F64 {
+  offset = sphere.center.to_f64() - position.to_f64()
+  offset.x.abs() + offset.y.abs() + offset.z.abs() + F64(sphere.radius)
+}
+
+// This allows for far more than a Face or a gap can be off by in F64.
+pub spec fn Face.is_reached(self, position: Vector, sphere: Sphere) -> Bool {
+  @gap(position, sphere) <= 1e-8 * lengths(position, sphere) + 1e-40
+}
+
+pub spec fn Face.is_clearly_missed(self, position: Vector, sphere: Sphere) -> Bool {
+  @gap(position, sphere) >= 5e-6 * lengths(position, sphere) + 1e-37
+}
+
+pub fn planes(camera: Camera) -> [Plane; 6] fails BadCamera {
+  proved require is_in_range(camera.position)
+  claim if succeeds {
+    faces(camera) succeeds
+      and every i in 0..6 { result[i].stands_for(faces(camera)[i], camera.position) }
+  }
+
+  exact = faces(camera)
+  var all = [rounded(exact[0]); 6]
+  for i in 1..6 {
+    invariant every j in 0..i { all[j].is_rounded_from(exact[j]) }
+
+    all[i] = rounded(exact[i])
+  }
+
+  prove every i in 0..6 { all[i].stands_for(exact[i], camera.position) } by {
+    margin_covers_rounding(exact[i], all[i], camera.position)
+  }
+
+  all
+}
+
+pub spec fn Plane.stands_for(self, face: Face, position: Vector) -> Bool {
+  every sphere: Sphere {
+    (not face.is_reached(position, sphere) or @shows(position, sphere))
+      and not (face.is_clearly_missed(position, sphere) and @shows(position, sphere))
+  }
+}
+
+fn rounded(face: Face) -> Plane {
+  claim result.is_rounded_from(face)
+
+  Plane { normal: face.normal.to_f32(), camera_depth: padded(face.camera_depth) }
+}
+
+// Moves a plane outward by its share of the margin, and by more than an underflow can lose.
+fn padded(camera_depth: F32) -> F32 {
+  camera_depth + (camera_depth.abs() * margin + F32.smallest_normal())
 }
 
 // A sphere's radius, with its margin.
@@ -52,6 +119,12 @@ pub inline fn reach(offset: Vector, radius: F32) -> F32 {
 pub inline fn Plane.admits(self, offset: Vector, sphere_reach: F32) -> Bool {
   depth = @normal.x * offset.x + @normal.y * offset.y + @normal.z * offset.z + @camera_depth
   depth >= -sphere_reach
+}
+
+// What `admits` says of a sphere, for a camera at this position.
+pub spec fn Plane.shows(self, position: Vector, sphere: Sphere) -> Bool {
+  offset = sphere.center - position
+  @admits(offset, reach(offset, sphere.radius))
 }
 
 // A quicker test, for many spheres at once. The plane admits a sphere if this is over

@@ -16,10 +16,28 @@ pub fn View.new(camera: Camera, cutoffs: [F32] = [0.2, 0.05, 0.01]) -> View
     fails BadCamera | BadCutoffs {
   claim if succeeds { result.level_count() == cutoffs.size + 1 }
 
+  // Rounding never drops a sphere that reaches the inner side of all six faces, and never keeps one
+  // that's clearly beyond any of them.
+  claim if succeeds {
+    every sphere: Sphere {
+      if frustum.faces(camera).all(face => face.is_reached(camera.position, sphere)) {
+        result.may_show(sphere)
+      }
+    }
+  }
+
+  claim if succeeds {
+    every sphere: Sphere {
+      if frustum.faces(camera).any(face => face.is_clearly_missed(camera.position, sphere)) {
+        not result.may_show(sphere)
+      }
+    }
+  }
+
   cameras.check(camera)
   View {
     position: camera.position,
-    planes: frustum.planes(camera, cameras.axes(camera)),
+    planes: frustum.planes(camera),
     boundaries: detail.boundaries(cutoffs, cameras.half_height(camera)),
   }
 }
@@ -29,6 +47,8 @@ pub fn View.level_count(self) -> Int { @boundaries.size + 1 }
 // True if the sphere reaches into the view, and for some spheres just outside its edges and
 // corners.
 pub fn View.may_show(self, sphere: Sphere) -> Bool {
+  claim result == every plane in @planes { plane.shows(@position, sphere) }
+
   offset = sphere.center - @position
   reach = frustum.reach(offset, sphere.radius)
   @planes.all(plane => plane.admits(offset, reach))

@@ -1,0 +1,30 @@
+import random
+import ../tests/geometry { any_camera, any_contact }
+
+// The proofs about rounding start from the faces, and allow for them to be off by 1e-8.
+test "the faces are where the view ends, to within 1e-10" (seed: u64) {
+  var rng = random.new(seed)
+  camera = any_camera(edit rng)
+  all = faces(camera)
+  for i, which in geometry.Face.all {
+    contact = any_contact(edit rng, camera, which)
+    depth = all[i].normal.dot(contact.point) + F64(all[i].camera_depth)
+    expect (all[i].normal + contact.outward).length() <= 1e-10
+    expect depth.abs() <= 1e-10 * contact.point.length()
+  }
+}
+
+test "the most extreme cameras have planes" {
+  (least, most) = (F32(1e-45), F32.max_value())
+  camera = Camera {
+    position: Vector { x: 1e18, y: -1e18, z: 0.0 },
+    forward: Vector { x: each(F32(0.0), least, most), y: 0.0, z: each(-least, F32(1.0), most) },
+    up: Vector { x: each(F32(0.0), most), y: each(least, most), z: each(F32(0.0), most) },
+    field_of_view: each(least, F32(1.0), F32(3.1415925)),
+    aspect: each(least, F32(1.0), most),
+    near: most,
+    far: F32.infinity(),
+  }
+
+  expect planes(camera).all(plane => (plane.normal.length() - 1.0).abs() <= 1e-6)
+}
