@@ -3,8 +3,12 @@
 // Its apparent size is radius / (distance * half_height), which is about the share of the screen's
 // height that it would cover in the middle of the view. Squared distances are compared instead, so
 // there's no division or square root.
+part proofs/detail
+
 import math
-import ./sphere { Vector }
+import vectors { Vec3 }
+import ./proofs/rounding { is_offset, offset_error }
+import ./sphere { Vector, is_in_range }
 
 // 0 is the most detail. It's the number of cutoffs that a sphere's apparent size is under.
 pub type Level = u8
@@ -71,19 +75,48 @@ pub inline fn fused_squared_distance(offset: Vector) -> Estimate {
 // decides.
 pub fn level(all: [Boundary], position: Vector, center: Vector, radius: F32) -> Level {
   require all.size <= max_cutoffs
+  proved require is_in_range(position), is_in_range(center)
 
   claim result <= all.size
+  claim result == all.count(boundary => is_beyond(position, center, boundary.limit(radius)))
 
-  distance = squared_distance(center - position)
-  Level(all.count(boundary => {
-    limit = boundary.limit(radius)
-    distance.low > limit or (distance.high > limit and is_beyond(position, center, limit))
-  }))
+  Level(all.count(boundary => is_beyond(position, center, boundary.limit(radius))))
 }
 
-// Whether the squared distance between two points is over the limit, with no rounding at all. It
-// multiplies (a - b)^2 out, since a product of two F32s is exact in an F64.
-fn is_beyond(from: Vector, to: Vector, limit: F32) -> Bool {
+// The squared distance between two points, to within 1e-15 of itself.
+pub spec fn wide_squared_distance(from: Vector, to: Vector) -> F64 {
+  (to.to_f64() - from.to_f64()).length_squared()
+}
+
+pub spec fn clearly_under(squared: F64) -> F64 { squared * (1.0 - 1e-6) - 1e-37 }
+pub spec fn clearly_over(squared: F64) -> F64 { squared * (1.0 + 1e-6) + 1e-37 }
+
+// Whether the squared distance between two points is over the limit.
+pub inline fn is_beyond(from: Vector, to: Vector, limit: F32) -> Bool {
+  proved require is_in_range(from), is_in_range(to)
+
+  spec wide = wide_squared_distance(from, to)
+  claim if F64(limit) < clearly_under(wide) { result }
+  claim if result { F64(limit) < clearly_over(wide) }
+
+  // The estimate never answers a call that's too close for it.
+  claim if wide * (1.0 - 1e-8) <= F64(limit) <= wide * (1.0 + 1e-8) {
+    result == is_exactly_beyond(from, to, limit)
+  }
+
+  distance = squared_distance(to - from)
+  proof {
+    tolerance_covers_rounding(from, to)
+    widening_keeps_order(distance.low, limit)
+    widening_keeps_order(distance.high, limit)
+  }
+
+  distance.low > limit or (distance.high > limit and is_exactly_beyond(from, to, limit))
+}
+
+// This has no rounding at all. It multiplies (a - b)^2 out, since a product of two F32s is exact in
+// an F64.
+fn is_exactly_beyond(from: Vector, to: Vector, limit: F32) -> Bool {
   (a, b) = (from.to_f64(), to.to_f64())
   (aa, ab, bb) = (a.times(a), a.times(b) * -2.0, b.times(b))
   math.exact_sum([aa.x, ab.x, bb.x, aa.y, ab.y, bb.y, aa.z, ab.z, bb.z, -F64(limit)]) > 0.0

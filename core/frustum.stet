@@ -7,6 +7,7 @@ part proofs/frustum
 
 import vectors { Vec3 }
 import ./camera as cameras { BadCamera, Camera, half_height }
+import ./proofs/rounding { is_offset, offset_error }
 import ./sphere { Sphere, Vector, is_in_range }
 
 // Each length in the test of a plane is rounded up to seven times, by at most 2^-24 of itself. The

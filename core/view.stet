@@ -1,14 +1,15 @@
 // A camera that's ready to test spheres, and the plain test of one sphere at a time.
 import ./camera as cameras { BadCamera, Camera }
-import ./detail { BadCutoffs, Boundary, Level, max_cutoffs }
+import ./detail { BadCutoffs, Boundary, Level, max_cutoffs, wide_squared_distance }
 import ./frustum { Plane }
-import ./sphere { Sphere, Vector }
+import ./sphere { Sphere, Vector, is_in_range }
 
 pub type View {
   internal readonly position: Vector,
   internal readonly planes: [Plane; 6],
   internal readonly boundaries: List<Boundary>,
 } where boundaries.size <= max_cutoffs
+  claim is_in_range(@position)
 
 // Each cutoff is a share of the screen's height, and the largest comes first. An object loses one
 // level of detail for each cutoff that it appears smaller than.
@@ -59,4 +60,19 @@ pub fn View.level_of(self, sphere: Sphere) -> Level {
   claim result < @level_count()
 
   detail.level(@boundaries, @position, sphere.center, sphere.radius)
+}
+
+// Distances that are closer than this are told apart by an exact sum, which is only tested.
+pub proof fn nearer_never_gets_less_detail(view: View, nearer: Sphere, farther: Sphere) {
+  require identical(nearer.radius, farther.radius)
+  require detail.clearly_over(wide_squared_distance(view.position, nearer.center))
+    <= detail.clearly_under(wide_squared_distance(view.position, farther.center))
+
+  claim view.level_of(nearer) <= view.level_of(farther)
+
+  prove every boundary in view.boundaries {
+    if detail.is_beyond(view.position, nearer.center, boundary.limit(nearer.radius)) {
+      detail.is_beyond(view.position, farther.center, boundary.limit(farther.radius))
+    }
+  }
 }

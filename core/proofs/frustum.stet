@@ -1,5 +1,4 @@
-// Bounds on the rounding in the test of a plane. One rounding is at most 6e-8 of a number, or 1e-45
-// if it underflows.
+// Bounds on the rounding in the test of a plane.
 part of frustum
 
 spec fn Plane.is_rounded_from(self, face: Face) -> Bool {
@@ -45,17 +44,6 @@ proof fn margin_covers_sphere(face: Face, plane: Plane, position: Vector, sphere
     sphere.radius,
     face.camera_depth,
   )
-}
-
-spec fn is_offset(rounded: F32, exact: F64) -> Bool {
-  rounded.abs() <= 3e18
-    and exact.abs() <= 3e18
-    and (F64(rounded) - exact).abs() <= 6e-8 * exact.abs() + 1e-44
-}
-
-proof fn offset_error(from: F32, to: F32) {
-  require from.abs() <= 1e18, to.abs() <= 1e18
-  claim is_offset(to - from, F64(to) - F64(from)) by { cases to >= from }
 }
 
 spec fn is_product(rounded: F32, exact: F64, length: F64) -> Bool {
