@@ -2,6 +2,7 @@
 import vectors { Axis, vec3 }
 import ./bounds
 import ./median
+import ./proofs/order { is_reordered }
 import ./sphere { Packed }
 import ./visible { Id }
 
@@ -44,6 +45,8 @@ inline fn front_count(count: Size) -> Size {
 // Afterward, each `batch_size` of them in a row are neighbors.
 pub fn arrange(edit spheres: [Packed], edit ids: [Id], batch_size: Size) -> Regions {
   require ids.size == spheres.size, batch_size >= sample_size
+  claim is_reordered(spheres, ids, old spheres, old ids)
+  claim result.count() == spheres.size.ceil_div(batch_size)
 
   var cuts = List.filled(spheres.size.ceil_div(batch_size), Cut { axis: 0, at: 0.0 })
   var keys = List.filled(spheres.size + median.padding, F32(0))
@@ -58,7 +61,9 @@ fn halve(
   edit cuts: [Cut],
   edit keys: [F32],
 ) {
+  proved require ids.size == spheres.size
   claim terminates
+  claim is_reordered(spheres, ids, old spheres, old ids)
 
   if cuts.size <= 1 { return }
 
@@ -70,9 +75,13 @@ fn halve(
     at: median.split(edit spheres, edit ids, axis, middle, edit keys),
   }
 
+  spec (split_spheres, split_ids) = (spheres, ids)
+
   // allow(deep-input): each call halves the batches, so a million objects take 15 levels.
   halve(edit spheres[..middle], edit ids[..middle], batch_size, edit cuts[..front], edit keys)
   halve(edit spheres[middle..], edit ids[middle..], batch_size, edit cuts[front..], edit keys)
+  proof order.cutting(split_spheres, split_ids, middle)
+  proof order.cutting(spheres, ids, middle)
 }
 
 const sample_size = 32

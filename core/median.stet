@@ -5,6 +5,7 @@
 import masks
 import vectors { Axis }
 import ./mask { Mask, first_lanes, lanes, lanes_where, larger, smaller }
+import ./proofs/order { is_reordered }
 import ./sphere { Packed }
 import ./visible { Id }
 
@@ -27,6 +28,7 @@ pub simd fn split(
 ) -> F32 {
   require ids.size == spheres.size, spheres.size >= width, keys.size >= spheres.size + padding
   require 0 < cut < spheres.size
+  claim is_reordered(spheres, ids, old spheres, old ids)
 
   span = read_keys(spheres, axis, edit keys)
   pivot = find_pivot(keys, spheres.size, span, cut)
@@ -134,15 +136,20 @@ inline fn fold<T: Plain>(row: [T; width], join: fn(T, T) -> T) -> T {
 // side has no more.
 simd fn swap_across(edit spheres: [Packed], edit ids: [Id], keys: [F32], cut: Size, pivot: F32) {
   require ids.size == spheres.size, cut <= spheres.size, keys.size >= spheres.size + padding
+  claim is_reordered(spheres, ids, old spheres, old ids)
 
   var front = 0, front_wrong = first_lanes(cut) & ~lanes_under(keys, 0, pivot)
   var back = cut, back_wrong = first_lanes(spheres.size - cut) & lanes_under(keys, cut, pivot)
   loop {
     invariant front <= cut and back <= spheres.size
+    invariant is_reordered(spheres, ids, old spheres, old ids)
     decreases (cut - front) + (spheres.size - back)
 
     for _ in 0..min(front_wrong.count_ones(), back_wrong.count_ones()) {
+      invariant is_reordered(spheres, ids, old spheres, old ids)
+
       (i, j) = (front + masks.first_set_bit(front_wrong), back + masks.first_set_bit(back_wrong))
+      proof order.swapping(spheres, ids, i, j)
       spheres.swap(i, j)
       ids.swap(i, j)
       front_wrong = masks.clear_first_set_bit(front_wrong)
