@@ -1,4 +1,6 @@
 // Stores objects in batches of 64, and keeps a box around each batch.
+part proofs/batches
+
 import masks
 import ./batch
 import ./bounds { Bounds, Survey }
@@ -6,6 +8,7 @@ import ./detail { Level }
 import ./frustum { all_planes }
 import ./grouping { Regions }
 import ./mask { Mask, all_lanes, each_lane, first_lanes, lanes }
+import ./proofs/order { is_reordered }
 import ./sphere { Packed, placeholder }
 import ./view { View }
 import ./visible { Id, Visible }
@@ -25,6 +28,30 @@ pub type Batches {
   boxes: List<Bounds> = [],
   group_boxes: List<Bounds> = [],
 }
+  claim @ids.size == @spheres.size and @used.size * lanes <= @spheres.size
+  claim @used.size <= @boxes.size <= @group_boxes.size * group_size
+  claim are_boxed(@spheres, @used, @boxes, lanes)
+  claim are_boxed(@spheres, @used, @group_boxes, lanes * group_size)
+
+// Whether this slot holds an object.
+pub spec fn Batches.has(self, slot: Int) -> Bool { is_used(@used, slot) }
+
+pub spec fn Batches.holds(self, id: Id, sphere: Packed) -> Bool {
+  is_stored(@spheres, @ids, @used, id, sphere)
+}
+
+pub spec fn Batches.has_no_id_twice(self) -> Bool { are_distinct(@ids, @used) }
+
+// Whether a slot is as it was before.
+pub spec fn Batches.keeps(self, before: Batches, slot: Int) -> Bool {
+  if before.has(slot) {
+    @has(slot)
+      and @ids[slot] == before.ids[slot]
+      and identical(@spheres[slot], before.spheres[slot])
+  } else {
+    not @has(slot)
+  }
+}
 
 pub fn Batches.new() -> Batches { Batches {} }
 
@@ -37,9 +64,17 @@ pub inline fn Batches.has_every_box(self) -> Bool {
 
 pub fn Batches.is_full(self, index: Size) -> Bool { @used[index] == all_lanes }
 
-pub fn Batches.add_empty(edit self) { @grow_to(@count() + 1) }
+pub fn Batches.add_empty(edit self) {
+  claim every slot: Size { @keeps(old self, slot) }
+
+  @grow_to(@count() + 1)
+}
 
 fn Batches.grow_to(edit self, count: Size) {
+  claim every slot: Size { @keeps(old self, slot) }
+  claim @used.size == max(count, old @used.size) and @boxes.size >= count.round_up(group_size)
+  claim identical(@spheres[..old @spheres.size], old @spheres) and @ids[..old @ids.size] == old @ids
+
   @spheres.grow_to(count * lanes, placeholder)
   @ids.grow_to(count * lanes, 0)
   @used.grow_to(count, 0)
@@ -50,16 +85,28 @@ fn Batches.grow_to(edit self, count: Size) {
 // Adds an object to the batch with this index, and returns its slot.
 pub inline fn Batches.add(edit self, index: Size, id: Id, sphere: Packed) -> Size {
   require not @is_full(index)
+  claim not (old self).has(result) and @has(result)
+  claim @ids[result] == id and identical(@spheres[result], sphere)
+  claim every slot: Size { slot == result or @keeps(old self, slot) }
 
   lane = masks.first_set_bit(~@used[index])
   slot = index * lanes + lane
-  @used[index] |= Mask(1) << lane
-  @ids[slot] = id
   @move(slot, sphere)
+  @ids[slot] = id
+  @used[index] |= Mask(1) << lane
+  prove every other: Size {
+    is_used(@used, other) == (other == slot or is_used(old @used, other))
+  }
+
   slot
 }
 
 pub inline fn Batches.move(edit self, slot: Size, sphere: Packed) {
+  claim identical(@spheres, (old @spheres).with_item_at(slot, sphere))
+  claim @ids == old @ids and @used == old @used
+  claim @boxes[slot / lanes].holds(sphere)
+    and @group_boxes[slot / (lanes * group_size)].holds(sphere)
+
   @spheres.prefetch(slot)  // Stores wait their turn, but this doesn't.
   @spheres[slot] = sphere
   @boxes[slot / lanes].include(sphere)
@@ -68,22 +115,41 @@ pub inline fn Batches.move(edit self, slot: Size, sphere: Packed) {
 
 // This leaves a gap. Filling it with an object from elsewhere would stretch the batch's box.
 pub fn Batches.remove(edit self, slot: Size) {
+  claim not @has(slot)
+  claim every other: Size { other == slot or @keeps(old self, other) }
+
   index = slot / lanes
   @used[index] &= ~(Mask(1) << (slot % lanes))
+  prove every other: Size {
+    is_used(@used, other) == (other != slot and is_used(old @used, other))
+  }
+
   if @used[index] == 0 {
     @boxes[index] = bounds.empty
-    @fit_group_box(index / group_size)
+    prove are_boxed(@spheres, @used, @boxes, lanes)
+    @group_boxes[index / group_size] =
+      bounds.around_boxes(@boxes.chunk(index / group_size, group_size))
   }
 }
 
 // Gathers neighbors into the same batches, which changes their slots, and leaves `spare` lanes free
 // in each. It works in place.
 pub fn Batches.regroup(edit self, spare: Size) -> Regions {
-  size = @close_gaps()
-  batch_size = lanes - spare
-  regions = grouping.arrange(edit @spheres[..size], edit @ids[..size], batch_size)
+  require spare < lanes
+  proved require @has_no_id_twice()
+  claim @has_no_id_twice()
+  claim every id: Id {
+    every sphere: Packed { @holds(id, sphere) == (old self).holds(id, sphere) }
+  }
 
-  has_shrunk = regions.count() < @count() / 2
+  size = close_gaps(edit @spheres, edit @ids, @used)
+  batch_size = lanes - spare
+  spec (closed_spheres, closed_ids) = (@spheres[..size], @ids[..size])
+  regions = grouping.arrange(edit @spheres[..size], edit @ids[..size], batch_size)
+  spec (spheres, ids) = (@spheres[..size], @ids[..size])
+  proof reordering(spheres, ids, closed_spheres, closed_ids)
+
+  has_shrunk = regions.count() < @used.size / 2
   self = Batches { spheres: @spheres.take(), ids: @ids.take() }
   @spheres.truncate(size)
   @ids.truncate(size)
@@ -93,33 +159,48 @@ pub fn Batches.regroup(edit self, spare: Size) -> Regions {
     @ids.shrink_to_fit()
   }
 
-  for index in reverse 0..regions.count() {
-    (from, to) = (index * batch_size, index * lanes)
-    members = min(size - from, batch_size)
-    if from != to {
-      @spheres.copy_items(from, to, members)
-      @ids.copy_items(from, to, members)
+  prove identical(@spheres[..size], spheres) and @ids[..size] == ids
+  spread(edit @spheres, edit @ids, edit @used, edit @boxes, size, batch_size)
+  proof spreading(@spheres, @ids, @used, spheres, ids, batch_size)
+
+  for group in 0..@used.size.ceil_div(group_size) {
+    invariant every index in 0..group * group_size {
+      index < @boxes.size and @group_boxes[index / group_size].covers(@boxes[index])
     }
 
-    @used[index] = first_lanes(members)
-    @boxes[index] = bounds.around(@spheres[to..to + members])
+    @group_boxes[group] = bounds.around_boxes(@boxes.chunk(group, group_size))
   }
 
-  for group in 0..@boxes.size / group_size { @fit_group_box(group) }
   regions
 }
 
-// Moves all the objects to the front, and returns how many there are. It leaves `used` out of date.
-fn Batches.close_gaps(edit self) -> Size {
+// Moves all the objects to the front, and returns how many there are.
+fn close_gaps(edit spheres: [Packed], edit ids: [Id], used: [Mask]) -> Size {
+  proved require ids.size == spheres.size,
+    used.size * lanes <= spheres.size,
+    are_distinct(ids, used)
+  claim result <= spheres.size and ids[..result].all_distinct(id => id)
+  claim every id: Id {
+    every sphere: Packed {
+      is_listed(spheres[..result], ids[..result], id, sphere)
+        == is_stored(old spheres, old ids, used, id, sphere)
+    }
+  }
+
   var size: Size = 0
-  for index, used in @used {
-    if used == all_lanes and size == index * lanes {
+  for index, mask in used {
+    invariant is_closed(spheres, ids, old spheres, old ids, used, size, index * lanes)
+
+    if mask == all_lanes and size == index * lanes {
+      proof closing_full(spheres, ids, old spheres, old ids, used, index)
       size += lanes
       continue
     }
 
-    each_lane(used, lane => {
-      (@spheres[size], @ids[size]) = (@spheres[index * lanes + lane], @ids[index * lanes + lane])
+    each_lane(mask, lane => {
+      invariant is_closed(spheres, ids, old spheres, old ids, used, size, index * lanes + lane)
+
+      (spheres[size], ids[size]) = (spheres[index * lanes + lane], ids[index * lanes + lane])
       size += 1
     })
   }
@@ -127,10 +208,51 @@ fn Batches.close_gaps(edit self) -> Size {
   size
 }
 
-simd fn Batches.fit_group_box(edit self, group: Size) {
-  var around = bounds.empty
-  for box in @boxes.chunk(group, group_size) { around.merge(box) }
-  @group_boxes[group] = around
+// Deals the first `size` objects out to the batches, `batch_size` to each, and boxes them.
+fn spread(
+  edit spheres: [Packed],
+  edit ids: [Id],
+  edit used: [Mask],
+  edit boxes: [Bounds],
+  size: Size,
+  batch_size: Size,
+) {
+  proved require 0 < batch_size <= lanes, used.size == size.ceil_div(batch_size)
+  proved require ids.size == spheres.size,
+    size <= used.size * lanes <= spheres.size,
+    used.size <= boxes.size
+  claim is_spread(spheres, ids, used, (old spheres)[..size], (old ids)[..size], batch_size, 0)
+  claim are_boxed(spheres, used, boxes, lanes)
+
+  for index in reverse 0..used.size {
+    invariant is_spread(
+      spheres,
+      ids,
+      used,
+      (old spheres)[..size],
+      (old ids)[..size],
+      batch_size,
+      index,
+    )
+    invariant every i in 0..min(index * batch_size, size) {
+      identical(spheres[i], (old spheres)[i]) and ids[i] == (old ids)[i]
+    }
+
+    invariant every slot in index * lanes..used.size * lanes {
+      if is_used(used, slot) { boxes[slot / lanes].holds(spheres[slot]) }
+    }
+
+    (from, to) = (index * batch_size, index * lanes)
+    members = min(size - from, batch_size)
+    prove 0 <= from <= to and from < size
+    if from != to {
+      spheres.copy_items(from, to, members)
+      ids.copy_items(from, to, members)
+    }
+
+    used[index] = first_lanes(members)
+    boxes[index] = bounds.around(spheres[to..to + members])
+  }
 }
 
 // Replaces what's in `visible` with the objects that may be in view, and their levels. It leaves

@@ -9,29 +9,84 @@ import vectors { vec3 }
 import ./detail
 import ./frustum { PlaneSet }
 import ./mask { each_lane, larger, smaller }
-import ./sphere { Packed, Vector }
+import ./sphere { Packed, Vector, max_length }
 import ./view { View }
 
 // A box holds its spheres' centers, and knows their largest radius. Its limits are the largest x,
 // y, z and radius, and then the largest of their negatives, so one instruction grows all of them.
 pub type Bounds { limits: [F32; 8] }
+  claim every k in 0..8 { @limits[k] <= max_length }
+
+pub spec fn Bounds.holds(self, sphere: Packed) -> Bool {
+  -@limits[4] <= sphere.x <= @limits[0]
+    and -@limits[5] <= sphere.y <= @limits[1]
+    and -@limits[6] <= sphere.z <= @limits[2]
+    and sphere.radius <= @limits[3]
+}
+
+pub spec fn Bounds.covers(self, other: Bounds) -> Bool {
+  every sphere: Packed {
+    if other.holds(sphere) { @holds(sphere) }
+  }
+}
 
 pub const empty = Bounds { limits: [-F32.infinity(); 8] }
 
 const signs: [F32; 8] = [1.0, 1.0, 1.0, 1.0, -1.0, -1.0, -1.0, -1.0]
 
 pub inline fn Bounds.include(edit self, sphere: Packed) {
+  claim @holds(sphere) and @covers(old self)
+
   numbers = [sphere.x, sphere.y, sphere.z, sphere.radius]
-  for k in 0..8 { @limits[k] = larger(numbers[k % 4] * signs[k], @limits[k]) }
+  for k in 0..8 {
+    invariant every i in 0..8 {
+      identical(
+        @limits[i],
+        if i < k { larger(numbers[i % 4] * signs[i], old @limits[i]) } else { old @limits[i] },
+      )
+    }
+
+    @limits[k] = larger(numbers[k % 4] * signs[k], @limits[k])
+  }
+
+  proof {
+    negating(sphere.x)
+    negating(sphere.y)
+    negating(sphere.z)
+  }
 }
 
+proof fn negating(number: F32) { claim identical(number * -1.0, -number) }
+
 pub simd fn around(spheres: [Packed]) -> Bounds {
+  claim every sphere in spheres { result.holds(sphere) }
+
   var box = empty
-  for sphere in spheres { box.include(sphere) }
+  for at, sphere in spheres {
+    invariant every i in 0..at { box.holds(spheres[i]) }
+
+    box.include(sphere)
+  }
+
   box
 }
 
-pub inline fn Bounds.merge(edit self, other: Bounds) {
+pub simd fn around_boxes(boxes: [Bounds]) -> Bounds {
+  claim every box in boxes { result.covers(box) }
+
+  var all = empty
+  for at, box in boxes {
+    invariant every i in 0..at { all.covers(boxes[i]) }
+
+    all.merge(box)
+  }
+
+  all
+}
+
+inline fn Bounds.merge(edit self, other: Bounds) {
+  claim @covers(other) and @covers(old self)
+
   for k in 0..8 { @limits[k] = larger(other.limits[k], @limits[k]) }
 }
 

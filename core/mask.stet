@@ -12,6 +12,8 @@ pub const zeros: Row = [0.0; lanes]
 
 // The first `count` lanes, or all of them if there aren't that many.
 pub inline fn first_lanes(count: Size) -> Mask {
+  claim every lane in 0..lanes { has_bit(result, lane) == (lane < count) }
+
   if count >= lanes { all_lanes } else { (Mask(1) << count) - 1 }
 }
 
@@ -24,9 +26,13 @@ pub inline fn lanes_where(is_set: fn(Lane) -> Bool) -> Mask {
   Mask(low) | (Mask(high) << 32)
 }
 
-pub inline fn each_lane(mask: Mask, visit: fn(Lane)) {
+pub inline fn each_lane(mask: Mask, visit: fn(Int)) {
   var left = mask
   while left != 0 {
+    invariant every k in 0..lanes {
+      has_bit(left, k) == (has_bit(mask, k) and k >= masks.first_set_bit(left))
+    }
+
     visit(masks.first_set_bit(left))
     left = masks.clear_first_set_bit(left)
   }
