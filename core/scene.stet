@@ -1,7 +1,9 @@
 // The bounding spheres of a world's objects.
+part proofs/scene
+
 import ./batches { Batches }
 import ./grouping { Regions }
-import ./mask { Mask, each_lane, lanes }
+import ./mask { Mask, each_lane, has_lane, lanes }
 import ./queue { Queue }
 import ./slots { Slots }
 import ./sphere { Packed, Sphere }
@@ -25,6 +27,7 @@ pub type Scene {
   // Whether a regroup could do any good.
   has_changed: Bool = false,
 }
+  claim agree(@slots, @batches)
 
 pub fn Scene.new() -> Scene {
   claim every id: Id { result.get(id) is none }
@@ -42,17 +45,25 @@ pub fn Scene.size(self) -> Size {
 }
 
 pub fn Scene.get(self, id: Id) -> Sphere? {
+  claim identical(result, @sphere_of(id).map(sphere => sphere.unpack()))
+
   (@queue.get(id) else @batches.spheres[try @slots.find(id)]).unpack()
 }
 
 // Adds an object, or moves and resizes the one that has this id.
 pub inline fn Scene.put(edit self, id: Id, sphere: Sphere) {
+  claim identical(@get(id), some(sphere))
+  claim every other: Id { other == id or identical(@get(other), (old self).get(other)) }
+
   @slots.prefetch(id)
   if not @queue.try_push(id, sphere.pack()) { @put_now(id, sphere.pack()) }
 }
 
 // Does nothing if no object has this id.
 pub fn Scene.remove(edit self, id: Id) {
+  claim @get(id) is none
+  claim every other: Id { other == id or identical(@get(other), (old self).get(other)) }
+
   @apply_queue()
   slot = @slots.remove(id) else return
   batch = slot / lanes
@@ -66,19 +77,46 @@ pub fn Scene.remove(edit self, id: Id) {
 // loading, and again once many objects have come, gone or moved far. It changes how fast `cull` is
 // and the order of its answer, but never which objects or levels it picks.
 pub fn Scene.regroup(edit self) {
+  claim every id: Id { identical(@get(id), (old self).get(id)) }
+
   @apply_queue()
   if not @has_changed { return }
 
+  spare = @spare_lanes()
+  spec before = self
   @slots = Slots()  // Grouping can use its memory in the meantime.
-  @regions = @batches.regroup(@spare_lanes())
-  @slots = Slots.for_count(@batches.count() * lanes)
-  for batch, used in @batches.used {
-    each_lane(used, lane => @slots.add(@batches.ids[batch * lanes + lane], batch * lanes + lane))
+  @regions = @batches.regroup(spare)
+  @slots = slots_of(@batches)
+  prove every id: Id {
+    identical(stored(@slots, @batches, id), stored(before.slots, before.batches, id))
+  } by {
+    finding(@slots, @batches, id)
+    finding(before.slots, before.batches, id)
   }
 
   @arrivals = 0
   @open.clear()
   @has_changed = false
+}
+
+fn slots_of(batches: Batches) -> Slots {
+  proved require batches.has_no_id_twice()
+  claim agree(result, batches)
+
+  var slots = Slots.for_count(batches.count() * lanes)
+  for batch, used in batches.used {
+    invariant agree_up_to(slots, batches, batch * lanes)
+
+    for lane in 0..lanes {
+      invariant agree_up_to(slots, batches, batch * lanes + lane)
+
+      slot = batch * lanes + lane
+      prove batches.has(slot) == has_lane(used, lane)
+      if has_lane(used, lane) { slots.add(batches.ids[slot], slot) }
+    }
+  }
+
+  slots
 }
 
 // Replaces what's in `visible` with the objects that may be in view, and their levels.
@@ -98,6 +136,13 @@ pub fn Scene.cull(self, view: View, edit visible: Visible) {
 
 // `simd` also keeps this from being inlined, where it would crowd the caller's loop.
 simd fn Scene.put_now(edit self, id: Id, sphere: Packed) {
+  claim every other: Id {
+    identical(
+      @sphere_of(other),
+      if other == id { some(sphere) } else { (old self).sphere_of(other) },
+    )
+  }
+
   @apply_queue()
   count_before = @count
   @apply(id, sphere)
@@ -109,14 +154,36 @@ simd fn Scene.put_now(edit self, id: Id, sphere: Packed) {
 }
 
 fn Scene.apply_queue(edit self) {
+  claim @queue.size == 0
+  claim every id: Id { identical(@sphere_of(id), (old self).sphere_of(id)) }
+
   if @queue.size == 0 { return }
 
-  each_lane(move_most(@queue, @slots, edit @batches), i => @apply(@queue.ids[i], @queue.spheres[i]))
+  rest = move_most(@queue, @slots, edit @batches)
+  each_lane(rest, i => {
+    invariant identical(@queue, old @queue)
+    invariant every id: Id {
+      identical(stored(@slots, @batches, id), (old self).sphere_of(id))
+        or any at in i..lanes { has_bit(rest, at) and @queue.has_last(at, id) }
+    }
+
+    proof put_is_overridden_or_last(@queue, i)
+    @apply(@queue.ids[i], @queue.spheres[i])
+  })
+
   @queue.clear()
   @has_changed = true
 }
 
 simd fn Scene.apply(edit self, id: Id, sphere: Packed) {
+  claim identical(@queue, old @queue)
+  claim every other: Id {
+    identical(
+      stored(@slots, @batches, other),
+      if other == id { some(sphere) } else { stored(old @slots, old @batches, other) },
+    )
+  }
+
   if @slots.find(id) is some(slot) { @batches.move(slot, sphere) } else { @add(id, sphere) }
 }
 
@@ -124,9 +191,23 @@ simd fn Scene.apply(edit self, id: Id, sphere: Packed) {
 // one id are treated alike, so they stay in order.
 simd fn move_most(puts: Queue, slots: Slots, edit batches: Batches) -> Mask {
   require batches.has_every_box()
+  proved require agree(slots, batches)
+  claim agree(slots, batches) and is_left(result, puts, slots, puts.size)
+  claim every id: Id {
+    identical(stored(slots, batches, id), latest(puts, slots, old batches, id))
+      or any at in 0..lanes { has_bit(result, at) and puts.has_last(at, id) }
+  }
 
   var rest: Mask = 0
   for i in 0..puts.size {
+    invariant batches.ids == old batches.ids and batches.used == old batches.used
+    invariant is_left(rest, puts, slots, i)
+    invariant every id: Id {
+      identical(stored(slots, batches, id), latest(puts, slots, old batches, id))
+        or any at in 0..lanes { (at >= i or has_bit(rest, at)) and puts.has_last(at, id) }
+    }
+
+    proof put_is_overridden_or_last(puts, i)
     if slots.find_in_entries(puts.ids[i]) is some(slot) {
       batches.move(slot, puts.spheres[i])
     } else {
@@ -138,6 +219,15 @@ simd fn move_most(puts: Queue, slots: Slots, edit batches: Batches) -> Mask {
 }
 
 simd fn Scene.add(edit self, id: Id, sphere: Packed) {
+  proved require @slots.find(id) is none
+  claim identical(@queue, old @queue)
+  claim every other: Id {
+    identical(
+      stored(@slots, @batches, other),
+      if other == id { some(sphere) } else { stored(old @slots, old @batches, other) },
+    )
+  }
+
   batch = if @regions.find(sphere) is some(home) and not @batches.is_full(home) {
     home
   } else {
@@ -157,6 +247,11 @@ fn Scene.spare_lanes(self) -> Size {
 }
 
 fn Scene.open_a_batch(edit self) -> Size {
+  claim identical(@queue, old @queue)
+  claim every id: Id {
+    identical(stored(@slots, @batches, id), stored(old @slots, old @batches, id))
+  }
+
   batch = @batches.count()
   @batches.add_empty()
   @slots.make_room(@batches.count() * lanes)

@@ -1,0 +1,54 @@
+// How a scene's queue, table and batches together give each id its sphere.
+part of scene
+
+// The table has the slot of each object before `end`, and nothing else.
+spec fn agree_up_to(slots: Slots, batches: Batches, end: Int) -> Bool {
+  (every id: Id {
+    if slots.find(id) is some(slot) { slot < end and batches.has(slot) and batches.ids[slot] == id }
+  })
+    and every slot in 0..end {
+      if batches.has(slot) {
+        slots.find(batches.ids[slot]) is some(found) and found == slot
+      }
+    }
+}
+
+spec fn agree(slots: Slots, batches: Batches) -> Bool {
+  agree_up_to(slots, batches, batches.used.size * lanes)
+}
+
+// An id's sphere, apart from any puts in the queue.
+spec fn stored(slots: Slots, batches: Batches, id: Id) -> Packed? {
+  if slots.find(id) is some(slot) and slot < batches.spheres.size {
+    some(batches.spheres[slot])
+  } else {
+    none
+  }
+}
+
+spec fn latest(puts: Queue, slots: Slots, batches: Batches, id: Id) -> Packed? {
+  puts.get(id) else stored(slots, batches, id)
+}
+
+spec fn Scene.sphere_of(self, id: Id) -> Packed? { latest(@queue, @slots, @batches, id) }
+
+// The mask has those of the first `count` puts whose slots aren't quick to find.
+spec fn is_left(mask: Mask, puts: Queue, slots: Slots, count: Int) -> Bool {
+  every at in 0..lanes {
+    has_bit(mask, at) == (at < count and slots.find_in_entries(puts.ids[at]) is none)
+  }
+}
+
+proof fn put_is_overridden_or_last(puts: Queue, at: Int) {
+  require 0 <= at < puts.size
+  claim identical(puts.get(puts.ids[at]), some(puts.spheres[at]))
+    or any later in at + 1..puts.size { puts.has_last(later, puts.ids[at]) }
+}
+
+proof fn finding(slots: Slots, batches: Batches, id: Id) {
+  require agree(slots, batches)
+  claim if stored(slots, batches, id) is some(sphere) { batches.holds(id, sphere) }
+  claim every sphere: Packed {
+    if batches.holds(id, sphere) { identical(stored(slots, batches, id), some(sphere)) }
+  }
+}
