@@ -28,7 +28,7 @@ pub BadCutoffs is Shown {
 }
 
 // A cutoff as one lens sees it: the squared distance beyond which a unit sphere loses a level.
-pub data Boundary { factor: F32 }
+pub data Boundary { factor: F32 } where 0.0 <= factor <= F32.max_value()
 
 pub fn boundaries(cutoffs: [F32], half_height: F64) -> List<Boundary> fails BadCutoffs {
   claim if succeeds { result.size == cutoffs.size and result.size <= max_cutoffs }
@@ -60,13 +60,13 @@ pub inline fn squared_distance(offset: Vector) -> Estimate {
   Estimate { low: rounded - error, high: rounded + error }
 }
 
-// The same in fewer instructions, and so with fewer roundings. It's only used to skip `level`,
-// whose answer depends on the true distance alone.
+// The same in fewer instructions. It's only used to skip `level`, and allows for four times as much
+// error, so that it never settles a call that `level` would find close.
 pub inline fn fused_squared_distance(offset: Vector) -> Estimate {
   rounded = offset.x.mul_add(offset.x, offset.y.mul_add(offset.y, offset.z * offset.z))
   Estimate {
-    low: rounded.mul_add(1.0 - tolerance, -F32.smallest_normal()),
-    high: rounded.mul_add(1.0 + tolerance, F32.smallest_normal()),
+    low: rounded.mul_add(1.0 - 4.0 * tolerance, -16.0 * F32.smallest_normal()),
+    high: rounded.mul_add(1.0 + 4.0 * tolerance, 16.0 * F32.smallest_normal()),
   }
 }
 

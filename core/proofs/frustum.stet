@@ -148,3 +148,71 @@ proof fn margin_decides(
     prove not is_admitted and gap > 1e19
   }
 }
+
+pub proof fn estimate_agrees(plane: Plane, offset: Vector, radius: F32, error: F32) {
+  require offset.x.abs() <= 3e18, offset.y.abs() <= 3e18, offset.z.abs() <= 3e18
+  require 0.0 <= radius <= 1e18, estimate_error(offset, radius) <= error <= 1e19
+
+  spec lead = plane.estimate(offset, radius)
+  spec is_admitted = plane.admits(offset, reach(offset, radius))
+  claim if is_admitted { lead >= -plane.camera_depth - error }
+  claim is_admitted or lead <= -plane.camera_depth + error
+
+  normal = plane.normal
+  dot = normal.x * offset.x + normal.y * offset.y + normal.z * offset.z
+  length = offset.x.abs() + offset.y.abs() + offset.z.abs()
+  fused_error(normal, offset, radius)
+  error_decides(lead, dot, length, radius, plane.camera_depth, error)
+}
+
+spec fn is_lead(lead: F32, dot: F32, length: F32, radius: F32) -> Bool {
+  0.0 <= length <= 1e19
+    and dot.abs() <= 2e19
+    and lead.abs() <= 2e19
+    and F64(dot).abs() <= 1.001 * F64(length) + 1e-43
+    and is_near(lead, F64(dot) + F64(radius), 5e-7 * (F64(length) + F64(radius)) + 1e-42)
+}
+
+proof fn fused_error(normal: Vector, offset: Vector, radius: F32) {
+  require normal.x.abs() <= 1.0, normal.y.abs() <= 1.0, normal.z.abs() <= 1.0
+  require offset.x.abs() <= 3e18,
+    offset.y.abs() <= 3e18,
+    offset.z.abs() <= 3e18,
+    0.0 <= radius <= 1e18
+  claim is_lead(
+    normal.x.mul_add(offset.x, normal.y.mul_add(offset.y, normal.z.mul_add(offset.z, radius))),
+    normal.x * offset.x + normal.y * offset.y + normal.z * offset.z,
+    offset.x.abs() + offset.y.abs() + offset.z.abs(),
+    radius,
+  )
+}
+
+proof fn error_decides(
+  lead: F32,
+  dot: F32,
+  length: F32,
+  radius: F32,
+  camera_depth: F32,
+  error: F32,
+) {
+  require is_lead(lead, dot, length, radius),
+    0.0 <= radius <= 1e18,
+    camera_depth >= -F32.max_value()
+  require (length + radius) * (4.0 * margin) + F32.smallest_normal() <= error <= 1e19
+
+  spec is_admitted = dot + camera_depth >= -(radius + length * margin)
+  claim if is_admitted { lead >= -camera_depth - error }
+  claim is_admitted or lead <= -camera_depth + error
+
+  if camera_depth.abs() <= 1e20 {
+    prove if is_admitted { lead >= -camera_depth - error } by {
+      cases camera_depth >= 0.0, dot >= 0.0
+    }
+
+    prove is_admitted or lead <= -camera_depth + error by { cases camera_depth >= 0.0, dot >= 0.0 }
+  } else if camera_depth > 0.0 {
+    prove is_admitted and lead >= -camera_depth - error
+  } else {
+    prove not is_admitted and lead <= -camera_depth + error
+  }
+}
