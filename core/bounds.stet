@@ -4,10 +4,12 @@
 // a + c <= b + c in F32 too, and likewise for a product by c >= 0. So the very test that a sphere
 // gets, with each product at its best or its worst, bounds its answer for every sphere in the box.
 // Any other formula, such as one with the box's middle and half its size, would lose that.
+part proofs/bounds
+
 import masks
 import vectors { vec3 }
 import ./detail
-import ./frustum { PlaneSet }
+import ./frustum { Plane, PlaneSet }
 import ./mask { each_lane, larger, smaller }
 import ./sphere { Packed, Vector, max_length }
 import ./view { View }
@@ -110,6 +112,15 @@ pub data Outlook {
   error: F32,
 }
 
+// Whether the outlook is right about this sphere.
+pub spec fn Outlook.suits(self, view: View, sphere: Packed) -> Bool {
+  @planes < 64
+    and view.admits_apart_from(@planes, sphere)
+    and @least_level <= view.boundaries.size
+    and (every i in 0..@least_level { view.is_past(i, sphere) })
+    and frustum.estimate_error(sphere.center() - view.position, sphere.radius) <= @error <= 1e19
+}
+
 // An Outlook for each of the boxes that may have a sphere in view.
 pub type Survey {
   pub readonly reached: u16 = 0,
@@ -124,73 +135,189 @@ pub inline fn Survey.outlook(self, box: Size) -> Outlook {
   Outlook { planes: @planes[box], least_level: @least_level[box], error: @error[box] }
 }
 
+// Whether the survey is right about a sphere in one of its boxes.
+pub spec fn Survey.suits(self, box: Size, view: View, sphere: Packed) -> Bool {
+  box < width
+    and if has_bit(@reached, box) {
+      @outlook(box).suits(view, sphere)
+    } else {
+      not view.shows(sphere)
+    }
+}
+
 // Tests the boxes against these planes. The other planes have to admit all of their spheres.
 pub simd fn Survey.run(edit self, boxes: [Bounds], planes: PlaneSet, view: View) {
   require boxes.size == width
-
-  var offsets = Offsets { low: [zeros; 3], high: [zeros; 3] }, radius = zeros, reach = zeros
-  for axis in 0..3 {
-    from = view.position.component(axis)
-    for k in 0..width { offsets.high[axis][k] = boxes[k].limits[axis] - from }
-    for k in 0..width { offsets.low[axis][k] = -boxes[k].limits[axis + 4] - from }
+  claim every k in 0..width {
+    every sphere: Packed {
+      if boxes[k].holds(sphere) and planes < 64 and view.admits_apart_from(planes, sphere) {
+        @suits(k, view, sphere)
+      }
+    }
   }
 
-  for k in 0..width { radius[k] = boxes[k].limits[3] }
-  for k in 0..width { reach[k] = frustum.reach(offsets.farthest(k), radius[k]) }
+  offsets = Offsets.of(boxes, view.position)
+  radius = row_of(k => boxes[k].limits[3])
+  sides = test_planes(proof_only(boxes), offsets, radius, planes, view)
+  @reached = sides.reached
+  prove every k in 0..width {
+    every sphere: Packed {
+      if boxes[k].holds(sphere) and boxes[k].is_missed(view) { not view.shows(sphere) }
+    }
+  } by {
+    missing(boxes[k], view, sphere)
+  }
+
+  if sides.reached == 0 { return }
+
+  @planes = sides.cut
+  @least_level = least_levels(proof_only(boxes), offsets, radius, view)
+  @error = row_of(k => frustum.estimate_error(offsets.extent(k).farthest(), radius[k]))
+  prove every k in 0..width {
+    every sphere: Packed {
+      if boxes[k].holds(sphere) and view.admits_apart_from(planes, sphere) {
+        @outlook(k).suits(view, sphere)
+      }
+    }
+  } by {
+    surveying(boxes[k], view, sphere)
+  }
+}
+
+// The boxes that reach the inner side of each plane, and for each box, the planes that cut it.
+data Sides { reached: u16, cut: [PlaneSet; width] }
+
+inline fn test_planes(
+  boxes: ProofOnly<[Bounds]>,
+  offsets: Offsets,
+  radius: Row,
+  planes: PlaneSet,
+  view: View,
+) -> Sides {
+  proved require are_measured(boxes, offsets, radius, view)
+  claim every k in 0..width { has_bit(result.reached, k) or boxes[k].is_missed(view) }
+  claim every k in 0..width { boxes[k].is_cut_only_by(result.cut[k], view, planes, 6) }
+
+  reach = row_of(k => frustum.reach(offsets.extent(k).farthest(), radius[k]))
 
   // An empty box has no radius.
   var reached = masks.bitmask_x16(k => radius[k] >= 0.0), cut = [u32(0); width]
   each_lane(planes, i => {
+    invariant every k in 0..width { has_bit(reached, k) or boxes[k].is_missed(view) }
+    invariant every k in 0..width { boxes[k].is_cut_only_by(cut[k], view, planes, min(i, 6)) }
+
     plane = view.planes[i]
-    var best = zeros, worst = zeros
-    for k in 0..width {
-      (a, b) =
-        (plane.normal.times(offsets.low_corner(k)), plane.normal.times(offsets.high_corner(k)))
-      best[k] = larger(a.x, b.x) + larger(a.y, b.y) + larger(a.z, b.z) + plane.camera_depth
-      worst[k] = smaller(a.x, b.x) + smaller(a.y, b.y) + smaller(a.z, b.z) + plane.camera_depth
+    best = row_of(k => offsets.extent(k).best(plane))
+    worst = row_of(k => offsets.extent(k).worst(plane))
+    prove every k in 0..width { (best[k] >= -reach[k]) != boxes[k].is_beyond(view, i) }
+    prove every k in 0..width { (worst[k] < 0.0) != boxes[k].is_inside(view, i) }
+    prove every k in 0..width {
+      boxes[k].is_cut_only_by(
+        cut[k] | if worst[k] < 0.0 { u32(1) << i } else { 0 },
+        view,
+        planes,
+        i + 1,
+      )
+    } by {
+      cutting(cut[k], i)
     }
 
     reached &= masks.bitmask_x16(k => best[k] >= -reach[k])
     bit = u32(1) << i
-    for k in 0..width {
-      cut[k] |= if worst[k] < 0.0 { bit } else { 0 }
-    }
+    cut = row_of(k => cut[k] | if worst[k] < 0.0 { bit } else { 0 })
   })
 
-  @reached = reached
-  if reached == 0 { return }
+  Sides { reached, cut }
+}
 
-  var nearest = zeros, least_level = [u32(0); width]
-  for k in 0..width { nearest[k] = detail.squared_distance(offsets.nearest(k)).low }
-  for boundary in view.boundaries {
+inline fn least_levels(
+  boxes: ProofOnly<[Bounds]>,
+  offsets: Offsets,
+  radius: Row,
+  view: View,
+) -> [u32; width] {
+  proved require are_measured(boxes, offsets, radius, view)
+  claim every k in 0..width { boxes[k].is_past(view, result[k]) }
+
+  nearest = row_of(k => detail.fused_squared_distance(offsets.extent(k).nearest()).low)
+  prove every k in 0..width { identical(nearest[k], boxes[k].nearest(view)) }
+
+  var levels = [u32(0); width]
+  for i, boundary in view.boundaries {
+    invariant every k in 0..width { levels[k] <= i and boxes[k].is_past(view, levels[k]) }
+
     // This counts at most 255 boundaries, so nothing wraps, and a guard would only slow the loop.
-    for k in 0..width {
-      least_level[k] +%= u32(nearest[k] > boundary.limit(radius[k]))
+    levels = row_of(k => levels[k] +% u32(nearest[k] > boundary.limit(radius[k])))
+    prove every k in 0..width { levels[k] <= i + 1 and boxes[k].is_past(view, levels[k]) } by {
+      passing(boxes[k], view, i, levels[k])
     }
   }
 
-  (@planes, @least_level) = (cut, least_level)
+  levels
+}
+
+// Works something out for each box, side by side.
+inline fn row_of<T: Plain>(item: fn(masks.Lane16) -> T) -> [T; width] {
+  claim every k in 0..width { identical(result[k], item(k)) }
+
+  var row = [item(0); width]
   for k in 0..width {
-    @error[k] = frustum.estimate_error(offsets.farthest(k), radius[k])
+    invariant every done in 0..k { identical(row[done], item(done)) }
+
+    row[k] = item(k)
   }
+
+  row
 }
 
 // The ends of each box along each axis, measured from the camera.
 type Offsets { low: [Row; 3], high: [Row; 3] }
 
-inline fn Offsets.low_corner(self, k: Size) -> Vector { vec3(@low[0][k], @low[1][k], @low[2][k]) }
+inline fn Offsets.of(boxes: [Bounds], position: Vector) -> Offsets {
+  require boxes.size == width
+  claim every k in 0..width { identical(result.extent(k), boxes[k].extent(position)) }
 
-inline fn Offsets.high_corner(self, k: Size) -> Vector {
-  vec3(@high[0][k], @high[1][k], @high[2][k])
+  var offsets = Offsets { low: [zeros; 3], high: [zeros; 3] }
+  for axis in 0..3 {
+    invariant every done in 0..axis { offsets.has_ends(done, boxes, position) }
+
+    from = position.component(axis)
+    offsets.high[axis] = row_of(k => boxes[k].limits[axis] - from)
+    offsets.low[axis] = row_of(k => -boxes[k].limits[axis + 4] - from)
+  }
+
+  prove offsets.has_ends(0, boxes, position)
+    and offsets.has_ends(1, boxes, position)
+    and offsets.has_ends(2, boxes, position)
+  offsets
 }
 
-// The distance along each axis to the farthest point of a box.
-inline fn Offsets.farthest(self, k: Size) -> Vector { largest(-@low_corner(k), @high_corner(k)) }
+// The same for one box.
+data Extent { low: Vector, high: Vector }
 
-// The distance along each axis to the nearest point of a box.
-inline fn Offsets.nearest(self, k: Size) -> Vector {
-  largest(largest(@low_corner(k), -@high_corner(k)), Vector.zero())
+inline fn Offsets.extent(self, k: Size) -> Extent {
+  Extent {
+    low: vec3(@low[0][k], @low[1][k], @low[2][k]),
+    high: vec3(@high[0][k], @high[1][k], @high[2][k]),
+  }
 }
+
+// The most and the least that a point of the box can be inside the plane.
+inline fn Extent.best(self, plane: Plane) -> F32 {
+  (a, b) = (plane.normal.times(@low), plane.normal.times(@high))
+  larger(a.x, b.x) + larger(a.y, b.y) + larger(a.z, b.z) + plane.camera_depth
+}
+
+inline fn Extent.worst(self, plane: Plane) -> F32 {
+  (a, b) = (plane.normal.times(@low), plane.normal.times(@high))
+  smaller(a.x, b.x) + smaller(a.y, b.y) + smaller(a.z, b.z) + plane.camera_depth
+}
+
+// The distance along each axis to the farthest point of the box.
+inline fn Extent.farthest(self) -> Vector { largest(-@low, @high) }
+
+// The distance along each axis to the nearest point of the box.
+inline fn Extent.nearest(self) -> Vector { largest(largest(@low, -@high), Vector.zero()) }
 
 inline fn largest(a: Vector, b: Vector) -> Vector {
   vec3(larger(a.x, b.x), larger(a.y, b.y), larger(a.z, b.z))

@@ -1,14 +1,18 @@
 // A camera that's ready to test spheres, and the plain test of one sphere at a time.
+part proofs/view
+
 import ./camera as cameras { BadCamera, Camera }
 import ./detail { BadCutoffs, Boundary, Level, max_cutoffs, wide_squared_distance }
-import ./frustum { Plane }
-import ./sphere { Sphere, Vector, is_in_range }
+import ./frustum { Plane, PlaneSet }
+import ./sphere { Packed, Sphere, Vector, is_in_range }
 
 pub type View {
   internal readonly position: Vector,
   internal readonly planes: [Plane; 6],
   internal readonly boundaries: List<Boundary>,
-} where boundaries.size <= max_cutoffs
+}
+  where boundaries.size <= max_cutoffs,
+    every i in 1..boundaries.size { boundaries[i - 1].factor <= boundaries[i].factor }
   claim is_in_range(@position)
 
 // Each cutoff is a share of the screen's height, and the largest comes first. An object loses one

@@ -216,3 +216,17 @@ proof fn error_decides(
     prove not is_admitted and lead <= -camera_depth + error
   }
 }
+
+pub proof fn margins_grow(offset: Vector, farther: Vector, radius: F32, larger: F32) {
+  require offset.x.abs() <= farther.x.abs() <= 3e18,
+    offset.y.abs() <= farther.y.abs() <= 3e18,
+    offset.z.abs() <= farther.z.abs() <= 3e18
+  require 0.0 <= radius <= larger <= 1e18
+  claim 0.0 <= reach(offset, radius) <= reach(farther, larger)
+  claim estimate_error(offset, radius) <= estimate_error(farther, larger) <= 1e19
+
+  prove 0.0
+    <= offset.x.abs() + offset.y.abs() + offset.z.abs()
+    <= farther.x.abs() + farther.y.abs() + farther.z.abs()
+    <= 1e19
+}

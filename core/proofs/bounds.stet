@@ -1,0 +1,227 @@
+// Why what's worked out for a box holds for each sphere in it.
+part of bounds
+
+spec fn Offsets.has_ends(self, axis: Int, boxes: [Bounds], position: Vector) -> Bool {
+  0 <= axis < 3 and boxes.size == width and every k in 0..width {
+    identical(@high[axis][k], boxes[k].limits[axis] - position.component(axis))
+      and identical(@low[axis][k], -boxes[k].limits[axis + 4] - position.component(axis))
+  }
+}
+
+spec fn Bounds.extent(self, position: Vector) -> Extent {
+  Extent {
+    low: vec3(-@limits[4], -@limits[5], -@limits[6]) - position,
+    high: vec3(@limits[0], @limits[1], @limits[2]) - position,
+  }
+}
+
+spec fn are_measured(boxes: [Bounds], offsets: Offsets, radius: Row, view: View) -> Bool {
+  boxes.size == width and every k in 0..width {
+    identical(offsets.extent(k), boxes[k].extent(view.position))
+      and identical(radius[k], boxes[k].limits[3])
+  }
+}
+
+spec fn Bounds.is_beyond(self, view: View, plane: Int) -> Bool {
+  extent = @extent(view.position)
+  0 <= plane < 6
+    and not (extent.best(view.planes[plane]) >= -frustum.reach(extent.farthest(), @limits[3]))
+}
+
+spec fn Bounds.is_missed(self, view: View) -> Bool {
+  not (@limits[3] >= 0.0) or any i in 0..6 { @is_beyond(view, i) }
+}
+
+spec fn Bounds.is_inside(self, view: View, plane: Int) -> Bool {
+  0 <= plane < 6 and not (@extent(view.position).worst(view.planes[plane]) < 0.0)
+}
+
+// The box is inside each of the `planes` before `end`, apart from those in `cut`.
+spec fn Bounds.is_cut_only_by(self, cut: PlaneSet, view: View, planes: PlaneSet, end: Int) -> Bool {
+  cut < 64 and every i in 0..end {
+    has_bit(cut, i) or not has_bit(planes, i) or @is_inside(view, i)
+  }
+}
+
+spec fn Bounds.nearest(self, view: View) -> F32 {
+  detail.fused_squared_distance(@extent(view.position).nearest()).low
+}
+
+// Whether the box is beyond the first `count` boundaries, unless it's empty.
+spec fn Bounds.is_past(self, view: View, count: Int) -> Bool {
+  count <= view.boundaries.size
+    and (not (@limits[3] >= 0.0)
+      or every i in 0..count { @nearest(view) > view.boundaries[i].limit(@limits[3]) })
+}
+
+proof fn cutting(cut: u32, plane: Int) {
+  require cut < 64, 0 <= plane < 6
+  claim cut | (u32(1) << plane) < 64 by bits
+  claim every i in 0..6 {
+    has_bit(cut | (u32(1) << plane), i) == (has_bit(cut, i) or i == plane)
+  } by bits
+}
+
+proof fn passing(box: Bounds, view: View, boundary: Int, count: Int) {
+  require 0 <= boundary < view.boundaries.size, count <= boundary + 1
+  claim if box.nearest(view) > view.boundaries[boundary].limit(box.limits[3]) {
+    box.is_past(view, count)
+  }
+
+  radius = box.limits[3]
+  if radius >= 0.0 {
+    prove every i in 0..count {
+      view.boundaries[i].limit(radius) <= view.boundaries[boundary].limit(radius)
+    } by {
+      view.has_boundaries_in_order(i, boundary)
+      detail.limit_grows(view.boundaries[i], view.boundaries[boundary], radius, radius)
+    }
+  }
+}
+
+spec fn is_between(low: F32, offset: F32, high: F32) -> Bool {
+  -3e18 <= low <= offset <= high <= 3e18
+}
+
+spec fn Extent.has(self, offset: Vector) -> Bool {
+  is_between(@low.x, offset.x, @high.x)
+    and is_between(@low.y, offset.y, @high.y)
+    and is_between(@low.z, offset.z, @high.z)
+}
+
+proof fn subtracting(low: F32, at: F32, high: F32, from: F32) {
+  require low <= 1e18, high <= 1e18, -low <= at <= high, from.abs() <= 1e18
+  claim is_between(-low - from, at - from, high - from)
+
+  prove -1e18 <= -low <= 1e18 and -1e18 <= at <= 1e18 and -1e18 <= high
+}
+
+proof fn measuring(box: Bounds, view: View, sphere: Packed) {
+  require box.holds(sphere)
+  claim box.extent(view.position).has(sphere.center() - view.position)
+  claim 0.0 <= sphere.radius <= box.limits[3] <= 1e18
+
+  subtracting(box.limits[4], sphere.x, box.limits[0], view.position.x)
+  subtracting(box.limits[5], sphere.y, box.limits[1], view.position.y)
+  subtracting(box.limits[6], sphere.z, box.limits[2], view.position.z)
+}
+
+proof fn multiplying(factor: F32, low: F32, offset: F32, high: F32) {
+  require factor.abs() <= 1.0, is_between(low, offset, high)
+
+  spec (a, b) = (factor * low, factor * high)
+  claim -4e18 <= smaller(a, b) <= factor * offset <= larger(a, b) <= 4e18
+
+  prove a.abs() <= 4e18 and b.abs() <= 4e18
+  if factor >= 0.0 { prove a <= factor * offset <= b } else { prove b <= factor * offset <= a }
+}
+
+proof fn adding(low: Vector, high: Vector, depth: F32) {
+  require -4e18 <= low.x <= high.x <= 4e18,
+    -4e18 <= low.y <= high.y <= 4e18,
+    -4e18 <= low.z <= high.z <= 4e18
+  require depth >= -F32.max_value()
+  claim low.x + low.y + low.z + depth <= high.x + high.y + high.z + depth
+
+  prove -2e19 <= low.x + low.y + low.z <= high.x + high.y + high.z <= 2e19
+
+  adding_depth(low.x + low.y + low.z, high.x + high.y + high.z, depth)
+}
+
+proof fn adding_depth(low: F32, high: F32, depth: F32) {
+  require -2e19 <= low <= high <= 2e19, depth >= -F32.max_value()
+  claim low + depth <= high + depth by { cases depth <= F32.max_value() }
+}
+
+proof fn depth_is_bounded(extent: Extent, offset: Vector, plane: Plane) {
+  require extent.has(offset)
+
+  spec normal = plane.normal
+  spec depth = normal.x * offset.x + normal.y * offset.y + normal.z * offset.z + plane.camera_depth
+  claim extent.worst(plane) <= depth <= extent.best(plane)
+
+  multiplying(normal.x, extent.low.x, offset.x, extent.high.x)
+  multiplying(normal.y, extent.low.y, offset.y, extent.high.y)
+  multiplying(normal.z, extent.low.z, offset.z, extent.high.z)
+  (a, b) = (normal.times(extent.low), normal.times(extent.high))
+  adding(
+    vec3(smaller(a.x, b.x), smaller(a.y, b.y), smaller(a.z, b.z)),
+    normal.times(offset),
+    plane.camera_depth,
+  )
+  adding(normal.times(offset), largest(a, b), plane.camera_depth)
+}
+
+proof fn distance_is_bounded(low: F32, offset: F32, high: F32) {
+  require is_between(low, offset, high)
+  claim 0.0
+      <= larger(larger(low, -high), 0.0)
+      <= offset.abs()
+      <= larger(-low, high).abs()
+      <= 3e18 by {
+    cases offset >= 0.0
+  }
+}
+
+proof fn lengths_are_bounded(extent: Extent, offset: Vector, radius: F32, most: F32) {
+  require extent.has(offset), 0.0 <= radius <= most <= 1e18
+  claim 0.0 <= frustum.reach(offset, radius) <= frustum.reach(extent.farthest(), most)
+  claim frustum.estimate_error(offset, radius)
+    <= frustum.estimate_error(extent.farthest(), most)
+    <= 1e19
+  claim detail.fused_squared_distance(extent.nearest()).low
+    <= detail.fused_squared_distance(offset).low
+
+  distance_is_bounded(extent.low.x, offset.x, extent.high.x)
+  distance_is_bounded(extent.low.y, offset.y, extent.high.y)
+  distance_is_bounded(extent.low.z, offset.z, extent.high.z)
+  frustum.margins_grow(offset, extent.farthest(), radius, most)
+  detail.fused_estimate_grows(extent.nearest(), offset)
+}
+
+proof fn missing(box: Bounds, view: View, sphere: Packed) {
+  claim if box.holds(sphere) and box.is_missed(view) { not view.shows(sphere) }
+
+  if box.holds(sphere) {
+    (extent, offset) = (box.extent(view.position), sphere.center() - view.position)
+    measuring(box, view, sphere)
+    lengths_are_bounded(extent, offset, sphere.radius, box.limits[3])
+    prove every i in 0..6 { not (box.is_beyond(view, i) and view.plane_shows(i, sphere)) } by {
+      depth_is_bounded(extent, offset, view.planes[i])
+    }
+  }
+}
+
+proof fn surveying(box: Bounds, view: View, sphere: Packed) {
+  spec (extent, offset) = (box.extent(view.position), sphere.center() - view.position)
+  claim if box.holds(sphere) {
+    (every i in 0..6 {
+      if box.is_inside(view, i) { view.plane_shows(i, sphere) }
+    })
+      and (every i in 0..view.boundaries.size {
+        if box.nearest(view) > view.boundaries[i].limit(box.limits[3]) { view.is_past(i, sphere) }
+      })
+      and frustum.estimate_error(offset, sphere.radius)
+        <= frustum.estimate_error(extent.farthest(), box.limits[3])
+        <= 1e19
+      and box.limits[3] >= 0.0
+  }
+
+  if box.holds(sphere) {
+    measuring(box, view, sphere)
+    lengths_are_bounded(extent, offset, sphere.radius, box.limits[3])
+    prove every i in 0..6 {
+      if box.is_inside(view, i) { view.plane_shows(i, sphere) }
+    } by {
+      depth_is_bounded(extent, offset, view.planes[i])
+    }
+
+    prove every i in 0..view.boundaries.size {
+      if box.nearest(view) > view.boundaries[i].limit(box.limits[3]) { view.is_past(i, sphere) }
+    } by {
+      boundary = view.boundaries[i]
+      detail.limit_grows(boundary, boundary, sphere.radius, box.limits[3])
+      detail.fused_estimate_agrees(view.position, sphere.center(), boundary.limit(sphere.radius))
+    }
+  }
+}

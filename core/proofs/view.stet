@@ -1,0 +1,27 @@
+// The plain version's answers, in the terms that the proofs of the vector code use.
+part of view
+
+internal spec fn View.plane_shows(self, plane: Int, sphere: Packed) -> Bool {
+  0 <= plane < 6 and @planes[plane].shows(@position, sphere.unpack())
+}
+
+internal spec fn View.shows(self, sphere: Packed) -> Bool {
+  every i in 0..6 { @plane_shows(i, sphere) }
+}
+
+internal spec fn View.admits_apart_from(self, planes: PlaneSet, sphere: Packed) -> Bool {
+  every i in 0..6 { has_bit(planes, i) or @plane_shows(i, sphere) }
+}
+
+internal spec fn View.is_past(self, boundary: Int, sphere: Packed) -> Bool {
+  0 <= boundary < @boundaries.size
+    and detail.is_beyond(@position, sphere.center(), @boundaries[boundary].limit(sphere.radius))
+}
+
+internal proof fn View.has_boundaries_in_order(self, i: Int, j: Int) {
+  require 0 <= i <= j < @boundaries.size
+  decreases j - i
+  claim @boundaries[i].factor <= @boundaries[j].factor
+
+  if i < j { @has_boundaries_in_order(i, j - 1) }
+}
