@@ -2,12 +2,14 @@
 //
 // Quick estimates decide almost every sphere. Each comes with a bound on its error, and where that
 // leaves any doubt, the plain version's arithmetic decides.
+part proofs/batch
+
 import vectors { vec3 }
 import ./bounds { Outlook }
 import ./detail { Level }
 import ./frustum { PlaneSet }
-import ./mask { Mask, all_lanes, each_lane, has_lane, lanes, lanes_where, zeros }
-import ./sphere { Packed }
+import ./mask { Mask, Row, all_lanes, each_lane, has_lane, lanes, lanes_where, row_of, zeros }
+import ./sphere { Packed, Vector }
 import ./view { View }
 
 // Returns the `used` lanes that may be in view, and sets their levels.
@@ -19,11 +21,29 @@ pub inline fn cull(
   edit levels: [Level; lanes],
 ) -> Mask {
   require spheres.size == lanes
+  claim every lane in 0..lanes {
+    if not has_bit(used, lane) {
+      not has_bit(result, lane)
+    } else if outlook.suits(view, spheres[lane]) {
+      has_bit(result, lane) == view.shows(spheres[lane])
+        and (not has_bit(result, lane) or levels[lane] == view.level(spheres[lane]))
+    }
+  }
 
   guess = estimate(spheres, used, outlook, view, edit levels)
 
-  // About one sphere in a million is too close to a limit for the estimate to decide.
-  each_lane(guess.unsure_of_level, lane => { levels[lane] = view.level_of(spheres[lane].unpack()) })
+  // A few spheres in a million are too close to a limit for the estimate to decide.
+  each_lane(guess.unsure_of_level, lane => {
+    invariant every k in 0..lanes {
+      if has_bit(guess.kept, k) and outlook.suits(view, spheres[k]) {
+        levels[k] == view.level(spheres[k]) or (k >= lane and has_bit(guess.unsure_of_level, k))
+      }
+    }
+
+    proof view.is_plain(spheres[lane])
+    levels[lane] = view.level_of(spheres[lane].unpack())
+  })
+
   if guess.unsure_of_planes == 0 {
     guess.kept
   } else {
@@ -42,65 +62,147 @@ simd fn estimate(
   edit levels: [Level; lanes],
 ) -> Guess {
   require spheres.size == lanes
-
-  var x = zeros, y = zeros, z = zeros, radius = zeros
-  for lane in 0..lanes {
-    offset = spheres[lane].center() - view.position
-    (x[lane], y[lane], z[lane], radius[lane]) = (offset.x, offset.y, offset.z, spheres[lane].radius)
+  claim are_planes_right(result.kept, result.unsure_of_planes, spheres, used, outlook, view, 6)
+  claim every lane in 0..lanes {
+    if has_bit(result.kept, lane) and outlook.suits(view, spheres[lane]) {
+      levels[lane] == view.level(spheres[lane]) or has_bit(result.unsure_of_level, lane)
+    }
   }
 
-  var kept = used, unsure_of_planes: Mask = 0
-  each_lane(outlook.planes, i => {
-    plane = view.planes[i]
-    var lead = zeros
-    for lane in 0..lanes {
-      lead[lane] = plane.estimate(vec3(x[lane], y[lane], z[lane]), radius[lane])
-    }
-
-    kept &= lanes_where(lane => lead[lane] >= -plane.camera_depth - outlook.error)
-    unsure_of_planes |= lanes_where(lane => lead[lane] <= -plane.camera_depth + outlook.error)
-  })
-
+  rows = Rows.of(spheres, view.position)
+  (kept, unsure_of_planes) = estimate_planes(proof_only(spheres), rows, used, outlook, view)
   if kept == 0 {
     return Guess { kept, unsure_of_planes: 0, unsure_of_level: 0 }
   }
 
-  var low = zeros, high = zeros
+  unsure_of_level = estimate_levels(proof_only(spheres), rows, outlook, view, edit levels)
+  Guess { kept, unsure_of_planes: kept & unsure_of_planes, unsure_of_level: kept & unsure_of_level }
+}
+
+// A batch's offsets from the camera, and its radii.
+type Rows { x: Row, y: Row, z: Row, radius: Row }
+
+inline fn Rows.of(spheres: [Packed], position: Vector) -> Rows {
+  require spheres.size == lanes
+  claim result.are_from(spheres, position, lanes)
+
+  var rows = Rows { x: zeros, y: zeros, z: zeros, radius: zeros }
   for lane in 0..lanes {
-    distance = detail.fused_squared_distance(vec3(x[lane], y[lane], z[lane]))
-    (low[lane], high[lane]) = (distance.low, distance.high)
+    invariant rows.are_from(spheres, position, lane)
+
+    offset = spheres[lane].center() - position
+    (rows.x[lane], rows.y[lane], rows.z[lane]) = (offset.x, offset.y, offset.z)
+    rows.radius[lane] = spheres[lane].radius
   }
 
+  rows
+}
+
+inline fn Rows.offset(self, lane: Size) -> Vector { vec3(@x[lane], @y[lane], @z[lane]) }
+
+// Returns the lanes that may be in view, and the lanes that it's unsure of.
+inline fn estimate_planes(
+  spheres: ProofOnly<[Packed]>,
+  rows: Rows,
+  used: Mask,
+  outlook: Outlook,
+  view: View,
+) -> (Mask, Mask) {
+  proved require rows.are_from(spheres, view.position, lanes)
+  claim are_planes_right(result.0, result.1, spheres, used, outlook, view, 6)
+
+  var kept = used, unsure: Mask = 0
+  each_lane(outlook.planes, i => {
+    invariant are_planes_right(kept, unsure, spheres, used, outlook, view, min(i, 6))
+
+    plane = view.planes[i]
+    lead = row_of(lane => plane.estimate(rows.offset(lane), rows.radius[lane]))
+    near = lanes_where(lane => lead[lane] >= -plane.camera_depth - outlook.error)
+    doubtful = lanes_where(lane => lead[lane] <= -plane.camera_depth + outlook.error)
+    prove every lane in 0..lanes {
+      if outlook.suits(view, spheres[lane]) {
+        if view.plane_shows(i, spheres[lane]) {
+          has_bit(near, lane)
+        } else {
+          has_bit(doubtful, lane)
+        }
+      }
+    } by {
+      frustum.estimate_agrees(plane, rows.offset(lane), rows.radius[lane], outlook.error)
+    }
+
+    kept &= near
+    unsure |= doubtful
+  })
+
+  (kept, unsure)
+}
+
+// Sets the levels, and returns the lanes that it's unsure of.
+inline fn estimate_levels(
+  spheres: ProofOnly<[Packed]>,
+  rows: Rows,
+  outlook: Outlook,
+  view: View,
+  edit levels: [Level; lanes],
+) -> Mask {
+  proved require rows.are_from(spheres, view.position, lanes)
+  claim are_levels_right(levels, result, spheres, outlook, view, view.boundaries.size)
+
+  low = row_of(lane => detail.fused_squared_distance(rows.offset(lane)).low)
+  high = row_of(lane => detail.fused_squared_distance(rows.offset(lane)).high)
+
   // These count at most 255 boundaries, so nothing wraps, and a guard would only slow the loop.
-  var counts = [Level.wrap(outlook.least_level); lanes], unsure_of_level: Mask = 0
-  for boundary in view.boundaries[outlook.least_level..] {
-    var limit = zeros
-    for lane in 0..lanes { limit[lane] = boundary.limit(radius[lane]) }
+  var counts = [Level.wrap(outlook.least_level); lanes], unsure: Mask = 0
+  prove are_levels_right(counts, unsure, spheres, outlook, view, outlook.least_level) by {
+    starting(counts, spheres, outlook, view)
+  }
+
+  for i, boundary in view.boundaries[outlook.least_level..] {
+    invariant are_levels_right(counts, unsure, spheres, outlook, view, outlook.least_level + i)
+
+    limit = row_of(lane => boundary.limit(rows.radius[lane]))
     beyond = lanes_where(lane => low[lane] > limit[lane])
-    unsure_of_level |= beyond ^ lanes_where(lane => high[lane] > limit[lane])
-    for lane in 0..lanes { counts[lane] +%= Level(has_lane(beyond, lane)) }
+    maybe_beyond = lanes_where(lane => high[lane] > limit[lane])
+    prove every lane in 0..lanes {
+      if view.is_past(outlook.least_level + i, spheres[lane]) {
+        has_bit(maybe_beyond, lane)
+      } else {
+        not has_bit(beyond, lane)
+      }
+    } by {
+      detail.fused_estimate_agrees(view.position, spheres[lane].center(), limit[lane])
+    }
+
+    unsure |= beyond ^ maybe_beyond
+    counts = row_of(lane => counts[lane] +% Level(has_lane(beyond, lane)))
   }
 
   levels = counts
-  Guess { kept, unsure_of_planes: kept & unsure_of_planes, unsure_of_level: kept & unsure_of_level }
+  unsure
 }
 
 // The lanes that these planes admit, by the plain arithmetic. This uses vectors too, since one
 // object that's very far from the rest of its batch leaves doubt about all of them.
 simd fn admitted(spheres: [Packed], planes: PlaneSet, view: View) -> Mask {
   require spheres.size == lanes
-
-  var x = zeros, y = zeros, z = zeros, reach = zeros
-  for lane in 0..lanes {
-    offset = spheres[lane].center() - view.position
-    (x[lane], y[lane], z[lane]) = (offset.x, offset.y, offset.z)
-    reach[lane] = frustum.reach(offset, spheres[lane].radius)
+  claim every lane in 0..lanes {
+    has_bit(result, lane) == is_admitted(spheres[lane], planes, view, 6)
   }
+
+  rows = Rows.of(spheres, view.position)
+  reach = row_of(lane => frustum.reach(rows.offset(lane), rows.radius[lane]))
 
   var kept = all_lanes
   each_lane(planes, i => {
+    invariant every lane in 0..lanes {
+      has_bit(kept, lane) == is_admitted(spheres[lane], planes, view, min(i, 6))
+    }
+
     plane = view.planes[i]
-    kept &= lanes_where(lane => plane.admits(vec3(x[lane], y[lane], z[lane]), reach[lane]))
+    inside = lanes_where(lane => plane.admits(rows.offset(lane), reach[lane]))
+    prove every lane in 0..lanes { has_bit(inside, lane) == view.plane_shows(i, spheres[lane]) }
+    kept &= inside
   })
 
   kept

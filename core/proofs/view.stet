@@ -18,6 +18,35 @@ internal spec fn View.is_past(self, boundary: Int, sphere: Packed) -> Bool {
     and detail.is_beyond(@position, sphere.center(), @boundaries[boundary].limit(sphere.radius))
 }
 
+// How many of the first `count` boundaries a sphere is past.
+internal spec fn View.level_among(self, count: Int, sphere: Packed) -> Int {
+  claim 0 <= result <= max(count, 0)
+
+  if count <= 0 {
+    0
+  } else {
+    @level_among(count - 1, sphere) + Int(@is_past(count - 1, sphere))
+  }
+}
+
+internal spec fn View.level(self, sphere: Packed) -> Int { @level_among(@boundaries.size, sphere) }
+
+internal proof fn View.counts_each_boundary(self, count: Int, sphere: Packed) {
+  require 0 <= count, every i in 0..count { @is_past(i, sphere) }
+  claim @level_among(count, sphere) == count
+}
+
+internal proof fn View.is_plain(self, sphere: Packed) {
+  claim @shows(sphere) == @may_show(sphere.unpack())
+  claim @level(sphere) == @level_of(sphere.unpack())
+
+  prove every count in 0..=@boundaries.size {
+    @level_among(count, sphere) == @boundaries[..count].count(
+      boundary => detail.is_beyond(@position, sphere.center(), boundary.limit(sphere.radius))
+    )
+  }
+}
+
 internal proof fn View.has_boundaries_in_order(self, i: Int, j: Int) {
   require 0 <= i <= j < @boundaries.size
   decreases j - i
