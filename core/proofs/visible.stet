@@ -1,0 +1,61 @@
+// Why eight lanes at a time pack as one lane at a time would.
+part of visible
+
+// A mask's lanes before `end`, in order.
+internal spec fn lanes_of(mask: Mask, end: Int) -> [Int] {
+  claim result.size <= max(end, 0)
+  claim every lane in result { 0 <= lane < end and has_bit(mask, lane) }
+  claim every lane in 0..end {
+    if has_bit(mask, lane) { result.has(lane) }
+  }
+
+  claim every i in 0..result.size {
+    every j in 0..i { result[j] < result[i] }
+  }
+
+  if end <= 0 { return [] }
+  if has_bit(mask, end - 1) { lanes_of(mask, end - 1) + [end - 1] } else { lanes_of(mask, end - 1) }
+}
+
+spec fn is_order(order: [u8; 8], mask: Mask) -> Bool {
+  every i, lane in lanes_of(mask, 8) { order[i] == lane }
+}
+
+proof fn packing(kept: Mask, part: Int, mask: u8) {
+  require 0 <= part < 8, mask == u8.wrap(kept >> (part * 8))
+
+  spec (before, after) = (lanes_of(kept, part * 8), lanes_of(kept, part * 8 + 8))
+  claim after.size == before.size + mask.count_ones() and after[..before.size] == before
+  claim every i in 0..mask.count_ones() {
+    after[before.size + i] == part * 8 + (packing_orders.by_mask[mask][i] & 7)
+  }
+
+  prove every lane in 0..8 { has_bit(mask, lane) == has_bit(kept, part * 8 + lane) } by bits
+  joining(kept, part * 8, mask, 8)
+  counting(mask)
+  prove is_order(packing_orders.by_mask[mask], mask)
+}
+
+proof fn joining(kept: Mask, first: Int, mask: Mask, end: Int) {
+  require 0 <= first,
+    0 <= end,
+    every lane in 0..end { has_bit(mask, lane) == has_bit(kept, first + lane) }
+  claim lanes_of(kept, first + end)
+    == lanes_of(kept, first) + lanes_of(mask, end).map(lane => first + lane)
+
+  if end > 0 { joining(kept, first, mask, end - 1) }
+}
+
+proof fn counting(mask: u8) {
+  claim lanes_of(mask, 8).size == mask.count_ones() by { unfold lanes_of(mask, 8) 9 }
+
+  prove mask.count_ones()
+    == Int(has_bit(mask, 0))
+      + Int(has_bit(mask, 1))
+      + Int(has_bit(mask, 2))
+      + Int(has_bit(mask, 3))
+      + Int(has_bit(mask, 4))
+      + Int(has_bit(mask, 5))
+      + Int(has_bit(mask, 6))
+      + Int(has_bit(mask, 7)) by bits
+}
