@@ -11,10 +11,11 @@ import ./mask { Mask, all_lanes, each_lane, first_lanes, lanes }
 import ./proofs/order { is_reordered }
 import ./sphere { Packed, placeholder }
 import ./view { View }
-import ./visible { Id, Visible }
+import ./visible as visibles { Id, Visible, lanes_of }
 
 // A group is the batches whose boxes are tested together.
 const group_size = bounds.width
+const group_slots = group_size * lanes
 
 pub type Batches {
   // An object's "slot" is its position in these two lists. It keeps it until the next regroup. A
@@ -31,7 +32,7 @@ pub type Batches {
   claim @ids.size == @spheres.size and @used.size * lanes <= @spheres.size
   claim @used.size <= @boxes.size <= @group_boxes.size * group_size
   claim are_boxed(@spheres, @used, @boxes, lanes)
-  claim are_boxed(@spheres, @used, @group_boxes, lanes * group_size)
+  claim are_boxed(@spheres, @used, @group_boxes, group_slots)
 
 // Whether this slot holds an object.
 pub spec fn Batches.has(self, slot: Int) -> Bool { is_used(@used, slot) }
@@ -51,6 +52,38 @@ pub spec fn Batches.keeps(self, before: Batches, slot: Int) -> Bool {
   } else {
     not @has(slot)
   }
+}
+
+// Whether a cull should return the object in this slot.
+pub spec fn Batches.picks(self, view: View, hidden: [Size], slot: Int) -> Bool {
+  @has(slot) and view.shows(@spheres[slot]) and not hidden.any(other => other == slot)
+}
+
+// The first `count` in `visible` are those that it should return from the slots before `end`.
+pub spec fn Batches.are_picks(
+  self,
+  view: View,
+  hidden: [Size],
+  visible: Visible,
+  count: Int,
+  end: Int,
+) -> Bool {
+  0 <= count <= visible.ids.size
+    and (every i in 0..count {
+      any slot in 0..end {
+        @picks(view, hidden, slot)
+          and visible.ids[i] == @ids[slot]
+          and visible.levels[i] == view.level(@spheres[slot])
+      }
+    })
+    and (every slot in 0..end {
+      if @picks(view, hidden, slot) {
+        any i in 0..count { visible.ids[i] == @ids[slot] }
+      }
+    })
+    and every i in 0..count {
+      every j in 0..i { visible.ids[i] != visible.ids[j] }
+    }
 }
 
 pub fn Batches.new() -> Batches { Batches {} }
@@ -104,13 +137,12 @@ pub inline fn Batches.add(edit self, index: Size, id: Id, sphere: Packed) -> Siz
 pub inline fn Batches.move(edit self, slot: Size, sphere: Packed) {
   claim identical(@spheres, (old @spheres).with_item_at(slot, sphere))
   claim @ids == old @ids and @used == old @used
-  claim @boxes[slot / lanes].holds(sphere)
-    and @group_boxes[slot / (lanes * group_size)].holds(sphere)
+  claim @boxes[slot / lanes].holds(sphere) and @group_boxes[slot / group_slots].holds(sphere)
 
   @spheres.prefetch(slot)  // Stores wait their turn, but this doesn't.
   @spheres[slot] = sphere
   @boxes[slot / lanes].include(sphere)
-  @group_boxes[slot / (lanes * group_size)].include(sphere)
+  @group_boxes[slot / group_slots].include(sphere)
 }
 
 // This leaves a gap. Filling it with an object from elsewhere would stretch the batch's box.
@@ -258,22 +290,58 @@ fn spread(
 // Replaces what's in `visible` with the objects that may be in view, and their levels. It leaves
 // out the few in the `hidden` slots.
 pub fn Batches.cull(self, view: View, hidden: [Size], edit visible: Visible) {
+  proved require @has_no_id_twice()
+  claim @are_picks(view, hidden, visible, visible.ids.size, @ids.size)
+
   var found: Size = 0, groups = Survey(), members = Survey(), levels = [Level(0); lanes]
-  for first in 0..@group_boxes.size by bounds.width {
-    groups.run(@group_boxes[first..first + bounds.width], all_planes, view)
+  for row in 0..@group_boxes.size.ceil_div(bounds.width) {
+    invariant @are_picks(view, hidden, visible, found, row * bounds.width * group_slots)
+
+    groups.run(@group_boxes.chunk(row, bounds.width), all_planes, view)
+    prove @is_surveyed(groups, view, row * bounds.width, group_slots) by {
+      surveying_groups(self, groups, view, row)
+    }
+
     each_lane(groups.reached, k => {
-      group = first + k
+      invariant @are_picks(
+        view,
+        hidden,
+        visible,
+        found,
+        (row * bounds.width + min(k, bounds.width)) * group_slots,
+      )
+
+      group = row * bounds.width + k
       members.run(@boxes.chunk(group, group_size), groups.outlook(k).planes, view)
+      prove @is_surveyed(members, view, group * group_size, lanes) by {
+        surveying_batches(self, groups, members, view, row, k)
+      }
+
       visible.grow_to(found + members.reached.count_ones() * lanes)
       hidden_lanes = lanes_in_group(hidden, group)
       each_lane(members.reached, member => {
+        invariant @are_picks(
+          view,
+          hidden,
+          visible,
+          found,
+          (group * group_size + min(member, group_size)) * lanes,
+        )
+
         index = group * group_size + member
         shown = @used[index] & ~hidden_lanes[member]
         spheres = @spheres.chunk(index, lanes)
         kept = batch.cull(spheres, shown, members.outlook(member), view, edit levels)
+        prove @are_lanes_picked(view, hidden, index, kept, levels)
+
+        spec (before, found_before) = (visible, found)
         if kept != 0 {
           found = visible.write_lanes(found, kept, @ids.chunk(index, lanes), levels)
         }
+
+        proof appending(
+          self, view, hidden, before, found_before, visible, found, index, kept, levels,
+        )
       })
     })
   }
@@ -283,8 +351,12 @@ pub fn Batches.cull(self, view: View, hidden: [Size], edit visible: Visible) {
 
 // For each batch of a group, its lanes that are among these slots.
 inline fn lanes_in_group(slots: [Size], group: Size) -> [Mask; group_size] {
+  claim are_lanes_of(result, slots, group)
+
   var by_member = [Mask(0); group_size]
-  for slot in slots {
+  for at, slot in slots {
+    invariant are_lanes_of(by_member, slots[..at], group)
+
     index = slot / lanes
     if index / group_size == group { by_member[index % group_size] |= Mask(1) << (slot % lanes) }
   }

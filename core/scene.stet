@@ -121,16 +121,45 @@ fn slots_of(batches: Batches) -> Slots {
 
 // Replaces what's in `visible` with the objects that may be in view, and their levels.
 pub fn Scene.cull(self, view: View, edit visible: Visible) {
+  // Each object that's returned passes the plain test where it is now, and has its plain level.
+  claim every i, id in visible.ids {
+    @get(id) is some(sphere)
+      and view.may_show(sphere)
+      and visible.levels[i] == view.level_of(sphere)
+  }
+
+  // None that passes is left out, and none is there twice.
+  claim every id: Id {
+    if @get(id) is some(sphere) and view.may_show(sphere) { visible.ids.has(id) }
+  }
+
+  claim visible.ids.all_distinct(id => id)
+
   var stale = [Size(0); queue.capacity], stale_count: Size = 0
-  for id in @queue.ids[..@queue.size] {
+  for at, id in @queue.ids[..@queue.size] {
+    invariant stale_count <= at and @are_stale(stale[..stale_count], at)
+
     stale[stale_count] = @slots.find(id) else continue
     stale_count += 1
   }
 
   @batches.cull(view, stale[..stale_count], edit visible)
+  proof culling_batches(self, view, stale[..stale_count], visible)
   for at, id in @queue.ids[..@queue.size] {
+    invariant @is_culled(view, visible, at)
+
     sphere = @queue.spheres[at].unpack()
+    proof view.is_plain(@queue.spheres[at])
     if view.may_show(sphere) and @queue.is_latest(at) { visible.push(id, view.level_of(sphere)) }
+  }
+
+  prove every id: Id {
+    if @sphere_of(id) is some(sphere) {
+      view.shows(sphere) == view.may_show(sphere.unpack())
+        and view.level(sphere) == view.level_of(sphere.unpack())
+    }
+  } by {
+    if @sphere_of(id) is some(sphere) { view.is_plain(sphere) }
   }
 }
 

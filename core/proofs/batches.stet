@@ -1,4 +1,4 @@
-// What the stages of a regroup do to the objects.
+// What the stages of a regroup do to the objects, and why a cull misses none.
 part of batches
 
 spec fn is_used(used: [Mask], slot: Int) -> Bool {
@@ -171,5 +171,120 @@ proof fn spreading(
     }
   } by {
     prove source_of(b, batch_size) < source_of(a, batch_size) by { cases a / lanes == b / lanes }
+  }
+}
+
+spec fn are_lanes_of(by_member: [Mask; group_size], slots: [Size], group: Int) -> Bool {
+  every member in 0..group_size {
+    every lane in 0..lanes {
+      has_bit(by_member[member], lane)
+        == slots.any(slot => slot == (group * group_size + member) * lanes + lane)
+    }
+  }
+}
+
+// The survey is right about each object in the boxes from `first` on, which have `span` slots each.
+spec fn Batches.is_surveyed(self, survey: Survey, view: View, first: Int, span: Int) -> Bool {
+  span > 0 and every slot in first * span..(first + bounds.width) * span {
+    if @has(slot) {
+      0 <= slot / span - first < bounds.width
+        and survey.suits(slot / span - first, view, @spheres[slot])
+    }
+  }
+}
+
+spec fn has_run(survey: Survey, boxes: [Bounds], first: Int, planes: u32, view: View) -> Bool {
+  0 <= first <= boxes.size - bounds.width and every k in 0..bounds.width {
+    every sphere: Packed {
+      if boxes[first + k].holds(sphere) and planes < 64 and view.admits_apart_from(planes, sphere) {
+        survey.suits(k, view, sphere)
+      }
+    }
+  }
+}
+
+proof fn surveying_groups(batches: Batches, groups: Survey, view: View, row: Int) {
+  require has_run(groups, batches.group_boxes, row * bounds.width, all_planes, view)
+  claim batches.is_surveyed(groups, view, row * bounds.width, group_slots)
+
+  prove every i in 0..6 { has_bit(all_planes, i) }
+}
+
+proof fn surveying_batches(
+  batches: Batches,
+  groups: Survey,
+  members: Survey,
+  view: View,
+  row: Int,
+  k: Int,
+) {
+  spec group = row * bounds.width + k
+
+  require 0 <= k < bounds.width, has_bit(groups.reached, k)
+  require batches.is_surveyed(groups, view, row * bounds.width, group_slots)
+  require has_run(members, batches.boxes, group * group_size, groups.outlook(k).planes, view)
+
+  claim batches.is_surveyed(members, view, group * group_size, lanes)
+
+  prove every slot in group * group_slots..(group + 1) * group_slots {
+    if batches.has(slot) { groups.outlook(k).suits(view, batches.spheres[slot]) }
+  }
+}
+
+spec fn Batches.are_lanes_picked(
+  self,
+  view: View,
+  hidden: [Size],
+  index: Int,
+  kept: Mask,
+  levels: [Level; lanes],
+) -> Bool {
+  every lane in 0..lanes {
+    has_bit(kept, lane) == @picks(view, hidden, index * lanes + lane)
+      and (not has_bit(kept, lane) or levels[lane] == view.level(@spheres[index * lanes + lane]))
+  }
+}
+
+proof fn appending(
+  batches: Batches,
+  view: View,
+  hidden: [Size],
+  before: Visible,
+  at: Int,
+  after: Visible,
+  end: Int,
+  index: Int,
+  kept: Mask,
+  levels: [Level; lanes],
+) {
+  spec written = lanes_of(kept, lanes)
+
+  require batches.has_no_id_twice(), 0 <= index < batches.used.size
+  require batches.are_picks(view, hidden, before, at, index * lanes)
+  require batches.are_lanes_picked(view, hidden, index, kept, levels)
+  require end == at + written.size, end <= after.ids.size
+  require every i in 0..at {
+    after.ids[i] == before.ids[i] and after.levels[i] == before.levels[i]
+  }
+
+  require every i, lane in written {
+    after.ids[at + i] == batches.ids[index * lanes + lane] and after.levels[at + i] == levels[lane]
+  }
+
+  claim batches.are_picks(view, hidden, after, end, (index + 1) * lanes)
+
+  prove every i in at..end {
+    slot = index * lanes + written[i - at]
+    batches.picks(view, hidden, slot)
+      and after.ids[i] == batches.ids[slot]
+      and after.levels[i] == view.level(batches.spheres[slot])
+  }
+
+  prove every slot in index * lanes..(index + 1) * lanes {
+    if batches.picks(view, hidden, slot) {
+      any i in at..end { after.ids[i] == batches.ids[slot] }
+    }
+  } by {
+    prove written.has(slot - index * lanes)
   }
 }

@@ -52,3 +52,60 @@ proof fn finding(slots: Slots, batches: Batches, id: Id) {
     if batches.holds(id, sphere) { identical(stored(slots, batches, id), some(sphere)) }
   }
 }
+
+// These are the slots of the objects that the first `count` puts in the queue override.
+spec fn Scene.are_stale(self, slots: [Size], count: Int) -> Bool {
+  0 <= count <= @queue.size
+    and (every slot in slots {
+      any at in 0..count { @slots.find(@queue.ids[at]) == slot }
+    })
+    and every at in 0..count {
+      if @slots.find(@queue.ids[at]) is some(slot) { slots.has(slot) }
+    }
+}
+
+// Whether an id's last put is in the queue, at `from` or later.
+spec fn Scene.is_waiting(self, id: Id, from: Int) -> Bool {
+  any at in from..@queue.size { @queue.has_last(at, id) }
+}
+
+// The answer is right, apart from the puts that are in the queue from `done` on.
+spec fn Scene.is_culled(self, view: View, visible: Visible, done: Int) -> Bool {
+  (every i, id in visible.ids {
+    @sphere_of(id) is some(sphere)
+      and view.shows(sphere)
+      and visible.levels[i] == view.level(sphere)
+      and not @is_waiting(id, done)
+  })
+    and (every id: Id {
+      if @sphere_of(id) is some(sphere) and view.shows(sphere) {
+        visible.ids.has(id) or @is_waiting(id, done)
+      }
+    })
+    and visible.ids.all_distinct(id => id)
+}
+
+proof fn culling_batches(scene: Scene, view: View, stale: [Size], visible: Visible) {
+  spec batches = scene.batches
+
+  require scene.are_stale(stale, scene.queue.size)
+  require batches.are_picks(view, stale, visible, visible.ids.size, batches.ids.size)
+
+  claim scene.is_culled(view, visible, 0)
+
+  prove every slot in 0..batches.ids.size {
+    if batches.has(slot) {
+      stale.any(other => other == slot) == (scene.queue.get(batches.ids[slot]) is not none)
+    }
+  }
+
+  prove every id: Id {
+    if scene.queue.get(id) is none
+        and scene.slots.find(id) is some(slot)
+        and view.shows(batches.spheres[slot]) {
+      visible.ids.has(id)
+    }
+  } by {
+    if scene.slots.find(id) is some(slot) { prove batches.picks(view, stale, slot) }
+  }
+}
