@@ -6,6 +6,7 @@ import ./detail { BadCutoffs, Boundary, Level, max_cutoffs, wide_squared_distanc
 import ./frustum { Plane, PlaneSet }
 import ./sphere { Packed, Sphere, Vector, is_in_range }
 
+// A cull relies on the boundaries being in order, to skip those that a whole batch is past.
 pub type View {
   internal readonly position: Vector,
   internal readonly planes: [Plane; 6],
@@ -40,6 +41,8 @@ pub fn View.new(camera: Camera, cutoffs: [F32] = [0.2, 0.05, 0.01]) -> View
   }
 
   cameras.check(camera)
+
+  // allow(slow-guard): the boundaries' order is checked once for each view, and there are few.
   View {
     position: camera.position,
     planes: frustum.planes(camera),

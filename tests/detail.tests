@@ -47,6 +47,14 @@ test "there can be from 1 to 256 levels" {
   expect View(simple_camera, cutoffs) fails :too_many
 }
 
+test "the most extreme cutoffs are accepted, through any lens" {
+  (least, most) = (F32(1e-45), F32.max_value())
+  camera = Camera { ..simple_camera, field_of_view: each(least, F32(1.0), F32(3.1415925)) }
+  view = View(camera, [most, most.nextafter(0.0), 1.0, 0.99999994, 1e-30, 2.0 * least, least])
+  expect view.level_count() == 8
+  expect level_at(view, 0.0) == 0 and level_at(view, 1.0, radius: 0.0) == 7
+}
+
 test "cutoffs must be positive and falling" {
   expect View(simple_camera, [
     each(F32(0.0), F32(-1.0), F32.nan(), F32.infinity()),
