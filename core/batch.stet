@@ -88,8 +88,6 @@ inline fn Rows.of(spheres: [Packed], position: Vector) -> Rows {
 
   var rows = Rows { x: zeros, y: zeros, z: zeros, radius: zeros }
   for lane in 0..lanes {
-    invariant rows.are_from(spheres, position, lane)
-
     offset = spheres[lane].center() - position
     (rows.x[lane], rows.y[lane], rows.z[lane]) = (offset.x, offset.y, offset.z)
     rows.radius[lane] = spheres[lane].radius

@@ -127,10 +127,6 @@ pub inline fn Batches.add(edit self, index: Size, id: Id, sphere: Packed) -> Siz
   @move(slot, sphere)
   @ids[slot] = id
   @used[index] |= Mask(1) << lane
-  prove every other: Size {
-    is_used(@used, other) == (other == slot or is_used(old @used, other))
-  }
-
   slot
 }
 
@@ -152,13 +148,8 @@ pub fn Batches.remove(edit self, slot: Size) {
 
   index = slot / lanes
   @used[index] &= ~(Mask(1) << (slot % lanes))
-  prove every other: Size {
-    is_used(@used, other) == (other != slot and is_used(old @used, other))
-  }
-
   if @used[index] == 0 {
     @boxes[index] = bounds.empty
-    prove are_boxed(@spheres, @used, @boxes, lanes)
     @group_boxes[index / group_size] =
       bounds.around_boxes(@boxes.chunk(index / group_size, group_size))
   }
@@ -191,7 +182,6 @@ pub fn Batches.regroup(edit self, spare: Size) -> Regions {
     @ids.shrink_to_fit()
   }
 
-  prove identical(@spheres[..size], spheres) and @ids[..size] == ids
   spread(edit @spheres, edit @ids, edit @used, edit @boxes, size, batch_size)
   proof spreading(@spheres, @ids, @used, spheres, ids, batch_size)
 
@@ -270,13 +260,8 @@ fn spread(
       identical(spheres[i], (old spheres)[i]) and ids[i] == (old ids)[i]
     }
 
-    invariant every slot in index * lanes..used.size * lanes {
-      if is_used(used, slot) { boxes[slot / lanes].holds(spheres[slot]) }
-    }
-
     (from, to) = (index * batch_size, index * lanes)
     members = min(size - from, batch_size)
-    prove 0 <= from <= to and from < size
     if from != to {
       spheres.copy_items(from, to, members)
       ids.copy_items(from, to, members)
@@ -298,9 +283,7 @@ pub fn Batches.cull(self, view: View, hidden: [Size], edit visible: Visible) {
     invariant @are_picks(view, hidden, visible, found, row * bounds.width * group_slots)
 
     groups.run(@group_boxes.chunk(row, bounds.width), all_planes, view)
-    prove @is_surveyed(groups, view, row * bounds.width, group_slots) by {
-      surveying_groups(self, groups, view, row)
-    }
+    prove @is_surveyed(groups, view, row * bounds.width, group_slots)
 
     each_lane(groups.reached, k => {
       invariant @are_picks(
@@ -313,9 +296,7 @@ pub fn Batches.cull(self, view: View, hidden: [Size], edit visible: Visible) {
 
       group = row * bounds.width + k
       members.run(@boxes.chunk(group, group_size), groups.outlook(k).planes, view)
-      prove @is_surveyed(members, view, group * group_size, lanes) by {
-        surveying_batches(self, groups, members, view, row, k)
-      }
+      prove @is_surveyed(members, view, group * group_size, lanes)
 
       visible.grow_to(found + members.reached.count_ones() * lanes)
       hidden_lanes = lanes_in_group(hidden, group)
@@ -354,9 +335,7 @@ inline fn lanes_in_group(slots: [Size], group: Size) -> [Mask; group_size] {
   claim are_lanes_of(result, slots, group)
 
   var by_member = [Mask(0); group_size]
-  for at, slot in slots {
-    invariant are_lanes_of(by_member, slots[..at], group)
-
+  for slot in slots {
     index = slot / lanes
     if index / group_size == group { by_member[index % group_size] |= Mask(1) << (slot % lanes) }
   }

@@ -64,12 +64,7 @@ pub simd fn around(spheres: [Packed]) -> Bounds {
   claim every sphere in spheres { result.holds(sphere) }
 
   var box = empty
-  for at, sphere in spheres {
-    invariant every i in 0..at { box.holds(spheres[i]) }
-
-    box.include(sphere)
-  }
-
+  for sphere in spheres { box.include(sphere) }
   box
 }
 
@@ -77,12 +72,7 @@ pub simd fn around_boxes(boxes: [Bounds]) -> Bounds {
   claim every box in boxes { result.covers(box) }
 
   var all = empty
-  for at, box in boxes {
-    invariant every i in 0..at { all.covers(boxes[i]) }
-
-    all.merge(box)
-  }
-
+  for box in boxes { all.merge(box) }
   all
 }
 
@@ -203,6 +193,7 @@ inline fn test_planes(
   // An empty box has no radius.
   var reached = masks.bitmask_x16(k => radius[k] >= 0.0), cut = [u32(0); width]
   each_lane(planes, i => {
+    // A box is only dropped if it's empty, or wholly beyond a plane.
     invariant every k in 0..width { has_bit(reached, k) or boxes[k].is_missed(view) }
     invariant every k in 0..width { boxes[k].is_cut_only_by(cut[k], view, planes, min(i, 6)) }
 
@@ -261,12 +252,7 @@ inline fn row_of<T: Plain>(item: fn(masks.Lane16) -> T) -> [T; width] {
   claim every k in 0..width { identical(result[k], item(k)) }
 
   var row = [item(0); width]
-  for k in 0..width {
-    invariant every done in 0..k { identical(row[done], item(done)) }
-
-    row[k] = item(k)
-  }
-
+  for k in 0..width { row[k] = item(k) }
   row
 }
 
@@ -286,9 +272,6 @@ inline fn Offsets.of(boxes: [Bounds], position: Vector) -> Offsets {
     offsets.low[axis] = row_of(k => -boxes[k].limits[axis + 4] - from)
   }
 
-  prove offsets.has_ends(0, boxes, position)
-    and offsets.has_ends(1, boxes, position)
-    and offsets.has_ends(2, boxes, position)
   offsets
 }
 

@@ -107,6 +107,8 @@ pub inline fn is_beyond(from: Vector, to: Vector, limit: F32) -> Bool {
   distance = squared_distance(to - from)
   proof {
     tolerance_covers_rounding(from, to)
+
+    // The claims compare in F64, and the code in F32.
     widening_keeps_order(distance.low, limit)
     widening_keeps_order(distance.high, limit)
   }

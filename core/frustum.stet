@@ -62,7 +62,7 @@ pub spec fn lengths(position: Vector, sphere: Sphere) -> F64 {
   offset.x.abs() + offset.y.abs() + offset.z.abs() + F64(sphere.radius)
 }
 
-// This allows for far more than a Face or a gap can be off by in F64.
+// The allowance here is far more than a Face or a gap can be off by in F64.
 pub spec fn Face.is_reached(self, position: Vector, sphere: Sphere) -> Bool {
   @gap(position, sphere) <= 1e-8 * lengths(position, sphere) + 1e-40
 }
@@ -71,6 +71,7 @@ pub spec fn Face.is_clearly_missed(self, position: Vector, sphere: Sphere) -> Bo
   @gap(position, sphere) >= 5e-6 * lengths(position, sphere) + 1e-37
 }
 
+// The faces, rounded to F32 and moved outward by their margins.
 pub fn planes(camera: Camera) -> [Plane; 6] fails BadCamera {
   proved require is_in_range(camera.position)
   claim if succeeds {
@@ -80,11 +81,7 @@ pub fn planes(camera: Camera) -> [Plane; 6] fails BadCamera {
 
   exact = faces(camera)
   var all = [rounded(exact[0]); 6]
-  for i in 1..6 {
-    invariant every j in 0..i { all[j].is_rounded_from(exact[j]) }
-
-    all[i] = rounded(exact[i])
-  }
+  for i in 1..6 { all[i] = rounded(exact[i]) }
 
   prove every i in 0..6 { all[i].stands_for(exact[i], camera.position) } by {
     margin_covers_rounding(exact[i], all[i], camera.position)
@@ -93,6 +90,7 @@ pub fn planes(camera: Camera) -> [Plane; 6] fails BadCamera {
   all
 }
 
+// The plane admits each sphere that reaches the face, and none that clearly misses it.
 pub spec fn Plane.stands_for(self, face: Face, position: Vector) -> Bool {
   every sphere: Sphere {
     (not face.is_reached(position, sphere) or @shows(position, sphere))

@@ -25,15 +25,7 @@ pub inline fn lanes_where(is_set: fn(Lane) -> Bool) -> Mask {
 
   low = masks.bitmask_x32(lane => is_set(lane))
   high = masks.bitmask_x32(lane => is_set(lane + 32))
-  proof joining(low, high)
   Mask(low) | (Mask(high) << 32)
-}
-
-proof fn joining(low: u32, high: u32) {
-  claim every lane in 0..64 {
-    has_bit(Mask(low) | (Mask(high) << 32), lane)
-      == if lane < 32 { has_bit(low, lane) } else { has_bit(high, lane - 32) }
-  }
 }
 
 // Works something out for each lane, side by side.
@@ -41,12 +33,7 @@ pub inline fn row_of<T: Plain>(item: fn(Lane) -> T) -> [T; lanes] {
   claim every lane in 0..lanes { identical(result[lane], item(lane)) }
 
   var row = [item(0); lanes]
-  for lane in 0..lanes {
-    invariant every done in 0..lane { identical(row[done], item(done)) }
-
-    row[lane] = item(lane)
-  }
-
+  for lane in 0..lanes { row[lane] = item(lane) }
   row
 }
 

@@ -146,8 +146,6 @@ simd fn swap_across(edit spheres: [Packed], edit ids: [Id], keys: [F32], cut: Si
     decreases (cut - front) + (spheres.size - back)
 
     for _ in 0..min(front_wrong.count_ones(), back_wrong.count_ones()) {
-      invariant is_reordered(spheres, ids, old spheres, old ids)
-
       (i, j) = (front + masks.first_set_bit(front_wrong), back + masks.first_set_bit(back_wrong))
       proof order.swapping(spheres, ids, i, j)
       spheres.swap(i, j)

@@ -36,11 +36,6 @@ pub inline fn Queue.try_push(edit self, id: Id, sphere: Packed) -> Bool {
   if @size >= @limit { return false }
   (@ids[@size], @spheres[@size]) = (id, sphere)
   @size += 1
-  prove @has_last(@size - 1, id)
-  prove every at in 0..@size - 1 {
-    @ids[at] == id or @has_last(at, @ids[at]) == (old self).has_last(at, @ids[at])
-  }
-
   true
 }
 
@@ -59,7 +54,6 @@ pub inline fn Queue.get(self, id: Id) -> Packed? {
   if @size == 0 { return none }
   found = @places_of(id)
   proof highest_lane(found)
-  prove found == 0 or @has_last(found.bit_width() - 1, id)
   if found == 0 { none } else { @spheres[found.bit_width() - 1] }
 }
 

@@ -105,8 +105,6 @@ fn slots_of(batches: Batches) -> Slots {
 
   var slots = Slots.for_count(batches.count() * lanes)
   for batch, used in batches.used {
-    invariant agree_up_to(slots, batches, batch * lanes)
-
     for lane in 0..lanes {
       invariant agree_up_to(slots, batches, batch * lanes + lane)
 
@@ -137,6 +135,7 @@ pub fn Scene.cull(self, view: View, edit visible: Visible) {
 
   var stale = [Size(0); queue.capacity], stale_count: Size = 0
   for at, id in @queue.ids[..@queue.size] {
+    // The batches still have the spheres that these puts override.
     invariant stale_count <= at and @are_stale(stale[..stale_count], at)
 
     stale[stale_count] = @slots.find(id) else continue
@@ -229,8 +228,7 @@ simd fn move_most(puts: Queue, slots: Slots, edit batches: Batches) -> Mask {
 
   var rest: Mask = 0
   for i in 0..puts.size {
-    invariant batches.ids == old batches.ids and batches.used == old batches.used
-    invariant is_left(rest, puts, slots, i)
+    // Each id has its latest sphere, unless its last put is still to come or is among the rest.
     invariant every id: Id {
       identical(stored(slots, batches, id), latest(puts, slots, old batches, id))
         or any at in 0..lanes { (at >= i or has_bit(rest, at)) and puts.has_last(at, id) }

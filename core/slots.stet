@@ -112,9 +112,9 @@ fn widen(edit entries: List<u32>, narrow: u32, wide: u32) {
     slot_in(entries, wide, id) == slot_in(old entries, narrow, id)
   }
 
-  proof widening_starts(entries, narrow, wide)
   end = min(entries.size, Size(narrow) + 1)
   for at in 0..end {
+    // The entries before this one are where the wide table has them, and the rest haven't moved.
     invariant is_widened(entries, old entries, narrow, wide, at)
 
     spec before = entries

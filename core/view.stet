@@ -76,10 +76,4 @@ pub proof fn nearer_never_gets_less_detail(view: View, nearer: Sphere, farther: 
     <= detail.clearly_under(wide_squared_distance(view.position, farther.center))
 
   claim view.level_of(nearer) <= view.level_of(farther)
-
-  prove every boundary in view.boundaries {
-    if detail.is_beyond(view.position, nearer.center, boundary.limit(nearer.radius)) {
-      detail.is_beyond(view.position, farther.center, boundary.limit(farther.radius))
-    }
-  }
 }

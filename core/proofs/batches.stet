@@ -90,8 +90,6 @@ proof fn closing_full(
     (index + 1) * lanes,
     (index + 1) * lanes,
   )
-
-  prove every slot in index * lanes..(index + 1) * lanes { is_used(used, slot) }
 }
 
 proof fn reordering(spheres: [Packed], ids: [Id], old_spheres: [Packed], old_ids: [Id]) {
@@ -103,12 +101,6 @@ proof fn reordering(spheres: [Packed], ids: [Id], old_spheres: [Packed], old_ids
       is_listed(spheres, ids, id, sphere) == is_listed(old_spheres, old_ids, id, sphere)
     }
   }
-
-  (now, before) = (order.objects(spheres, ids), order.objects(old_spheres, old_ids))
-  permutation_has_same_items(now, before)
-  permutation_distinct(now, before, object => object.1)
-  prove every at in 0..ids.size { is_listed(old_spheres, old_ids, now[at].1, now[at].0) }
-  prove every at in 0..old_ids.size { is_listed(spheres, ids, before[at].1, before[at].0) }
 }
 
 // Where the object that's dealt to a slot comes from.
@@ -161,16 +153,6 @@ proof fn spreading(
   } by {
     slot = at / batch_size * lanes + at % batch_size
     prove slot / lanes == at / batch_size and slot % lanes == at % batch_size
-    prove at / batch_size < used.size and source_of(slot, batch_size) == at
-    prove is_used(used, slot) and is_at(spheres, ids, slot, old_ids[at], old_spheres[at])
-  }
-
-  prove every a in 0..ids.size {
-    every b in 0..a {
-      if is_used(used, a) and is_used(used, b) { ids[a] != ids[b] }
-    }
-  } by {
-    prove source_of(b, batch_size) < source_of(a, batch_size) by { cases a / lanes == b / lanes }
   }
 }
 
@@ -190,44 +172,6 @@ spec fn Batches.is_surveyed(self, survey: Survey, view: View, first: Int, span: 
       0 <= slot / span - first < bounds.width
         and survey.suits(slot / span - first, view, @spheres[slot])
     }
-  }
-}
-
-spec fn has_run(survey: Survey, boxes: [Bounds], first: Int, planes: u32, view: View) -> Bool {
-  0 <= first <= boxes.size - bounds.width and every k in 0..bounds.width {
-    every sphere: Packed {
-      if boxes[first + k].holds(sphere) and planes < 64 and view.admits_apart_from(planes, sphere) {
-        survey.suits(k, view, sphere)
-      }
-    }
-  }
-}
-
-proof fn surveying_groups(batches: Batches, groups: Survey, view: View, row: Int) {
-  require has_run(groups, batches.group_boxes, row * bounds.width, all_planes, view)
-  claim batches.is_surveyed(groups, view, row * bounds.width, group_slots)
-
-  prove every i in 0..6 { has_bit(all_planes, i) }
-}
-
-proof fn surveying_batches(
-  batches: Batches,
-  groups: Survey,
-  members: Survey,
-  view: View,
-  row: Int,
-  k: Int,
-) {
-  spec group = row * bounds.width + k
-
-  require 0 <= k < bounds.width, has_bit(groups.reached, k)
-  require batches.is_surveyed(groups, view, row * bounds.width, group_slots)
-  require has_run(members, batches.boxes, group * group_size, groups.outlook(k).planes, view)
-
-  claim batches.is_surveyed(members, view, group * group_size, lanes)
-
-  prove every slot in group * group_slots..(group + 1) * group_slots {
-    if batches.has(slot) { groups.outlook(k).suits(view, batches.spheres[slot]) }
   }
 }
 

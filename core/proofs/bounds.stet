@@ -73,6 +73,7 @@ proof fn passing(box: Bounds, view: View, boundary: Int, count: Int) {
     prove every i in 0..count {
       view.boundaries[i].limit(radius) <= view.boundaries[boundary].limit(radius)
     } by {
+      // A box that's past one boundary is past all the earlier ones.
       view.has_boundaries_in_order(i, boundary)
       detail.limit_grows(view.boundaries[i], view.boundaries[boundary], radius, radius)
     }
@@ -92,8 +93,6 @@ spec fn Extent.has(self, offset: Vector) -> Bool {
 proof fn subtracting(low: F32, at: F32, high: F32, from: F32) {
   require low <= 1e18, high <= 1e18, -low <= at <= high, from.abs() <= 1e18
   claim is_between(-low - from, at - from, high - from)
-
-  prove -1e18 <= -low <= 1e18 and -1e18 <= at <= 1e18 and -1e18 <= high
 }
 
 proof fn measuring(box: Bounds, view: View, sphere: Packed) {
@@ -101,6 +100,7 @@ proof fn measuring(box: Bounds, view: View, sphere: Packed) {
   claim box.extent(view.position).has(sphere.center() - view.position)
   claim 0.0 <= sphere.radius <= box.limits[3] <= 1e18
 
+  // Subtracting the camera's position keeps the order along each axis.
   subtracting(box.limits[4], sphere.x, box.limits[0], view.position.x)
   subtracting(box.limits[5], sphere.y, box.limits[1], view.position.y)
   subtracting(box.limits[6], sphere.z, box.limits[2], view.position.z)
@@ -111,9 +111,6 @@ proof fn multiplying(factor: F32, low: F32, offset: F32, high: F32) {
 
   spec (a, b) = (factor * low, factor * high)
   claim -4e18 <= smaller(a, b) <= factor * offset <= larger(a, b) <= 4e18
-
-  prove a.abs() <= 4e18 and b.abs() <= 4e18
-  if factor >= 0.0 { prove a <= factor * offset <= b } else { prove b <= factor * offset <= a }
 }
 
 proof fn adding(low: Vector, high: Vector, depth: F32) {
@@ -124,13 +121,6 @@ proof fn adding(low: Vector, high: Vector, depth: F32) {
   claim low.x + low.y + low.z + depth <= high.x + high.y + high.z + depth
 
   prove -2e19 <= low.x + low.y + low.z <= high.x + high.y + high.z <= 2e19
-
-  adding_depth(low.x + low.y + low.z, high.x + high.y + high.z, depth)
-}
-
-proof fn adding_depth(low: F32, high: F32, depth: F32) {
-  require -2e19 <= low <= high <= 2e19, depth >= -F32.max_value()
-  claim low + depth <= high + depth by { cases depth <= F32.max_value() }
 }
 
 proof fn depth_is_bounded(extent: Extent, offset: Vector, plane: Plane) {
@@ -152,17 +142,6 @@ proof fn depth_is_bounded(extent: Extent, offset: Vector, plane: Plane) {
   adding(normal.times(offset), largest(a, b), plane.camera_depth)
 }
 
-proof fn distance_is_bounded(low: F32, offset: F32, high: F32) {
-  require is_between(low, offset, high)
-  claim 0.0
-      <= larger(larger(low, -high), 0.0)
-      <= offset.abs()
-      <= larger(-low, high).abs()
-      <= 3e18 by {
-    cases offset >= 0.0
-  }
-}
-
 proof fn lengths_are_bounded(extent: Extent, offset: Vector, radius: F32, most: F32) {
   require extent.has(offset), 0.0 <= radius <= most <= 1e18
   claim 0.0 <= frustum.reach(offset, radius) <= frustum.reach(extent.farthest(), most)
@@ -172,9 +151,6 @@ proof fn lengths_are_bounded(extent: Extent, offset: Vector, radius: F32, most: 
   claim detail.fused_squared_distance(extent.nearest()).low
     <= detail.fused_squared_distance(offset).low
 
-  distance_is_bounded(extent.low.x, offset.x, extent.high.x)
-  distance_is_bounded(extent.low.y, offset.y, extent.high.y)
-  distance_is_bounded(extent.low.z, offset.z, extent.high.z)
   frustum.margins_grow(offset, extent.farthest(), radius, most)
   detail.fused_estimate_grows(extent.nearest(), offset)
 }

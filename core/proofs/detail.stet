@@ -10,6 +10,7 @@ proof fn tolerance_covers_rounding(from: Vector, to: Vector) {
   claim wide * (1.0 + 1e-8) < F64(distance.high) <= clearly_over(wide)
   claim 0.0 <= wide <= 1e38, distance.low.abs() <= 1e38, distance.high.abs() <= 1e38
 
+  // The errors add up through each offset, each square, their sum and the two bounds.
   (offset, exact) = (to - from, to.to_f64() - from.to_f64())
   offset_error(from.x, to.x)
   square_error(offset.x, exact.x)
@@ -51,16 +52,14 @@ proof fn bounds_error(rounded: F32, wide: F64) {
   require is_sum(rounded, wide)
 
   spec error = rounded * tolerance + F32.smallest_normal()
-  claim clearly_under(wide) <= F64(rounded - error) <= wide * (1.0 - 1e-8) by {
-    cases rounded >= error
-  }
+  claim clearly_under(wide) <= F64(rounded - error) <= wide * (1.0 - 1e-8)
 
   claim wide * (1.0 + 1e-8) < F64(rounded + error) <= clearly_over(wide)
 }
 
 proof fn widening_keeps_order(distance: F32, limit: F32) {
   require distance.abs() <= 1e38
-  claim (distance > limit) == (F64(distance) > F64(limit)) by { cases limit.abs() <= 2e38 }
+  claim (distance > limit) == (F64(distance) > F64(limit))
 }
 
 pub proof fn fused_estimate_agrees(from: Vector, to: Vector, limit: F32) {
@@ -70,6 +69,7 @@ pub proof fn fused_estimate_agrees(from: Vector, to: Vector, limit: F32) {
   claim if distance.low > limit { is_beyond(from, to, limit) }
   claim if is_beyond(from, to, limit) { distance.high > limit }
 
+  // Its bounds are so wide that `is_beyond` has a sure answer outside them.
   (offset, exact) = (to - from, to.to_f64() - from.to_f64())
   offset_error(from.x, to.x)
   offset_error(from.y, to.y)
@@ -119,6 +119,7 @@ proof fn fused_steps(squares: Vector, exact: Vec3<F64>, partial: F32, whole: F32
   require is_fused(partial, squares.y, squares.z), is_fused(whole, squares.x, partial)
   claim is_fused_sum(whole, exact.x + exact.y + exact.z)
 
+  // Each fused step adds its own error to that of the squares.
   (two, three) = (exact.y + exact.z, exact.x + exact.y + exact.z)
   prove 0.0 <= three <= 2e37
   prove F64(partial) >= two * (1.0 - 3.3e-7) - 1e-43
@@ -155,8 +156,6 @@ pub proof fn fused_estimate_grows(nearer: Vector, offset: Vector) {
 pub proof fn limit_grows(a: Boundary, b: Boundary, radius: F32, larger: F32) {
   require a.factor <= b.factor, 0.0 <= radius <= larger <= 1e18
   claim a.limit(radius) <= b.limit(larger)
-
-  prove 0.0 <= radius * radius <= larger * larger <= 2e36
 
   product_grows(radius * radius, larger * larger, a.factor, b.factor)
 }

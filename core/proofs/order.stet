@@ -32,7 +32,6 @@ pub proof fn swapping(spheres: [Packed], ids: [Id], i: Int, j: Int) {
       objects(spheres.swapped(i, j), ids.swapped(i, j)),
       objects(spheres, ids).swapped(i, j),
     )
-    permutation_swapped(objects(spheres, ids), i, j)
   }
 }
 

@@ -25,14 +25,6 @@ spec fn slot_in(entries: [u32], mask: u32, id: Id) -> Size? {
   if id & mask < entries.size { slot_from(entries[id & mask], mask, id) } else { none }
 }
 
-proof fn reading(entries: [u32], mask: u32, id: Id) {
-  require is_mask(mask)
-  claim slot_in(entries, mask, id) == slot_from(entry_at(entries, id & mask), mask, id)
-  claim slot_from(vacant, mask, id) is none
-
-  prove vacant ^ (id & ~mask) >= mask by bits
-}
-
 spec fn is_padded(entries: [u32], before: [u32]) -> Bool {
   every at: u32 { entry_at(entries, at) == entry_at(before, at) }
 }
@@ -40,10 +32,7 @@ spec fn is_padded(entries: [u32], before: [u32]) -> Bool {
 proof fn padding(entries: [u32], before: [u32], mask: u32) {
   require is_table(before, mask), is_padded(entries, before)
   claim is_table(entries, mask)
-  claim every id: Id { slot_in(entries, mask, id) == slot_in(before, mask, id) } by {
-    reading(entries, mask, id)
-    reading(before, mask, id)
-  }
+  claim every id: Id { slot_in(entries, mask, id) == slot_in(before, mask, id) }
 }
 
 proof fn filling(entries: [u32], mask: u32, id: Id, slot: u32) {
@@ -58,11 +47,8 @@ proof fn filling(entries: [u32], mask: u32, id: Id, slot: u32) {
     slot_in(after, mask, other)
       == if other == id { some(Size(slot)) } else { slot_in(entries, mask, other) }
   } by {
-    reading(entries, mask, other)
     entry_has_one_id(mask, id, slot, other)
   }
-
-  entry_has_one_id(mask, id, slot, id)
 }
 
 proof fn entry_has_one_id(mask: u32, id: Id, slot: u32, other: Id) {
@@ -81,7 +67,6 @@ proof fn vacating(entries: [u32], mask: u32, id: Id) {
   claim every other: Id {
     slot_in(after, mask, other) == if other == id { none } else { slot_in(entries, mask, other) }
   } by {
-    reading(after, mask, other)
     entry_matches_once(entries[id & mask], mask, id, other)
   }
 }
@@ -112,10 +97,6 @@ spec fn is_widened(entries: [u32], before: [u32], narrow: u32, wide: u32, done: 
   }
 }
 
-proof fn widening_starts(entries: [u32], narrow: u32, wide: u32) {
-  claim is_widened(entries, entries, narrow, wide, 0)
-}
-
 proof fn widening_stays(entries: [u32], first: [u32], narrow: u32, wide: u32, done: u32) {
   require is_table(first, narrow), is_mask(wide), narrow < wide, done <= narrow
   require is_widened(entries, first, narrow, wide, done)
@@ -124,11 +105,9 @@ proof fn widening_stays(entries: [u32], first: [u32], narrow: u32, wide: u32, do
 
   entry = entry_at(entries, done)
   prove done & narrow == done by bits
-  prove entry == entry_at(first, done)
   prove every at: u32 {
     if at & narrow == done { widened(entry, narrow, wide, at) == entry_at(first, at) }
   } by {
-    prove is_entry(entry_at(first, at), narrow, at)
     stays(entry, narrow, wide, at)
   }
 }
@@ -166,11 +145,9 @@ proof fn widening_moves(
   claim is_widened(entries, first, narrow, wide, done + 1)
 
   prove done & narrow == done and (id & wide) & narrow == done by bits
-  prove entry == entry_at(first, done)
   prove every at: u32 {
     if at & narrow == done { widened(entry, narrow, wide, at) == entry_at(entries, at) }
   } by {
-    prove is_entry(entry_at(first, at), narrow, at)
     moves(entry, narrow, wide, at)
   }
 }
@@ -192,8 +169,6 @@ proof fn widening_ends(entries: [u32], first: [u32], narrow: u32, wide: u32, don
 
   prove every at: u32 {
     entry_at(entries, at) == widened(entry_at(first, at & narrow), narrow, wide, at)
-  } by {
-    prove at & narrow <= at and at & narrow <= narrow by bits
   }
 
   prove every at: u32 { is_entry(entry_at(entries, at), wide, at) } by {
@@ -201,8 +176,6 @@ proof fn widening_ends(entries: [u32], first: [u32], narrow: u32, wide: u32, don
   }
 
   prove every id: Id { slot_in(entries, wide, id) == slot_in(first, narrow, id) } by {
-    reading(entries, wide, id)
-    reading(first, narrow, id)
     widened_is_alike(entry_at(first, id & narrow), narrow, wide, id)
   }
 }

@@ -39,12 +39,6 @@ internal proof fn View.counts_each_boundary(self, count: Int, sphere: Packed) {
 internal proof fn View.is_plain(self, sphere: Packed) {
   claim @shows(sphere) == @may_show(sphere.unpack())
   claim @level(sphere) == @level_of(sphere.unpack())
-
-  prove every count in 0..=@boundaries.size {
-    @level_among(count, sphere) == @boundaries[..count].count(
-      boundary => detail.is_beyond(@position, sphere.center(), boundary.limit(sphere.radius))
-    )
-  }
 }
 
 internal proof fn View.has_boundaries_in_order(self, i: Int, j: Int) {

@@ -30,9 +30,7 @@ proof fn packing(kept: Mask, part: Int, mask: u8) {
     after[before.size + i] == part * 8 + (packing_orders.by_mask[mask][i] & 7)
   }
 
-  prove every lane in 0..8 { has_bit(mask, lane) == has_bit(kept, part * 8 + lane) } by bits
   joining(kept, part * 8, mask, 8)
-  counting(mask)
   prove is_order(packing_orders.by_mask[mask], mask)
 }
 
@@ -44,18 +42,4 @@ proof fn joining(kept: Mask, first: Int, mask: Mask, end: Int) {
     == lanes_of(kept, first) + lanes_of(mask, end).map(lane => first + lane)
 
   if end > 0 { joining(kept, first, mask, end - 1) }
-}
-
-proof fn counting(mask: u8) {
-  claim lanes_of(mask, 8).size == mask.count_ones() by { unfold lanes_of(mask, 8) 9 }
-
-  prove mask.count_ones()
-    == Int(has_bit(mask, 0))
-      + Int(has_bit(mask, 1))
-      + Int(has_bit(mask, 2))
-      + Int(has_bit(mask, 3))
-      + Int(has_bit(mask, 4))
-      + Int(has_bit(mask, 5))
-      + Int(has_bit(mask, 6))
-      + Int(has_bit(mask, 7)) by bits
 }
