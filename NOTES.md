@@ -16,6 +16,8 @@
 ## Other rules
 - A sphere that only touches the view counts as reaching into it.
 - No object is dropped for being small. It just gets the last level.
+- A radius under about 1e-19 underflows when it's squared, so its level can differ from the
+  formula's. Under about 1e-23, it's treated as a point.
 - Levels have no memory, so an object that hovers at a cutoff can change level in each frame.
 - Removing an id that isn't in the scene does nothing.
 - A scene never regroups by itself, since that could make a frame late.

@@ -84,23 +84,37 @@ For the best times:
   without it, but it has to be emulated.
 
 ## What's proved, and what's tested
-Proved, for calls that return:
+**Proved,** for every scene, camera and sphere, and for calls that return:
+- `get` finds what was just `put`, and nothing after a `remove`. Neither call changes what `get`
+  finds for another id. `regroup` changes it for none, and a new scene has nothing under any id.
+- `cull` returns exactly the ids for which `get` finds a sphere that passes `may_show`, each once,
+  and each with its `level_of`. That covers the queue, the boxes, the estimates and the vector code.
+- `may_show` keeps a sphere that reaches the inner side of all six of the view's planes, whatever
+  the rounding. It drops one that misses any of them by 1/100,000 of its distance plus its radius,
+  and 1e-37 more.
+- Of two spheres of the same radius, the nearer never gets less detail, if their squared distances
+  differ by three parts in a million, and 3e-37 more.
 - A sphere is accepted exactly when its numbers are in range.
-- A new scene has nothing under any id.
 - `visible.ids` and `visible.levels` have the same size, and `level_of` is at most the number of
   cutoffs.
 
-The storage, the geometry and the vector code are only tested:
-- `get` finds what was last `put`, and nothing after a `remove`. Neither call changes what `get`
-  finds for another id, and nor does `regroup`.
-- A sphere that reaches into the view is kept. The test uses spheres that barely touch the faces,
-  edges and corners of random views, which it works out separately in F64.
-- A sphere that misses a plane by 1/100,000 of its distance plus its radius is dropped. One that's
-  outside an edge or a corner, but not wholly beyond any one plane, is kept.
-- `cull` picks exactly the plain version's objects and levels, as objects are added, moved, removed
-  and regrouped, in every frame of the sample flight, and in some frames of the game, with up to a
-  million objects.
-- Levels follow the formula above, and of two objects of the same size, the nearer never gets less
-  detail, even when their distances differ by less than an F32 can show.
+The claims are in core/scene.stet, core/view.stet and core/sphere.stet, and their lemmas are in
+core/proofs/.
 
-Cameras and cutoffs are checked at run time, when a View is made.
+**Only tested,** which is where those proofs stop:
+- That the six planes are where the camera says. The proofs start from the planes in F64, and allow
+  for them to be off by 1e-8. A test finds them within 1e-10 of geometry that it works out
+  separately. Others try spheres that barely touch the faces, edges and corners of random views.
+- That the nearer never gets less detail when the distances are closer than the limit above. An
+  exact sum settles the closest calls, and a test compares the answers with integer arithmetic.
+- That levels change where the formula above says.
+- That `size` counts the objects, that a valid camera is accepted, and that no call panics or runs
+  forever. Tests compare changing scenes with a Map, and scripts check every frame of the sample
+  flight and some frames of the game, with up to a million objects.
+- That `regroup` gathers neighbors, and that gaps are reused. These only affect speed and memory.
+
+**Checked at run time,** when a View is made:
+- The camera and the cutoffs, which fail if they make no sense.
+- That each plane's normal is at most 1 along each axis, and that the distances at which levels
+  change are numbers and in order. The proofs rely on these but can't follow `tan`, so a bug there
+  would panic. Tests try the most extreme cameras and cutoffs.

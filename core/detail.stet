@@ -88,6 +88,7 @@ pub spec fn wide_squared_distance(from: Vector, to: Vector) -> F64 {
   (to.to_f64() - from.to_f64()).length_squared()
 }
 
+// A limit that's outside these two is too far from a squared distance for rounding to matter.
 pub spec fn clearly_under(squared: F64) -> F64 { squared * (1.0 - 1e-6) - 1e-37 }
 pub spec fn clearly_over(squared: F64) -> F64 { squared * (1.0 + 1e-6) + 1e-37 }
 
