@@ -58,16 +58,38 @@ test "a sphere that a margin of 2^-23 would drop is kept" {
   expect view.may_show(Sphere(center, 0.48717042803764343))
 }
 
+test "a point at the camera is in a view that starts there, far from the world's origin" {
+  position = vec3<F32>(266058.38, -848180.1, -653266.06)
+  view = View(Camera {
+    position,
+    forward: vec3(-0.17228757, 0.78409994, 0.59624183),
+    up: vec3(-0.24363971, -0.96913654, -0.037604336),
+    field_of_view: 0.6404844,
+    aspect: 3.5126958,
+    near: 0.0,
+    far: 4444.9478,
+  })
+
+  expect view.may_show(Sphere(position, each(F32(0.0), F32(2.1683827e-19))))
+}
+
 test "a sphere that misses a plane by 1/100,000 of its distance and radius is dropped" (seed: u64) {
   var rng = random.new(seed)
   camera = any_camera(edit rng)
   view = View(camera)
   for face in Face.all {
+    // Measuring from the contact's point instead would add its rounding to a far shorter offset.
+    camera_depth = match face {
+      :near => -F64(camera.near)
+      :far => F64(camera.far)
+      else => 0.0
+    }
+
     for _ in 0..20 {
       contact = any_contact(edit rng, camera, face)
       center = grazing_sphere(edit rng, camera, contact).center
       offset = center.to_f64() - camera.position.to_f64()
-      beyond = (offset - contact.point).dot(contact.outward)
+      beyond = offset.dot(contact.outward) - camera_depth
       radius = beyond - (offset.length() + beyond) * 1e-5 - 1e-37
       if radius >= 0.0 { expect not view.may_show(Sphere(center, F32(radius))) }
     }
