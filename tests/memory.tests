@@ -1,3 +1,4 @@
+import random
 import tasks
 import vectors { vec3 }
 import visibility { Id, Scene, Sphere }
@@ -30,6 +31,34 @@ test "a scene that halves again and again gives its memory back" {
       scene.regroup()
     }
 
+    scene
+  })
+
+  expect left == 64
+}
+
+test "a small scene is small after a regroup, however it got there" (seed: u64) {
+  left = hold_in_little_memory(() => {
+    var rng = random.new(seed), scene = full_scene(), ids = List.filled_by(full_size, id => Id(id))
+    rng.shuffle(edit ids)
+
+    // A step removes a few objects or most of them, and may bring some back under fresh ids.
+    most_removed = rng.between(30, 95)
+    while ids.size > 64 {
+      removed = max(ids.size * rng.between(10, most_removed) / 100, 1)
+      for id in ids.split_off(max(ids.size - removed, 64)) { scene.remove(id) }
+      if ids.size > 64 and rng.chance(0.3) {
+        for _ in 0..removed / 2 {
+          id = Id(rng.below(1 << 32))
+          if scene.get(id) is none { ids.push(id) }
+          scene.put(id, sphere_of(rng.below(full_size)))
+        }
+      }
+
+      if rng.chance(0.8) { scene.regroup() }
+    }
+
+    scene.regroup()
     scene
   })
 
