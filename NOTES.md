@@ -21,5 +21,5 @@
 - Levels have no memory, so an object that hovers at a cutoff can change level in each frame.
 - Removing an id that isn't in the scene does nothing.
 - A scene never regroups by itself, since that could make a frame late.
-- A scene keeps the memory of removed objects for new ones. A regroup gives it back if the scene has
-  halved.
+- A scene keeps the memory of removed objects for new ones. A regroup gives it back once the scene
+  has halved, however many regroups that took.

@@ -28,6 +28,9 @@ pub type Batches {
   // fill a survey. Boxes grow as objects move, and a regroup makes them tight again.
   boxes: List<Bounds> = [],
   group_boxes: List<Bounds> = [],
+  // A regroup can cut `spheres` and `ids` short and keep their memory. This is the longest that
+  // it has found them since they last gave it back.
+  most_slots: Size = 0,
 }
   claim @ids.size == @spheres.size and @used.size * lanes <= @spheres.size
   claim @used.size <= @boxes.size <= @group_boxes.size * group_size
@@ -172,14 +175,15 @@ pub fn Batches.regroup(edit self, spare: Size) -> Regions {
   spec (spheres, ids) = (@spheres[..size], @ids[..size])
   proof reordering(spheres, ids, closed_spheres, closed_ids)
 
-  has_shrunk = regions.count() < @used.size / 2
-  self = Batches { spheres: @spheres.take(), ids: @ids.take() }
+  most_slots = max(@most_slots, @spheres.size)
+  self = Batches { spheres: @spheres.take(), ids: @ids.take(), most_slots }
   @spheres.truncate(size)
   @ids.truncate(size)
   @grow_to(regions.count())
-  if has_shrunk {
+  if size <= most_slots / 2 {
     @spheres.shrink_to_fit()
     @ids.shrink_to_fit()
+    @most_slots = 0
   }
 
   spread(edit @spheres, edit @ids, edit @used, edit @boxes, size, batch_size)

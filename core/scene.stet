@@ -95,7 +95,7 @@ pub fn Scene.regroup(edit self) {
   }
 
   @arrivals = 0
-  @open.clear()
+  @open = []
   @has_changed = false
 }
 
