@@ -23,11 +23,11 @@ test "a camera with no view is refused" {
   expect axes(Camera { ..good, forward: Vec3.zero() }) fails :forward
   expect axes(Camera { ..good, up: Vec3.zero() }) fails :up
   expect axes(Camera { ..good, forward: vec3(1.0, 2.0, 3.0), up: vec3(-3.0, -6.0, -9.0) }) fails :up
-  expect check(Camera { ..good, field_of_view: 0.0 }) fails :field_of_view
+  expect check(Camera { ..good, field_of_view: each(F32(0.0), F32(-1.0)) }) fails :field_of_view
   expect check(Camera { ..good, field_of_view: pi }) fails :field_of_view
-  expect check(Camera { ..good, aspect: 0.0 }) fails :aspect
+  expect check(Camera { ..good, aspect: each(F32(0.0), F32(-2.0)) }) fails :aspect
   expect check(Camera { ..good, near: -1.0 }) fails :near
-  expect check(Camera { ..good, far: 1.0 }) fails :far
+  expect check(Camera { ..good, far: each(F32(1.0), F32(0.5), -F32.infinity()) }) fails :far
   expect check(Camera { ..good, far: F32.nan() }) fails :far
 }
 

@@ -1,10 +1,11 @@
 import random
-import ../tests/geometry { any_camera, any_contact }
+import vectors { vec3 }
+import ../tests/geometry { any_camera, any_contact, any_odd_camera, simple_camera }
 
 // The proofs about rounding start from the faces, and allow for them to be off by 1e-8.
 test "the faces are where the view ends, to within 1e-10" (seed: u64) {
   var rng = random.new(seed)
-  camera = any_camera(edit rng)
+  camera = if each(false, true) { any_odd_camera(edit rng) } else { any_camera(edit rng) }
   all = faces(camera)
   for i, which in geometry.Face.all {
     contact = any_contact(edit rng, camera, which)
@@ -14,7 +15,19 @@ test "the faces are where the view ends, to within 1e-10" (seed: u64) {
   }
 }
 
-test "the most extreme cameras have planes" {
+test "an up that's almost parallel to forward gives the same faces" (seed: u64) {
+  var rng = random.new(seed)
+
+  // These are whole numbers, so that their sum is exact in an F32.
+  forward = vec3(F32(rng.between(1, 16_000_000)), F32(rng.between(1, 16_000_000)), -12_345_679.0)
+  up = vec3(F32(rng.between(1, 2)), F32(rng.between(-2, 2)), 0.0)
+  upright = faces(Camera { ..simple_camera, forward, up })
+  for i, face in faces(Camera { ..simple_camera, forward, up: forward + up }) {
+    expect (face.normal - upright[i].normal).length() <= 1e-10
+  }
+}
+
+test "the most extreme cameras are accepted, and have planes" {
   (least, most) = (F32(1e-45), F32.max_value())
   camera = Camera {
     position: Vector { x: 1e18, y: -1e18, z: 0.0 },
@@ -26,5 +39,6 @@ test "the most extreme cameras have planes" {
     far: F32.infinity(),
   }
 
+  cameras.check(camera)
   expect planes(camera).all(plane => (plane.normal.length() - 1.0).abs() <= 1e-6)
 }

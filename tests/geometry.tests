@@ -39,6 +39,21 @@ pub fn any_camera(edit rng: Rng) -> Camera {
   }
 }
 
+// The same with any lens that's allowed, from the narrowest to the widest, and with directions of
+// any length.
+pub fn any_odd_camera(edit rng: Rng) -> Camera {
+  (narrow, wide) =
+    (any_magnitude(edit rng, -44.0, 0.0), 3.1415925 - any_magnitude(edit rng, -8.0, 0.0))
+  most = [2.0, 38.0][rng.below(2)]
+  Camera {
+    ..any_camera(edit rng),
+    forward: (any_direction(edit rng) * any_magnitude(edit rng, -38.0, 38.0)).to_f32(),
+    up: (any_direction(edit rng) * any_magnitude(edit rng, -38.0, 38.0)).to_f32(),
+    field_of_view: F32([narrow, wide, 1.0][rng.below(3)]),
+    aspect: F32(any_magnitude(edit rng, -most, most)),
+  }
+}
+
 pub type Face = left | right | bottom | top | near | far
 
 // A point on the surface of a view, measured from the camera, and the way straight out from there.
