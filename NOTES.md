@@ -5,6 +5,10 @@
   sphere's center, so turning on the spot never changes a level.
 - Are orthographic or off-center cameras needed, as for shadow maps or headsets? Here a camera has
   a centered perspective.
+- Do levels matter at lengths under 1e-18, or where a radius and a distance are over 1e18 times
+  apart? Here such a sphere is accepted and keeps the rules below, but its level can be far from
+  its apparent size. The alternatives are to refuse it, or to work out levels in F64, which would be
+  slower.
 
 ## Rules that must always hold
 1. An object whose sphere reaches into the view is never dropped, not even by rounding.
@@ -16,8 +20,7 @@
 ## Other rules
 - A sphere that only touches the view counts as reaching into it.
 - No object is dropped for being small. It just gets the last level.
-- A radius under about 1e-19 underflows when it's squared, so its level can differ from the
-  formula's. Under about 1e-23, it's treated as a point.
+- A radius under about 1e-23 gets the level of a point.
 - Levels have no memory, so an object that hovers at a cutoff can change level in each frame.
 - Removing an id that isn't in the scene does nothing.
 - A scene never regroups by itself, since that could make a frame late.

@@ -49,6 +49,10 @@ of the screen's height that it would cover in the middle of the view. Level 0 ha
 and an object loses a level for each cutoff that its size is under. The cutoffs are
 `[0.2, 0.05, 0.01]` unless you pass your own, largest first and at most 255.
 
+Levels follow that formula to a part in a million, as long as the radius and the distance are at
+least 1e-18, and neither is over 1e18 times the other. Beyond that a square can underflow or
+overflow, and the level can be far off.
+
 ## The sample scene
 A camera flies for 1,000 frames among 100,000 asteroids, and sees about 6,000 at a time.
 
@@ -107,7 +111,7 @@ core/proofs/.
   separately. Others try spheres that barely touch the faces, edges and corners of random views.
 - That the nearer never gets less detail when the distances are closer than the limit above. An
   exact sum settles the closest calls, and a test compares the answers with integer arithmetic.
-- That levels change where the formula above says.
+- That levels change where the formula above says, over the range that's given there.
 - That `size` counts the objects, that a valid camera is accepted, and that no call panics or runs
   forever. Tests compare changing scenes with a Map, and scripts check every frame of the sample
   flight and some frames of the game, with up to a million objects.

@@ -30,6 +30,22 @@ test "a level counts the cutoffs that the apparent size is under, in any directi
   }
 }
 
+// Outside these ranges a square can underflow or overflow, as README.md says.
+test "a level changes at its cutoff, at any scale and through any lens" (seed: u64) {
+  var rng = random.new(seed)
+  field_of_view = F32(3.14 * any_magnitude(edit rng, -18.0, 0.0))
+  half_height = (F64(field_of_view) / 2.0).tan()
+  for _ in 0..100 {
+    (radius, distance) =
+      (any_magnitude(edit rng, -18.0, 18.0), any_magnitude(edit rng, -18.0, 18.0))
+    if not 1e-18 <= radius / distance <= 1e18 { continue }
+    size = radius / (distance * half_height)
+    view =
+      View(Camera { ..simple_camera, field_of_view }, [F32(size * 1.000001), F32(size * 0.999999)])
+    expect view.level_of(Sphere((any_direction(edit rng) * distance).to_f32(), F32(radius))) == 1
+  }
+}
+
 test "zooming in brings detail back" {
   expect level_at(View(simple_camera), 50.0) == 2
   expect level_at(View(Camera { ..simple_camera, field_of_view: 0.21 }), 50.0) == 1
