@@ -161,8 +161,7 @@ pub fn Batches.remove(edit self, slot: Size) {
 // Gathers neighbors into the same batches, which changes their slots, and leaves `spare` lanes free
 // in each. It works in place.
 pub fn Batches.regroup(edit self, spare: Size) -> Regions {
-  require spare < lanes
-  proved require @has_no_id_twice()
+  proved require lanes - spare >= grouping.sample_size, @has_no_id_twice()
   claim @has_no_id_twice()
   claim every id: Id {
     every sphere: Packed { @holds(id, sphere) == (old self).holds(id, sphere) }

@@ -84,7 +84,8 @@ fn halve(
   proof order.cutting(spheres, ids, middle)
 }
 
-const sample_size = 32
+// `arrange` needs a `batch_size` of at least this.
+pub const sample_size = 32
 
 // This only looks at a sample, since a wrong guess can't change what's visible. A near tie always
 // goes the same way, so that the next regroup finds most objects on the right side already.

@@ -31,6 +31,30 @@ test "a new object joins its neighbors, and a regroup then leaves room for more"
   }
 }
 
+test "a regroup after any amount of coming and going leaves the batches mostly full" {
+  var scene = Scene()
+  for id in 0..200 { scene.put(Id(id), Sphere(vec3(F32(id), 0.0, 0.0), 1.0)) }
+  scene.regroup()
+  for id in 0..20_000 {
+    scene.remove(Id(id))
+    scene.put(Id(id + 200), Sphere(vec3(F32(id % 200), 0.0, 0.0), 1.0))
+  }
+
+  scene.regroup()
+  expect scene.size() == 200 and scene.batches.count() == 4
+}
+
+test "a regroup gathers objects whose only moves are still in the queue" {
+  var scene = Scene()
+  for id in 0..128 { scene.put(Id(id), Sphere(vec3(F32(id), 0.0, 0.0), 1.0)) }
+  scene.regroup()
+  scene.queue.set_limit(queue.capacity)  // As in a large scene.
+  scene.put(0, Sphere(vec3(127.0, 0.0, 0.0), 1.0))
+  scene.put(127, Sphere(vec3(0.0, 0.0, 0.0), 1.0))
+  scene.regroup()
+  expect scene.batches.spheres[..lanes].all(sphere => sphere.x < 64.0)
+}
+
 data Put { id: u8, is_ahead: Bool }
 
 test "puts count at once, while they wait in the queue and after" (
