@@ -14,17 +14,28 @@ fn full_scene() -> Scene {
   scene
 }
 
-// Holds 16 of these scenes at once, in less memory than eight full ones would take. The test stops
-// if they don't fit. Returns the size of one.
-fn hold_in_little_memory(make: fn() -> Scene) -> Size {
-  tasks.isolated(limits: tasks.Limits { memory: 400_000 }, () => {
+// Holds 16 of these scenes at once, and returns the size of one. The test stops if they don't fit,
+// along with the one that's being made, in this many bytes each.
+fn hold_within(bytes_each: Size, make: fn() -> Scene) -> Size {
+  tasks.isolated(limits: tasks.Limits { memory: 16 * bytes_each }, () => {
     scenes = List.filled_by(16, _ => make())
     scenes[0].size()
   })
 }
 
+test "halving once is enough for a scene to give memory back" {
+  left = hold_within(40_000, () => {
+    var scene = full_scene()
+    for id in 0..full_size by 2 { scene.remove(Id(id)) }
+    scene.regroup()
+    scene
+  })
+
+  expect left == full_size / 2
+}
+
 test "a scene that halves again and again gives its memory back" {
-  left = hold_in_little_memory(() => {
+  left = hold_within(25_000, () => {
     var scene = full_scene()
     for size in [1024, 512, 256, 128, 64] {
       for id in size..2 * size { scene.remove(Id(id)) }
@@ -38,7 +49,7 @@ test "a scene that halves again and again gives its memory back" {
 }
 
 test "a small scene is small after a regroup, however it got there" (seed: u64) {
-  left = hold_in_little_memory(() => {
+  left = hold_within(25_000, () => {
     var rng = random.new(seed), scene = full_scene(), ids = List.filled_by(full_size, id => Id(id))
     rng.shuffle(edit ids)
 
