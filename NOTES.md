@@ -5,6 +5,9 @@
   sphere's center, so turning on the spot never changes a level.
 - Are orthographic or off-center cameras needed, as for shadow maps or headsets? Here a camera has
   a centered perspective.
+- How far is "just outside the corners"? Here a sphere is kept unless it's beyond one of the six
+  planes. On a 16:9 screen, its center can then be 3 radii from a far corner at a field of view of
+  60 degrees, and 46 at 170. A test against the view's edges would keep fewer, and take longer.
 - Do levels matter at lengths under 1e-18, or where a radius and a distance are over 1e18 times
   apart? Here such a sphere is accepted and keeps the rules below, but its level can be far from
   its apparent size. The alternatives are to refuse it, or to work out levels in F64, which would be
@@ -24,5 +27,7 @@
 - Levels have no memory, so an object that hovers at a cutoff can change level in each frame.
 - Removing an id that isn't in the scene does nothing.
 - A scene never regroups by itself, since that could make a frame late.
-- A scene keeps the memory of removed objects for new ones. A regroup gives it back once the scene
-  has halved, however many regroups that took.
+- A scene keeps the memory of removed objects for new ones, though a gap among regrouped objects
+  only takes a new one from the same part of the world.
+- A regroup frees that memory once the scene has halved, however many regroups that took. The
+  process may still keep it for its own later use.

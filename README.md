@@ -82,7 +82,7 @@ About half of that memory is the game's own. A scene takes about 26 bytes an obj
 
 For the best times:
 - Count ids out in order, or keep an index in their low bits. Random ids take up to twice as long to
-  move and twice the memory, and ids that all share their low bits take five times as long.
+  move and twice the memory, and ids that all share their low bits take five to ten times as long.
 - Remove an object that isn't needed, and don't park it far away, which stretches its batch's box.
 - Build for a processor with fused multiply-add, such as one with AVX2. The answers are the same
   without it, but it has to be emulated.
@@ -108,14 +108,16 @@ core/proofs/.
 **Only tested,** which is where those proofs stop:
 - That the six planes are where the camera says. The proofs start from the planes in F64, and allow
   for them to be off by 1e-8. A test finds them within 1e-10 of geometry that it works out
-  separately. Others try spheres that barely touch the faces, edges and corners of random views.
+  separately, for any lens. Others try spheres that barely touch the faces, edges and corners of
+  random views.
 - That the nearer never gets less detail when the distances are closer than the limit above. An
   exact sum settles the closest calls, and a test compares the answers with integer arithmetic.
 - That levels change where the formula above says, over the range that's given there.
 - That `size` counts the objects, that a valid camera is accepted, and that no call panics or runs
   forever. Tests compare changing scenes with a Map, and scripts check every frame of the sample
   flight and some frames of the game, with up to a million objects.
-- That `regroup` gathers neighbors, and that gaps are reused. These only affect speed and memory.
+- That `regroup` gathers neighbors and frees a halved scene's memory, and that gaps are reused.
+  These only affect speed and memory.
 
 **Checked at run time,** when a View is made:
 - The camera and the cutoffs, which fail if they make no sense.
