@@ -1,29 +1,31 @@
 # Notes
 
 ## Open questions
-- Does "nearer" mean distance or depth? Here it's the straight distance from the camera to the
-  sphere's center, so turning on the spot never changes a level.
-- Are orthographic or off-center cameras needed, as for shadow maps or headsets? Here a camera has
-  a centered perspective.
-- How far is "just outside the corners"? Here a sphere is kept unless it's beyond one of the six
-  planes. On a 16:9 screen, its center can then be 3 radii from a far corner at a field of view of
-  60 degrees, and 46 at 170. A test against the view's edges would keep fewer, and take longer.
-- Do levels matter at lengths under 1e-18, or where a radius and a distance are over 1e18 times
-  apart? Here such a sphere is accepted and keeps the rules below, but its level can be far from
-  its apparent size. The alternatives are to refuse it, or to work out levels in F64, which would be
-  slower.
+None.
 
 ## Rules that must always hold
-1. An object whose sphere reaches into the view is never dropped, not even by rounding.
+These hold for every kind of view: centered, off-center or orthographic, with its own levels or
+borrowed ones.
+
+1. An object whose sphere reaches into the view is never dropped, whatever the lens or the
+   handedness, and not even by rounding.
 2. An object that's clearly beyond one of the view's six planes is never returned.
 3. The objects and levels are exactly those picked by testing one sphere at a time.
-4. Of two visible objects of the same size, the nearer never gets less detail.
+4. Of two visible objects of the same size, the nearer never gets less detail. "Nearer" is the
+   straight distance from the sphere's center to the camera that its level comes from.
 5. An object is judged where it was last put, is returned at most once, and is gone once removed.
+6. A view that borrows levels gives every object exactly the level that its lender gives it, even
+   right at a cutoff.
 
 ## Other rules
 - A sphere that only touches the view counts as reaching into it.
+- A sphere is kept unless it's beyond one of the six planes, even near a corner. On a 16:9 screen,
+  its center can be 3 radii from a far corner at a field of view of 60 degrees, and 46 at 170.
 - No object is dropped for being small. It just gets the last level.
-- A radius under about 1e-23 gets the level of a point.
+- A radius under about 1e-23 gets the level of a point, through any lens.
+- A sphere outside the range that README.md gives for levels is accepted and keeps the rules above.
+- A view borrows the levels that its lender has at that moment, and doesn't follow it afterward.
+- If several of a camera's values are wrong, the refusal names just one of them.
 - Levels have no memory, so an object that hovers at a cutoff can change level in each frame.
 - Removing an id that isn't in the scene does nothing.
 - A scene never regroups by itself, since that could make a frame late.
