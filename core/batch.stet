@@ -75,11 +75,16 @@ simd fn estimate(
     return Guess { kept, unsure_of_planes: 0, unsure_of_level: 0 }
   }
 
-  unsure_of_level = estimate_levels(proof_only(spheres), rows, outlook, view, edit levels)
+  unsure_of_level = if view.has_own_eye {
+    estimate_levels(proof_only(spheres), rows, outlook, view, edit levels)
+  } else {
+    estimate_other_levels(spheres, outlook, view, edit levels)
+  }
+
   Guess { kept, unsure_of_planes: kept & unsure_of_planes, unsure_of_level: kept & unsure_of_level }
 }
 
-// A batch's offsets from the camera, and its radii.
+// A batch's offsets from a camera, and its radii.
 type Rows { x: Row, y: Row, z: Row, radius: Row }
 
 inline fn Rows.of(spheres: [Packed], position: Vector) -> Rows {
@@ -144,7 +149,7 @@ inline fn estimate_levels(
   view: View,
   edit levels: [Level; lanes],
 ) -> Mask {
-  proved require rows.are_from(spheres, view.position, lanes)
+  proved require rows.are_from(spheres, view.eye, lanes)
   claim are_levels_right(levels, result, spheres, outlook, view, view.boundaries.size)
 
   low = row_of(lane => detail.fused_squared_distance(rows.offset(lane)).low)
@@ -169,7 +174,7 @@ inline fn estimate_levels(
         not has_bit(beyond, lane)
       }
     } by {
-      detail.fused_estimate_agrees(view.position, spheres[lane].center(), limit[lane])
+      detail.fused_estimate_agrees(view.eye, spheres[lane].center(), limit[lane])
     }
 
     unsure |= beyond ^ maybe_beyond
@@ -178,6 +183,19 @@ inline fn estimate_levels(
 
   levels = counts
   unsure
+}
+
+// The same for a view whose eye isn't its own. Inlining this would slow the other views down.
+simd fn estimate_other_levels(
+  spheres: [Packed],
+  outlook: Outlook,
+  view: View,
+  edit levels: [Level; lanes],
+) -> Mask {
+  require spheres.size == lanes
+  claim are_levels_right(levels, result, spheres, outlook, view, view.boundaries.size)
+
+  estimate_levels(proof_only(spheres), Rows.of(spheres, view.eye), outlook, view, edit levels)
 }
 
 // The lanes that these planes admit, by the plain arithmetic. This uses vectors too, since one

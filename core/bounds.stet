@@ -161,7 +161,8 @@ pub simd fn Survey.run(edit self, boxes: [Bounds], planes: PlaneSet, view: View)
   if sides.reached == 0 { return }
 
   @planes = sides.cut
-  @least_level = least_levels(proof_only(boxes), offsets, radius, view)
+  from_eye = if view.has_own_eye { offsets } else { Offsets.of(boxes, view.eye) }
+  @least_level = least_levels(proof_only(boxes), from_eye, radius, view)
   @error = row_of(k => frustum.estimate_error(offsets.extent(k).farthest(), radius[k]))
   prove every k in 0..width {
     every sphere: Packed {
@@ -184,7 +185,7 @@ inline fn test_planes(
   planes: PlaneSet,
   view: View,
 ) -> Sides {
-  proved require are_measured(boxes, offsets, radius, view)
+  proved require are_measured(boxes, offsets, radius, view.position)
   claim every k in 0..width { has_bit(result.reached, k) or boxes[k].is_missed(view) }
   claim every k in 0..width { boxes[k].is_cut_only_by(result.cut[k], view, planes, 6) }
 
@@ -227,7 +228,7 @@ inline fn least_levels(
   radius: Row,
   view: View,
 ) -> [u32; width] {
-  proved require are_measured(boxes, offsets, radius, view)
+  proved require are_measured(boxes, offsets, radius, view.eye)
   claim every k in 0..width { boxes[k].is_past(view, result[k]) }
 
   nearest = row_of(k => detail.fused_squared_distance(offsets.extent(k).nearest()).low)

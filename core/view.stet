@@ -10,11 +10,16 @@ import ./sphere { Packed, Sphere, Vector, is_in_range }
 pub type View {
   internal readonly position: Vector,
   internal readonly planes: [Plane; 6],
+  // Levels go by the distance from here.
+  internal readonly eye: Vector,
+  // The eye is at the position, so a cull can use the same offsets for planes and for levels.
+  internal readonly has_own_eye: Bool,
   internal readonly boundaries: List<Boundary>,
 }
   where boundaries.size <= max_cutoffs,
     every i in 1..boundaries.size { boundaries[i - 1].factor <= boundaries[i].factor }
-  claim is_in_range(@position)
+  claim is_in_range(@position) and is_in_range(@eye)
+  claim if @has_own_eye { identical(@eye, @position) }
 
 // Each cutoff is a share of the screen's height, and the largest comes first. An object loses one
 // level of detail for each cutoff that it appears smaller than.
@@ -46,7 +51,25 @@ pub fn View.new(camera: Camera, cutoffs: [F32] = [0.2, 0.05, 0.01]) -> View
   View {
     position: camera.position,
     planes: frustum.planes(camera),
+    eye: camera.position,
+    has_own_eye: true,
     boundaries: detail.boundaries(cutoffs, cameras.half_height(camera)),
+  }
+}
+
+// A view that picks the same objects as this one, and gives each the level that the lender gives
+// it, even if the lender can't see it.
+pub fn View.with_levels_of(self, lender: View) -> View {
+  claim every sphere: Sphere { result.may_show(sphere) == @may_show(sphere) }
+  claim every sphere: Sphere { result.level_of(sphere) == lender.level_of(sphere) }
+  claim result.level_count() == lender.level_count()
+
+  View {
+    position: @position,
+    planes: @planes,
+    eye: lender.eye,
+    has_own_eye: false,
+    boundaries: lender.boundaries,
   }
 }
 
@@ -66,14 +89,14 @@ pub fn View.may_show(self, sphere: Sphere) -> Bool {
 pub fn View.level_of(self, sphere: Sphere) -> Level {
   claim result < @level_count()
 
-  detail.level(@boundaries, @position, sphere.center, sphere.radius)
+  detail.level(@boundaries, @eye, sphere.center, sphere.radius)
 }
 
 // Distances that are closer than this are told apart by an exact sum, which is only tested.
 pub proof fn nearer_never_gets_less_detail(view: View, nearer: Sphere, farther: Sphere) {
   require identical(nearer.radius, farther.radius)
-  require detail.clearly_over(wide_squared_distance(view.position, nearer.center))
-    <= detail.clearly_under(wide_squared_distance(view.position, farther.center))
+  require detail.clearly_over(wide_squared_distance(view.eye, nearer.center))
+    <= detail.clearly_under(wide_squared_distance(view.eye, farther.center))
 
   claim view.level_of(nearer) <= view.level_of(farther)
 }

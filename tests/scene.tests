@@ -1,23 +1,8 @@
 import random { Rng }
 import vectors { vec3 }
 import visibility { Camera, Id, Level, Scene, Sphere, View, Visible }
+import ./answers { culled, plainly_culled }
 import ./geometry { Face, any_camera, any_contact, grazing_sphere, shell, simple_camera }
-
-fn culled(scene: Scene, view: View) -> List<(Id, Level)> {
-  var visible = Visible()
-  scene.cull(view, edit visible)
-  List.filled_by(visible.ids.size, i => (visible.ids[i], visible.levels[i])).sorted()
-}
-
-// The plain version, which tests one sphere at a time.
-fn plainly_culled(spheres: Map<Id, Sphere>, view: View) -> List<(Id, Level)> {
-  var found = List<(Id, Level)>()
-  for id, sphere in spheres {
-    if view.may_show(sphere) { found.push((id, view.level_of(sphere))) }
-  }
-
-  found.sorted()
-}
 
 expect culled(Scene(), View(simple_camera)).is_empty()
 

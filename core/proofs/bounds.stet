@@ -15,9 +15,9 @@ spec fn Bounds.extent(self, position: Vector) -> Extent {
   }
 }
 
-spec fn are_measured(boxes: [Bounds], offsets: Offsets, radius: Row, view: View) -> Bool {
+spec fn are_measured(boxes: [Bounds], offsets: Offsets, radius: Row, position: Vector) -> Bool {
   boxes.size == width and every k in 0..width {
-    identical(offsets.extent(k), boxes[k].extent(view.position))
+    identical(offsets.extent(k), boxes[k].extent(position))
       and identical(radius[k], boxes[k].limits[3])
   }
 }
@@ -44,7 +44,7 @@ spec fn Bounds.is_cut_only_by(self, cut: PlaneSet, view: View, planes: PlaneSet,
 }
 
 spec fn Bounds.nearest(self, view: View) -> F32 {
-  detail.fused_squared_distance(@extent(view.position).nearest()).low
+  detail.fused_squared_distance(@extent(view.eye).nearest()).low
 }
 
 // Whether the box is beyond the first `count` boundaries, unless it's empty.
