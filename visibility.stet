@@ -17,6 +17,8 @@ pub type Sphere = sphere.Sphere
 pub type Id = visible.Id
 
 pub type Camera = camera.Camera
+pub type OffCenterCamera = camera.OffCenterCamera
+pub type Handedness = camera.Handedness
 pub type View = view.View
 
 pub type Visible = visible.Visible
@@ -24,4 +26,6 @@ pub type Level = detail.Level
 
 pub type BadSphere = sphere.BadSphere
 pub type BadCamera = camera.BadCamera
+pub type BadLens = camera.BadLens
+pub type Edge = camera.Edge
 pub type BadCutoffs = detail.BadCutoffs

@@ -3,7 +3,7 @@ import math { pi }
 import vectors { Vec3, vec3 }
 import ./sphere { Vector, is_in_range }
 
-// A perspective camera. It suits left-handed and right-handed worlds alike.
+// A centered perspective camera. It suits left-handed and right-handed worlds alike.
 pub data Camera {
   position: Vector,
   // The direction that it looks in, of any length but 0.
@@ -19,7 +19,26 @@ pub data Camera {
   far: F32,
 }
 
-// Names the field of a Camera that's wrong.
+// Looking along -z with +y up, right is +x in a right-handed world, and -x in a left-handed one.
+pub type Handedness = right_handed | left_handed
+
+// A perspective camera whose edges are given one by one, as a headset reports them for an eye. Its
+// other fields are as in a Camera.
+pub data OffCenterCamera {
+  position: Vector,
+  forward: Vector,
+  up: Vector = vec3(0.0, 1.0, 0.0),
+  handedness: Handedness = :right_handed,
+  // Angles from `forward`, in radians. Leftward and downward are negative.
+  left: F32,
+  right: F32,
+  bottom: F32,
+  top: F32,
+  near: F32,
+  far: F32,
+}
+
+// Names the field of a Camera that's wrong. The other cameras use it where their rule is the same.
 pub type BadCamera = position | forward | up | field_of_view | aspect | near | far
 
 pub BadCamera is Shown {
@@ -36,26 +55,66 @@ pub BadCamera is Shown {
   }
 }
 
+pub type Edge = left | right | bottom | top
+
+// Names what's wrong with a lens that has four edges.
+pub type BadLens = angle(Edge) | left_and_right | bottom_and_top
+
+pub BadLens is Shown {
+  fn text(self) -> Text {
+    match self {
+      :angle(edge) => "an off-center camera's {edge.name} must be over -pi/2 and under pi/2 radians"
+      :left_and_right => "a camera's left must be under its right"
+      :bottom_and_top => "a camera's bottom must be under its top"
+    }
+  }
+}
+
 // Fails unless the camera's position and lens make sense. `axes` checks its directions.
 pub fn check(camera: Camera) fails BadCamera {
   if not is_in_range(camera.position) { fail :position }
   if not 0.0 < camera.field_of_view < pi { fail :field_of_view }
   if not 0.0 < camera.aspect < F32.infinity() { fail :aspect }
-  if not 0.0 <= camera.near < F32.infinity() { fail :near }
-  if not camera.far > camera.near { fail :far }
+  check_depths(camera.near, camera.far)
+}
+
+pub fn check_off_center(camera: OffCenterCamera) fails BadCamera | BadLens {
+  if not is_in_range(camera.position) { fail :position }
+  for i, angle in [camera.left, camera.right, camera.bottom, camera.top] {
+    if not angle.abs() < pi / 2.0 { fail :angle(Edge.all[i]) }
+  }
+
+  if camera.left >= camera.right { fail :left_and_right }
+  if camera.bottom >= camera.top { fail :bottom_and_top }
+  check_depths(camera.near, camera.far)
+}
+
+// A perspective view can't begin behind its camera.
+fn check_depths(near: F32, far: F32) fails BadCamera {
+  if not 0.0 <= near < F32.infinity() { fail :near }
+  if not far > near { fail :far }
 }
 
 // Three unit vectors at right angles.
 pub data Axes { right: Vec3<F64>, up: Vec3<F64>, forward: Vec3<F64> }
 
-pub fn axes(camera: Camera) -> Axes fails BadCamera {
-  forward = camera.forward.to_f64().normalize() else fail :forward
+pub fn axes(ahead: Vector, up: Vector, handedness: Handedness = :right_handed) -> Axes
+    fails BadCamera {
+  forward = ahead.to_f64().normalize() else fail :forward
 
   // A product of two F32s is exact in an F64. So crossing the vectors as they were given, and not
   // their unit vectors, stays accurate even when they're almost parallel.
-  right = camera.forward.to_f64().cross(camera.up.to_f64()).normalize() else fail :up
-  Axes { right, up: right.cross(forward), forward }
+  right = ahead.to_f64().cross(up.to_f64()).normalize() else fail :up
+  Axes {
+    right: if handedness is :left_handed { -right } else { right },
+    up: right.cross(forward),
+    forward,
+  }
 }
 
 // Half the height of the view, one unit ahead of the camera.
 pub fn half_height(camera: Camera) -> F64 { (F64(camera.field_of_view) / 2.0).tan() }
+
+pub fn off_center_half_height(camera: OffCenterCamera) -> F64 {
+  (F64(camera.top).tan() - F64(camera.bottom).tan()) / 2.0
+}

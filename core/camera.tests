@@ -9,7 +9,7 @@ const good = Camera {
 
 test "the axes don't depend on the lengths of the directions, or on a tilted up" {
   length = each(F32(1e-44), F32(1.0), F32(3e38))
-  found = axes(Camera { ..good, forward: vec3(0.0, 0.0, -length), up: vec3(0.0, length, length) })
+  found = axes(vec3(0.0, 0.0, -length), vec3(0.0, length, length))
   expect (found.right - vec3(1.0, 0.0, 0.0)).length() < 1e-15
   expect (found.up - vec3(0.0, 1.0, 0.0)).length() < 1e-15
   expect (found.forward - vec3(0.0, 0.0, -1.0)).length() < 1e-15
@@ -20,9 +20,9 @@ test "a view may start at the camera and never end" {
 }
 
 test "a camera with no view is refused" {
-  expect axes(Camera { ..good, forward: Vec3.zero() }) fails :forward
-  expect axes(Camera { ..good, up: Vec3.zero() }) fails :up
-  expect axes(Camera { ..good, forward: vec3(1.0, 2.0, 3.0), up: vec3(-3.0, -6.0, -9.0) }) fails :up
+  expect axes(Vec3.zero(), good.up) fails :forward
+  expect axes(good.forward, Vec3.zero()) fails :up
+  expect axes(vec3(1.0, 2.0, 3.0), vec3(-3.0, -6.0, -9.0)) fails :up
   expect check(Camera { ..good, field_of_view: each(F32(0.0), F32(-1.0)) }) fails :field_of_view
   expect check(Camera { ..good, field_of_view: pi }) fails :field_of_view
   expect check(Camera { ..good, aspect: each(F32(0.0), F32(-2.0)) }) fails :aspect
@@ -34,8 +34,8 @@ test "a camera with no view is refused" {
 test "a number that isn't finite is refused" {
   bad = each(F32.nan(), F32.infinity(), -F32.infinity())
   expect check(Camera { ..good, position: vec3(0.0, bad, 0.0) }) fails :position
-  expect axes(Camera { ..good, forward: vec3(bad, 0.0, 1.0) }) fails :forward
-  expect axes(Camera { ..good, up: vec3(0.0, 1.0, bad) }) fails :up
+  expect axes(vec3(bad, 0.0, 1.0), good.up) fails :forward
+  expect axes(good.forward, vec3(0.0, 1.0, bad)) fails :up
   expect check(Camera { ..good, field_of_view: bad }) fails :field_of_view
   expect check(Camera { ..good, aspect: bad }) fails :aspect
   expect check(Camera { ..good, near: bad }) fails :near

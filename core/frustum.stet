@@ -6,7 +6,7 @@
 part proofs/frustum
 
 import vectors { Vec3 }
-import ./camera as cameras { BadCamera, Camera, half_height }
+import ./camera as cameras { BadCamera, Camera, OffCenterCamera, half_height }
 import ./proofs/rounding { is_offset, offset_error }
 import ./sphere { Sphere, Vector, is_in_range }
 
@@ -32,7 +32,7 @@ pub type PlaneSet = u32
 pub const all_planes: PlaneSet = 0b11_1111
 
 pub fn faces(camera: Camera) -> [Face; 6] fails BadCamera {
-  axes = cameras.axes(camera)
+  axes = cameras.axes(camera.forward, camera.up)
   height = half_height(camera)
   width = height * camera.aspect
   [
@@ -40,6 +40,18 @@ pub fn faces(camera: Camera) -> [Face; 6] fails BadCamera {
     side(axes.forward, -axes.right, width),
     side(axes.forward, axes.up, height),
     side(axes.forward, -axes.up, height),
+    Face { normal: axes.forward, camera_depth: -camera.near },
+    Face { normal: -axes.forward, camera_depth: camera.far },
+  ]
+}
+
+pub fn off_center_faces(camera: OffCenterCamera) -> [Face; 6] fails BadCamera {
+  axes = cameras.axes(camera.forward, camera.up, camera.handedness)
+  [
+    side(axes.forward, axes.right, -F64(camera.left).tan()),
+    side(axes.forward, -axes.right, F64(camera.right).tan()),
+    side(axes.forward, axes.up, -F64(camera.bottom).tan()),
+    side(axes.forward, -axes.up, F64(camera.top).tan()),
     Face { normal: axes.forward, camera_depth: -camera.near },
     Face { normal: -axes.forward, camera_depth: camera.far },
   ]
@@ -72,19 +84,15 @@ pub spec fn Face.is_clearly_missed(self, position: Vector, sphere: Sphere) -> Bo
 }
 
 // The faces, rounded to F32 and moved outward by their margins.
-pub fn planes(camera: Camera) -> [Plane; 6] fails BadCamera {
-  proved require is_in_range(camera.position)
-  claim if succeeds {
-    faces(camera) succeeds
-      and every i in 0..6 { result[i].stands_for(faces(camera)[i], camera.position) }
-  }
+pub fn planes(exact: [Face; 6], position: ProofOnly<Vector>) -> [Plane; 6] {
+  proved require is_in_range(position)
+  claim every i in 0..6 { result[i].stands_for(exact[i], position) }
 
-  exact = faces(camera)
   var all = [rounded(exact[0]); 6]
   for i in 1..6 { all[i] = rounded(exact[i]) }
 
-  prove every i in 0..6 { all[i].stands_for(exact[i], camera.position) } by {
-    margin_covers_rounding(exact[i], all[i], camera.position)
+  prove every i in 0..6 { all[i].stands_for(exact[i], position) } by {
+    margin_covers_rounding(exact[i], all[i], position)
   }
 
   all

@@ -1,18 +1,28 @@
 import random
 import vectors { vec3 }
-import ../tests/geometry { any_camera, any_contact, any_odd_camera, simple_camera }
+import ../tests/geometry {
+  any_camera, any_contact, any_odd_camera, any_off_center, any_off_center_contact, simple_camera,
+}
 
 // The proofs about rounding start from the faces, and allow for them to be off by 1e-8.
 test "the faces are where the view ends, to within 1e-10" (seed: u64) {
   var rng = random.new(seed)
   camera = if each(false, true) { any_odd_camera(edit rng) } else { any_camera(edit rng) }
   all = faces(camera)
-  for i, which in geometry.Face.all {
-    contact = any_contact(edit rng, camera, which)
-    depth = all[i].normal.dot(contact.point) + F64(all[i].camera_depth)
-    expect (all[i].normal + contact.outward).length() <= 1e-10
-    expect depth.abs() <= 1e-10 * contact.point.length()
+  for i, which in geometry.Face.all { expect all[i].touches(any_contact(edit rng, camera, which)) }
+}
+
+test "an off-center camera's faces are where its view ends, to within 1e-10" (seed: u64) {
+  var rng = random.new(seed)
+  camera = any_off_center(edit rng)
+  for i, face in off_center_faces(camera) {
+    expect face.touches(any_off_center_contact(edit rng, camera, geometry.Face.all[i]))
   }
+}
+
+fn Face.touches(self, contact: geometry.Contact) -> Bool {
+  depth = @normal.dot(contact.point) + F64(@camera_depth)
+  (@normal + contact.outward).length() <= 1e-10 and depth.abs() <= 1e-10 * contact.point.length()
 }
 
 test "an up that's almost parallel to forward gives the same faces" (seed: u64) {
@@ -40,5 +50,6 @@ test "the most extreme cameras are accepted, and have planes" {
   }
 
   cameras.check(camera)
-  expect planes(camera).all(plane => (plane.normal.length() - 1.0).abs() <= 1e-6)
+  expect planes(faces(camera), proof_only(camera.position))
+    .all(plane => (plane.normal.length() - 1.0).abs() <= 1e-6)
 }

@@ -1,9 +1,9 @@
 // A camera that's ready to test spheres, and the plain test of one sphere at a time.
 part proofs/view
 
-import ./camera as cameras { BadCamera, Camera }
+import ./camera as cameras { BadCamera, BadLens, Camera, OffCenterCamera }
 import ./detail { BadCutoffs, Boundary, Level, max_cutoffs, wide_squared_distance }
-import ./frustum { Plane, PlaneSet }
+import ./frustum { Face, Plane, PlaneSet }
 import ./sphere { Packed, Sphere, Vector, is_in_range }
 
 // A cull relies on the boundaries being in order, to skip those that a whole batch is past.
@@ -21,40 +21,57 @@ pub type View {
   claim is_in_range(@position) and is_in_range(@eye)
   claim if @has_own_eye { identical(@eye, @position) }
 
+const default_cutoffs: [F32] = [0.2, 0.05, 0.01]
+
 // Each cutoff is a share of the screen's height, and the largest comes first. An object loses one
 // level of detail for each cutoff that it appears smaller than.
-pub fn View.new(camera: Camera, cutoffs: [F32] = [0.2, 0.05, 0.01]) -> View
+pub fn View.new(camera: Camera, cutoffs: [F32] = default_cutoffs) -> View
     fails BadCamera | BadCutoffs {
   claim if succeeds { result.level_count() == cutoffs.size + 1 }
-
-  // Rounding never drops a sphere that reaches the inner side of all six faces, and never keeps one
-  // that's clearly beyond any of them.
-  claim if succeeds {
-    every sphere: Sphere {
-      if frustum.faces(camera).all(face => face.is_reached(camera.position, sphere)) {
-        result.may_show(sphere)
-      }
-    }
-  }
-
-  claim if succeeds {
-    every sphere: Sphere {
-      if frustum.faces(camera).any(face => face.is_clearly_missed(camera.position, sphere)) {
-        not result.may_show(sphere)
-      }
-    }
-  }
+  claim if succeeds { result.keeps_to(frustum.faces(camera), camera.position) }
 
   cameras.check(camera)
+  View.of(camera.position, frustum.faces(camera), cutoffs, cameras.half_height(camera))
+}
+
+pub fn View.off_center(camera: OffCenterCamera, cutoffs: [F32] = default_cutoffs) -> View
+    fails BadCamera | BadLens | BadCutoffs {
+  claim if succeeds { result.level_count() == cutoffs.size + 1 }
+  claim if succeeds {
+    result.keeps_to(frustum.off_center_faces(camera), camera.position)
+  }
+
+  cameras.check_off_center(camera)
+  faces = frustum.off_center_faces(camera)
+  View.of(camera.position, faces, cutoffs, cameras.off_center_half_height(camera))
+}
+
+fn View.of(position: Vector, faces: [Face; 6], cutoffs: [F32], half_height: F64) -> View
+    fails BadCutoffs {
+  proved require is_in_range(position)
+  claim if succeeds {
+    result.level_count() == cutoffs.size + 1 and result.keeps_to(faces, position)
+  }
 
   // allow(slow-guard): the boundaries' order is checked once for each view, and there are few.
   View {
-    position: camera.position,
-    planes: frustum.planes(camera),
-    eye: camera.position,
+    position,
+    planes: frustum.planes(faces, proof_only(position)),
+    eye: position,
     has_own_eye: true,
-    boundaries: detail.boundaries(cutoffs, cameras.half_height(camera)),
+    boundaries: detail.boundaries(cutoffs, half_height),
   }
+}
+
+// Rounding never drops a sphere that reaches the inner side of all six faces, and never keeps one
+// that's clearly beyond any of them.
+spec fn View.keeps_to(self, faces: [Face; 6], position: Vector) -> Bool {
+  (every sphere: Sphere {
+    if faces.all(face => face.is_reached(position, sphere)) { @may_show(sphere) }
+  })
+    and every sphere: Sphere {
+      if faces.any(face => face.is_clearly_missed(position, sphere)) { not @may_show(sphere) }
+    }
 }
 
 // A view that picks the same objects as this one, and gives each the level that the lender gives

@@ -1,7 +1,7 @@
 // Random cameras, and the shape of their views in F64. None of it shares code with the package.
 import random { Rng }
 import vectors { Vec3, vec3 }
-import visibility { Camera, Sphere }
+import visibility { Camera, Handedness, OffCenterCamera, Sphere }
 
 // It sees the points with |x| <= -2z and |y| <= -z, from z = -1 to z = -100.
 pub const simple_camera = Camera {
@@ -54,6 +54,38 @@ pub fn any_odd_camera(edit rng: Rng) -> Camera {
   }
 }
 
+// Its opposite edges are often on the same side of forward, and some are as close to each other, or
+// to a right angle, as they can be.
+pub fn any_off_center(edit rng: Rng) -> OffCenterCamera {
+  base = any_camera(edit rng)
+  ((left, right), (bottom, top)) = (any_angles(edit rng), any_angles(edit rng))
+  OffCenterCamera {
+    position: base.position,
+    forward: base.forward,
+    up: base.up,
+    handedness: Handedness.all[rng.below(2)],
+    left,
+    right,
+    bottom,
+    top,
+    near: base.near,
+    far: base.far,
+  }
+}
+
+fn any_angles(edit rng: Rng) -> (F32, F32) {
+  (a, b) = (any_angle(edit rng), any_angle(edit rng))
+  other = if a == b or rng.chance(0.1) { a.nextafter(0.0) } else { b }
+  (min(a, other), max(a, other))
+}
+
+fn any_angle(edit rng: Rng) -> F32 {
+  (narrow, wide) =
+    (any_magnitude(edit rng, -44.0, 0.0), 1.57079625 - any_magnitude(edit rng, -9.0, 0.0))
+  size = if rng.chance(0.8) { 0.001 + 1.5 * rng.float() } else { [narrow, wide][rng.below(2)] }
+  F32(if rng.chance(0.5) { size } else { -size })
+}
+
 pub type Face = left | right | bottom | top | near | far
 
 // A point on the surface of a view, measured from the camera, and the way straight out from there.
@@ -82,11 +114,58 @@ pub fn any_contact(edit rng: Rng, camera: Camera, face: Face) -> Contact {
   Contact { point: ray * (F64(camera.near) * (1.0 - z) + F64(camera.far) * z), outward }
 }
 
+pub fn any_off_center_contact(edit rng: Rng, camera: OffCenterCamera, face: Face) -> Contact {
+  (right, up, ahead) = directions(camera.forward, camera.up, camera.handedness)
+  at = any_place_on(edit rng, face)
+  (l, r, b, t) = (F64(camera.left), F64(camera.right), F64(camera.bottom), F64(camera.top))
+  outward = match face {
+    :left => ahead * l.sin() - right * l.cos()
+    :right => right * r.cos() - ahead * r.sin()
+    :bottom => ahead * b.sin() - up * b.cos()
+    :top => up * t.cos() - ahead * t.sin()
+    :near => -ahead
+    :far => ahead
+  }
+
+  ray = ahead + right * between(l.tan(), r.tan(), at.x) + up * between(b.tan(), t.tan(), at.y)
+  Contact { point: ray * between(camera.near, camera.far, at.z), outward }
+}
+
+// Right, up and ahead.
+fn directions(
+  forward: Vec3<F32>,
+  upward: Vec3<F32>,
+  handedness: Handedness,
+) -> (Vec3<F64>, Vec3<F64>, Vec3<F64>) {
+  ahead = unit(forward.to_f64())
+  up = unit(upward.to_f64() - ahead * upward.to_f64().dot(ahead))
+  (if handedness is :right_handed { ahead.cross(up) } else { up.cross(ahead) }, up, ahead)
+}
+
+// How far a point of the face is from left to right, bottom to top, and near to far.
+fn any_place_on(edit rng: Rng, face: Face) -> Vec3<F64> {
+  (x, y, z) = (any_fraction(edit rng), any_fraction(edit rng), any_fraction(edit rng))
+  match face {
+    :left => vec3(0.0, y, z)
+    :right => vec3(1.0, y, z)
+    :bottom => vec3(x, 0.0, z)
+    :top => vec3(x, 1.0, z)
+    :near => vec3(x, y, 0.0)
+    :far => vec3(x, y, 1.0)
+  }
+}
+
+fn between(from: F64, to: F64, fraction: F64) -> F64 { from * (1.0 - fraction) + to * fraction }
+
 // A sphere outside the view, with the smallest radius that reaches the contact's point.
 pub fn grazing_sphere(edit rng: Rng, camera: Camera, contact: Contact) -> Sphere {
-  away = contact.outward * (any_magnitude(edit rng, -8.0, 3.0) * camera.far)
-  center = (camera.position.to_f64() + contact.point + away).to_f32()
-  distance = (center.to_f64() - camera.position.to_f64() - contact.point).length()
+  sphere_beside(camera.position, contact, any_magnitude(edit rng, -8.0, 3.0) * camera.far)
+}
+
+// The same, with its center about this far out.
+pub fn sphere_beside(position: Vec3<F32>, contact: Contact, away: F64) -> Sphere {
+  center = (position.to_f64() + contact.point + contact.outward * away).to_f32()
+  distance = (center.to_f64() - position.to_f64() - contact.point).length()
   radius = F32(distance)
   Sphere(center, if F64(radius) < distance { radius.nextafter(F32.infinity()) } else { radius })
 }
