@@ -18,6 +18,7 @@ pub type Id = visible.Id
 
 pub type Camera = camera.Camera
 pub type OffCenterCamera = camera.OffCenterCamera
+pub type OrthographicCamera = camera.OrthographicCamera
 pub type Handedness = camera.Handedness
 pub type View = view.View
 

@@ -6,7 +6,7 @@ part proofs/batch
 
 import vectors { vec3 }
 import ./bounds { Outlook }
-import ./detail { Level }
+import ./detail { Level, flat_distance }
 import ./frustum { PlaneSet }
 import ./mask { Mask, Row, all_lanes, each_lane, has_lane, lanes, lanes_where, row_of, zeros }
 import ./sphere { Packed, Vector }
@@ -76,7 +76,7 @@ simd fn estimate(
   }
 
   unsure_of_level = if view.has_own_eye {
-    estimate_levels(proof_only(spheres), rows, outlook, view, edit levels)
+    estimate_levels(proof_only(spheres), rows.distances(), rows.radius, outlook, view, edit levels)
   } else {
     estimate_other_levels(spheres, outlook, view, edit levels)
   }
@@ -102,6 +102,16 @@ inline fn Rows.of(spheres: [Packed], position: Vector) -> Rows {
 }
 
 inline fn Rows.offset(self, lane: Size) -> Vector { vec3(@x[lane], @y[lane], @z[lane]) }
+
+// Each lane's squared distance from the eye is somewhere from `low` to `high`.
+data Distances { low: Row, high: Row }
+
+inline fn Rows.distances(self) -> Distances {
+  Distances {
+    low: row_of(lane => detail.fused_squared_distance(@offset(lane)).low),
+    high: row_of(lane => detail.fused_squared_distance(@offset(lane)).high),
+  }
+}
 
 // Returns the lanes that may be in view, and the lanes that it's unsure of.
 inline fn estimate_planes(
@@ -144,16 +154,14 @@ inline fn estimate_planes(
 // Sets the levels, and returns the lanes that it's unsure of.
 inline fn estimate_levels(
   spheres: ProofOnly<[Packed]>,
-  rows: Rows,
+  distances: Distances,
+  radius: Row,
   outlook: Outlook,
   view: View,
   edit levels: [Level; lanes],
 ) -> Mask {
-  proved require rows.are_from(spheres, view.eye, lanes)
+  proved require are_measured(spheres, distances, radius, view.eye)
   claim are_levels_right(levels, result, spheres, outlook, view, view.boundaries.size)
-
-  low = row_of(lane => detail.fused_squared_distance(rows.offset(lane)).low)
-  high = row_of(lane => detail.fused_squared_distance(rows.offset(lane)).high)
 
   // These count at most 255 boundaries, so nothing wraps, and a guard would only slow the loop.
   var counts = [Level.wrap(outlook.least_level); lanes], unsure: Mask = 0
@@ -164,9 +172,9 @@ inline fn estimate_levels(
   for i, boundary in view.boundaries[outlook.least_level..] {
     invariant are_levels_right(counts, unsure, spheres, outlook, view, outlook.least_level + i)
 
-    limit = row_of(lane => boundary.limit(rows.radius[lane]))
-    beyond = lanes_where(lane => low[lane] > limit[lane])
-    maybe_beyond = lanes_where(lane => high[lane] > limit[lane])
+    limit = row_of(lane => boundary.limit(radius[lane]))
+    beyond = lanes_where(lane => distances.low[lane] > limit[lane])
+    maybe_beyond = lanes_where(lane => distances.high[lane] > limit[lane])
     prove every lane in 0..lanes {
       if view.is_past(outlook.least_level + i, spheres[lane]) {
         has_bit(maybe_beyond, lane)
@@ -174,7 +182,7 @@ inline fn estimate_levels(
         not has_bit(beyond, lane)
       }
     } by {
-      detail.fused_estimate_agrees(view.eye, spheres[lane].center(), limit[lane])
+      detail.estimate_agrees(view.eye, spheres[lane].center(), limit[lane])
     }
 
     unsure |= beyond ^ maybe_beyond
@@ -185,7 +193,8 @@ inline fn estimate_levels(
   unsure
 }
 
-// The same for a view whose eye isn't its own. Inlining this would slow the other views down.
+// The same for a view whose eye is borrowed, or that has none. Inlining this would slow the other
+// views down.
 simd fn estimate_other_levels(
   spheres: [Packed],
   outlook: Outlook,
@@ -195,7 +204,15 @@ simd fn estimate_other_levels(
   require spheres.size == lanes
   claim are_levels_right(levels, result, spheres, outlook, view, view.boundaries.size)
 
-  estimate_levels(proof_only(spheres), Rows.of(spheres, view.eye), outlook, view, edit levels)
+  if view.eye is some(eye) {
+    rows = Rows.of(spheres, eye)
+    estimate_levels(proof_only(spheres), rows.distances(), rows.radius, outlook, view, edit levels)
+  } else {
+    // These are exact, so even a scene whose radii are all right at a cutoff leaves no doubt.
+    flat = Distances { low: [flat_distance; lanes], high: [flat_distance; lanes] }
+    radius = row_of(lane => spheres[lane].radius)
+    estimate_levels(proof_only(spheres), flat, radius, outlook, view, edit levels)
+  }
 }
 
 // The lanes that these planes admit, by the plain arithmetic. This uses vectors too, since one

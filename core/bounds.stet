@@ -161,8 +161,7 @@ pub simd fn Survey.run(edit self, boxes: [Bounds], planes: PlaneSet, view: View)
   if sides.reached == 0 { return }
 
   @planes = sides.cut
-  from_eye = if view.has_own_eye { offsets } else { Offsets.of(boxes, view.eye) }
-  @least_level = least_levels(proof_only(boxes), from_eye, radius, view)
+  @least_level = least_levels(proof_only(boxes), distances(boxes, offsets, view), radius, view)
   @error = row_of(k => frustum.estimate_error(offsets.extent(k).farthest(), radius[k]))
   prove every k in 0..width {
     every sphere: Packed {
@@ -185,7 +184,7 @@ inline fn test_planes(
   planes: PlaneSet,
   view: View,
 ) -> Sides {
-  proved require are_measured(boxes, offsets, radius, view.position)
+  proved require are_measured(boxes, offsets, radius, view)
   claim every k in 0..width { has_bit(result.reached, k) or boxes[k].is_missed(view) }
   claim every k in 0..width { boxes[k].is_cut_only_by(result.cut[k], view, planes, 6) }
 
@@ -222,17 +221,36 @@ inline fn test_planes(
   Sides { reached, cut }
 }
 
+// No sphere in a box has a smaller squared distance from the view's eye than this.
+inline fn distances(boxes: [Bounds], offsets: Offsets, view: View) -> Row {
+  require boxes.size == width
+  proved require every k in 0..width {
+    identical(offsets.extent(k), boxes[k].extent(view.position))
+  }
+
+  claim every k in 0..width { identical(result[k], boxes[k].nearest(view)) }
+
+  if view.has_own_eye {
+    offsets.nearest()
+  } else if view.eye is some(eye) {
+    Offsets.of(boxes, eye).nearest()
+  } else {
+    [detail.flat_distance; width]
+  }
+}
+
 inline fn least_levels(
   boxes: ProofOnly<[Bounds]>,
-  offsets: Offsets,
+  nearest: Row,
   radius: Row,
   view: View,
 ) -> [u32; width] {
-  proved require are_measured(boxes, offsets, radius, view.eye)
-  claim every k in 0..width { boxes[k].is_past(view, result[k]) }
+  proved require boxes.size == width,
+    every k in 0..width {
+      identical(nearest[k], boxes[k].nearest(view)) and identical(radius[k], boxes[k].limits[3])
+    }
 
-  nearest = row_of(k => detail.fused_squared_distance(offsets.extent(k).nearest()).low)
-  prove every k in 0..width { identical(nearest[k], boxes[k].nearest(view)) }
+  claim every k in 0..width { boxes[k].is_past(view, result[k]) }
 
   var levels = [u32(0); width]
   for i, boundary in view.boundaries {
@@ -257,7 +275,7 @@ inline fn row_of<T: Plain>(item: fn(masks.Lane16) -> T) -> [T; width] {
   row
 }
 
-// The ends of each box along each axis, measured from the camera.
+// The ends of each box along each axis, measured from a camera.
 type Offsets { low: [Row; 3], high: [Row; 3] }
 
 inline fn Offsets.of(boxes: [Bounds], position: Vector) -> Offsets {
@@ -276,7 +294,11 @@ inline fn Offsets.of(boxes: [Bounds], position: Vector) -> Offsets {
   offsets
 }
 
-// The same for one box.
+inline fn Offsets.nearest(self) -> Row {
+  row_of(k => detail.fused_squared_distance(@extent(k).nearest()).low)
+}
+
+// The ends of one box.
 data Extent { low: Vector, high: Vector }
 
 inline fn Offsets.extent(self, k: Size) -> Extent {

@@ -1,7 +1,7 @@
 // How a game describes its camera.
 import math { pi }
 import vectors { Vec3, vec3 }
-import ./sphere { Vector, is_in_range }
+import ./sphere { Vector, is_in_range, max_length }
 
 // A centered perspective camera. It suits left-handed and right-handed worlds alike.
 pub data Camera {
@@ -38,6 +38,23 @@ pub data OffCenterCamera {
   far: F32,
 }
 
+// A camera whose view is a box, as for a sun's shadow map or a flat game. Its position and
+// directions are as in a Camera.
+pub data OrthographicCamera {
+  position: Vector,
+  forward: Vector,
+  up: Vector = vec3(0.0, 1.0, 0.0),
+  handedness: Handedness = :right_handed,
+  // Distances from the position. Leftward and downward are negative.
+  left: F32,
+  right: F32,
+  bottom: F32,
+  top: F32,
+  // Where the box begins and ends along `forward`. Either may be negative or infinite.
+  near: F32,
+  far: F32,
+}
+
 // Names the field of a Camera that's wrong. The other cameras use it where their rule is the same.
 pub type BadCamera = position | forward | up | field_of_view | aspect | near | far
 
@@ -58,14 +75,16 @@ pub BadCamera is Shown {
 pub type Edge = left | right | bottom | top
 
 // Names what's wrong with a lens that has four edges.
-pub type BadLens = angle(Edge) | left_and_right | bottom_and_top
+pub type BadLens = angle(Edge) | distance(Edge) | left_and_right | bottom_and_top | box_near
 
 pub BadLens is Shown {
   fn text(self) -> Text {
     match self {
       :angle(edge) => "an off-center camera's {edge.name} must be over -pi/2 and under pi/2 radians"
+      :distance(edge) => "an orthographic camera's {edge.name} must be from -1e18 to 1e18"
       :left_and_right => "a camera's left must be under its right"
       :bottom_and_top => "a camera's bottom must be under its top"
+      :box_near => "an orthographic camera's near must be finite, or minus infinity"
     }
   }
 }
@@ -87,6 +106,18 @@ pub fn check_off_center(camera: OffCenterCamera) fails BadCamera | BadLens {
   if camera.left >= camera.right { fail :left_and_right }
   if camera.bottom >= camera.top { fail :bottom_and_top }
   check_depths(camera.near, camera.far)
+}
+
+pub fn check_orthographic(camera: OrthographicCamera) fails BadCamera | BadLens {
+  if not is_in_range(camera.position) { fail :position }
+  for i, distance in [camera.left, camera.right, camera.bottom, camera.top] {
+    if not distance.abs() <= max_length { fail :distance(Edge.all[i]) }
+  }
+
+  if camera.left >= camera.right { fail :left_and_right }
+  if camera.bottom >= camera.top { fail :bottom_and_top }
+  if not camera.near < F32.infinity() { fail :box_near }
+  if not camera.far > camera.near { fail :far }
 }
 
 // A perspective view can't begin behind its camera.
@@ -117,4 +148,8 @@ pub fn half_height(camera: Camera) -> F64 { (F64(camera.field_of_view) / 2.0).ta
 
 pub fn off_center_half_height(camera: OffCenterCamera) -> F64 {
   (F64(camera.top).tan() - F64(camera.bottom).tan()) / 2.0
+}
+
+pub fn orthographic_half_height(camera: OrthographicCamera) -> F64 {
+  (F64(camera.top) - F64(camera.bottom)) / 2.0
 }

@@ -3,6 +3,9 @@
 // Its apparent size is radius / (distance * half_height), which is about the share of the screen's
 // height that it would cover in the middle of the view. Squared distances are compared instead, so
 // there's no division or square root.
+//
+// The distance is from an "eye". An orthographic lens has none, and shows every sphere as if it
+// were one unit away.
 part proofs/detail
 
 import math
@@ -51,6 +54,9 @@ pub inline fn Boundary.limit(self, radius: F32) -> F32 { radius * radius * @fact
 // The true squared distance is somewhere from `low` to `high`.
 pub data Estimate { low: F32, high: F32 }
 
+// The squared distance of every sphere, if there's no eye.
+pub const flat_distance: F32 = 1.0
+
 // Five roundings of 2^-24 each go into a squared distance. This allows for eight.
 const tolerance = 1.0 / 2_097_152.0
 
@@ -73,14 +79,24 @@ pub inline fn fused_squared_distance(offset: Vector) -> Estimate {
 // Rounding can put two almost equal distances in the wrong order, and the nearer sphere could then
 // get less detail. So when the estimate is too close to a limit to tell, the exact distance
 // decides.
-pub fn level(all: [Boundary], position: Vector, center: Vector, radius: F32) -> Level {
+pub fn level(all: [Boundary], eye: Vector?, center: Vector, radius: F32) -> Level {
   require all.size <= max_cutoffs
-  proved require is_in_range(position), is_in_range(center)
+  proved require is_eye(eye), is_in_range(center)
 
   claim result <= all.size
-  claim result == all.count(boundary => is_beyond(position, center, boundary.limit(radius)))
+  claim result == all.count(boundary => appears_beyond(eye, center, boundary.limit(radius)))
 
-  Level(all.count(boundary => is_beyond(position, center, boundary.limit(radius))))
+  Level(all.count(boundary => appears_beyond(eye, center, boundary.limit(radius))))
+}
+
+pub spec fn is_eye(eye: Vector?) -> Bool {
+  if eye is some(from) { is_in_range(from) } else { true }
+}
+
+pub inline fn appears_beyond(eye: Vector?, center: Vector, limit: F32) -> Bool {
+  proved require is_eye(eye), is_in_range(center)
+
+  if eye is some(from) { is_beyond(from, center, limit) } else { flat_distance > limit }
 }
 
 // The squared distance between two points, to within 1e-15 of itself.

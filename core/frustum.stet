@@ -6,7 +6,7 @@
 part proofs/frustum
 
 import vectors { Vec3 }
-import ./camera as cameras { BadCamera, Camera, OffCenterCamera, half_height }
+import ./camera as cameras { BadCamera, Camera, OffCenterCamera, OrthographicCamera, half_height }
 import ./proofs/rounding { is_offset, offset_error }
 import ./sphere { Sphere, Vector, is_in_range }
 
@@ -52,6 +52,18 @@ pub fn off_center_faces(camera: OffCenterCamera) -> [Face; 6] fails BadCamera {
     side(axes.forward, -axes.right, F64(camera.right).tan()),
     side(axes.forward, axes.up, -F64(camera.bottom).tan()),
     side(axes.forward, -axes.up, F64(camera.top).tan()),
+    Face { normal: axes.forward, camera_depth: -camera.near },
+    Face { normal: -axes.forward, camera_depth: camera.far },
+  ]
+}
+
+pub fn orthographic_faces(camera: OrthographicCamera) -> [Face; 6] fails BadCamera {
+  axes = cameras.axes(camera.forward, camera.up, camera.handedness)
+  [
+    Face { normal: axes.right, camera_depth: -camera.left },
+    Face { normal: -axes.right, camera_depth: camera.right },
+    Face { normal: axes.up, camera_depth: -camera.bottom },
+    Face { normal: -axes.up, camera_depth: camera.top },
     Face { normal: axes.forward, camera_depth: -camera.near },
     Face { normal: -axes.forward, camera_depth: camera.far },
   ]

@@ -1,7 +1,8 @@
 import random
 import vectors { vec3 }
 import ../tests/geometry {
-  any_camera, any_contact, any_odd_camera, any_off_center, any_off_center_contact, simple_camera,
+  any_camera, any_contact, any_odd_camera, any_off_center, any_off_center_contact, any_orthographic,
+  any_orthographic_contact, simple_camera,
 }
 
 // The proofs about rounding start from the faces, and allow for them to be off by 1e-8.
@@ -17,6 +18,14 @@ test "an off-center camera's faces are where its view ends, to within 1e-10" (se
   camera = any_off_center(edit rng)
   for i, face in off_center_faces(camera) {
     expect face.touches(any_off_center_contact(edit rng, camera, geometry.Face.all[i]))
+  }
+}
+
+test "an orthographic camera's faces are where its box ends, to within 1e-10" (seed: u64) {
+  var rng = random.new(seed)
+  camera = any_orthographic(edit rng)
+  for i, face in orthographic_faces(camera) {
+    expect face.touches(any_orthographic_contact(edit rng, camera, geometry.Face.all[i]))
   }
 }
 

@@ -1,7 +1,7 @@
 // A camera that's ready to test spheres, and the plain test of one sphere at a time.
 part proofs/view
 
-import ./camera as cameras { BadCamera, BadLens, Camera, OffCenterCamera }
+import ./camera as cameras { BadCamera, BadLens, Camera, OffCenterCamera, OrthographicCamera }
 import ./detail { BadCutoffs, Boundary, Level, max_cutoffs, wide_squared_distance }
 import ./frustum { Face, Plane, PlaneSet }
 import ./sphere { Packed, Sphere, Vector, is_in_range }
@@ -10,16 +10,16 @@ import ./sphere { Packed, Sphere, Vector, is_in_range }
 pub type View {
   internal readonly position: Vector,
   internal readonly planes: [Plane; 6],
-  // Levels go by the distance from here.
-  internal readonly eye: Vector,
+  // Levels go by the distance from here. An orthographic lens has no eye.
+  internal readonly eye: Vector?,
   // The eye is at the position, so a cull can use the same offsets for planes and for levels.
   internal readonly has_own_eye: Bool,
   internal readonly boundaries: List<Boundary>,
 }
   where boundaries.size <= max_cutoffs,
     every i in 1..boundaries.size { boundaries[i - 1].factor <= boundaries[i].factor }
-  claim is_in_range(@position) and is_in_range(@eye)
-  claim if @has_own_eye { identical(@eye, @position) }
+  claim is_in_range(@position) and detail.is_eye(@eye)
+  claim if @has_own_eye { identical(@eye, some(@position)) }
 
 const default_cutoffs: [F32] = [0.2, 0.05, 0.01]
 
@@ -31,7 +31,8 @@ pub fn View.new(camera: Camera, cutoffs: [F32] = default_cutoffs) -> View
   claim if succeeds { result.keeps_to(frustum.faces(camera), camera.position) }
 
   cameras.check(camera)
-  View.of(camera.position, frustum.faces(camera), cutoffs, cameras.half_height(camera))
+  faces = frustum.faces(camera)
+  View.of(camera.position, faces, cutoffs, cameras.half_height(camera), has_eye: true)
 }
 
 pub fn View.off_center(camera: OffCenterCamera, cutoffs: [F32] = default_cutoffs) -> View
@@ -43,11 +44,28 @@ pub fn View.off_center(camera: OffCenterCamera, cutoffs: [F32] = default_cutoffs
 
   cameras.check_off_center(camera)
   faces = frustum.off_center_faces(camera)
-  View.of(camera.position, faces, cutoffs, cameras.off_center_half_height(camera))
+  View.of(camera.position, faces, cutoffs, cameras.off_center_half_height(camera), has_eye: true)
 }
 
-fn View.of(position: Vector, faces: [Face; 6], cutoffs: [F32], half_height: F64) -> View
-    fails BadCutoffs {
+pub fn View.orthographic(camera: OrthographicCamera, cutoffs: [F32] = default_cutoffs) -> View
+    fails BadCamera | BadLens | BadCutoffs {
+  claim if succeeds { result.level_count() == cutoffs.size + 1 }
+  claim if succeeds {
+    result.keeps_to(frustum.orthographic_faces(camera), camera.position)
+  }
+
+  cameras.check_orthographic(camera)
+  faces = frustum.orthographic_faces(camera)
+  View.of(camera.position, faces, cutoffs, cameras.orthographic_half_height(camera), has_eye: false)
+}
+
+fn View.of(
+  position: Vector,
+  faces: [Face; 6],
+  cutoffs: [F32],
+  half_height: F64,
+  has_eye: Bool,
+) -> View fails BadCutoffs {
   proved require is_in_range(position)
   claim if succeeds {
     result.level_count() == cutoffs.size + 1 and result.keeps_to(faces, position)
@@ -57,8 +75,8 @@ fn View.of(position: Vector, faces: [Face; 6], cutoffs: [F32], half_height: F64)
   View {
     position,
     planes: frustum.planes(faces, proof_only(position)),
-    eye: position,
-    has_own_eye: true,
+    eye: if has_eye { position } else { none },
+    has_own_eye: has_eye,
     boundaries: detail.boundaries(cutoffs, half_height),
   }
 }
@@ -110,10 +128,13 @@ pub fn View.level_of(self, sphere: Sphere) -> Level {
 }
 
 // Distances that are closer than this are told apart by an exact sum, which is only tested.
+// With no eye, it holds wherever the two spheres are.
 pub proof fn nearer_never_gets_less_detail(view: View, nearer: Sphere, farther: Sphere) {
   require identical(nearer.radius, farther.radius)
-  require detail.clearly_over(wide_squared_distance(view.eye, nearer.center))
-    <= detail.clearly_under(wide_squared_distance(view.eye, farther.center))
+  require if view.eye is some(eye) {
+    detail.clearly_over(wide_squared_distance(eye, nearer.center))
+      <= detail.clearly_under(wide_squared_distance(eye, farther.center))
+  }
 
   claim view.level_of(nearer) <= view.level_of(farther)
 }

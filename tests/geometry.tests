@@ -1,7 +1,7 @@
 // Random cameras, and the shape of their views in F64. None of it shares code with the package.
 import random { Rng }
 import vectors { Vec3, vec3 }
-import visibility { Camera, Handedness, OffCenterCamera, Sphere }
+import visibility { Camera, Handedness, OffCenterCamera, OrthographicCamera, Sphere }
 
 // It sees the points with |x| <= -2z and |y| <= -z, from z = -1 to z = -100.
 pub const simple_camera = Camera {
@@ -86,6 +86,36 @@ fn any_angle(edit rng: Rng) -> F32 {
   F32(if rng.chance(0.5) { size } else { -size })
 }
 
+// The box is often far to one side of the camera, or behind it. Its ends are finite.
+pub fn any_orthographic(edit rng: Rng) -> OrthographicCamera {
+  base = any_camera(edit rng)
+  ((left, right), (bottom, top)) = (any_ends(edit rng, base.far), any_ends(edit rng, base.far))
+  (near, far) = any_ends(edit rng, base.far)
+  OrthographicCamera {
+    position: base.position,
+    forward: base.forward,
+    up: base.up,
+    handedness: Handedness.all[rng.below(2)],
+    left,
+    right,
+    bottom,
+    top,
+    near,
+    far,
+  }
+}
+
+fn any_ends(edit rng: Rng, scale: F32) -> (F32, F32) {
+  low = if rng.chance(0.2) {
+    0.0
+  } else {
+    F32(rng.normal() * scale * any_magnitude(edit rng, -3.0, 1.0))
+  }
+
+  high = low + F32(any_magnitude(edit rng, -5.0, 1.0) * scale)
+  (low, max(high, low.nextafter(F32.infinity())))
+}
+
 pub type Face = left | right | bottom | top | near | far
 
 // A point on the surface of a view, measured from the camera, and the way straight out from there.
@@ -129,6 +159,15 @@ pub fn any_off_center_contact(edit rng: Rng, camera: OffCenterCamera, face: Face
 
   ray = ahead + right * between(l.tan(), r.tan(), at.x) + up * between(b.tan(), t.tan(), at.y)
   Contact { point: ray * between(camera.near, camera.far, at.z), outward }
+}
+
+pub fn any_orthographic_contact(edit rng: Rng, camera: OrthographicCamera, face: Face) -> Contact {
+  (right, up, ahead) = directions(camera.forward, camera.up, camera.handedness)
+  at = any_place_on(edit rng, face)
+  point = right * between(camera.left, camera.right, at.x)
+    + up * between(camera.bottom, camera.top, at.y)
+    + ahead * between(camera.near, camera.far, at.z)
+  Contact { point, outward: [-right, right, -up, up, -ahead, ahead][Int(face)] }
 }
 
 // Right, up and ahead.

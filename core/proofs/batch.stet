@@ -8,6 +8,14 @@ spec fn Rows.are_from(self, spheres: [Packed], position: Vector, end: Int) -> Bo
   }
 }
 
+spec fn are_measured(spheres: [Packed], distances: Distances, radius: Row, eye: Vector?) -> Bool {
+  spheres.size == lanes and every lane in 0..lanes {
+    identical(distances.low[lane], detail.estimate(eye, spheres[lane].center()).low)
+      and identical(distances.high[lane], detail.estimate(eye, spheres[lane].center()).high)
+      and identical(radius[lane], spheres[lane].radius)
+  }
+}
+
 // Whether those of the `planes` that are before `end` admit a sphere.
 spec fn is_admitted(sphere: Packed, planes: PlaneSet, view: View, end: Int) -> Bool {
   every i in 0..end { not has_bit(planes, i) or view.plane_shows(i, sphere) }

@@ -15,9 +15,9 @@ spec fn Bounds.extent(self, position: Vector) -> Extent {
   }
 }
 
-spec fn are_measured(boxes: [Bounds], offsets: Offsets, radius: Row, position: Vector) -> Bool {
+spec fn are_measured(boxes: [Bounds], offsets: Offsets, radius: Row, view: View) -> Bool {
   boxes.size == width and every k in 0..width {
-    identical(offsets.extent(k), boxes[k].extent(position))
+    identical(offsets.extent(k), boxes[k].extent(view.position))
       and identical(radius[k], boxes[k].limits[3])
   }
 }
@@ -44,7 +44,11 @@ spec fn Bounds.is_cut_only_by(self, cut: PlaneSet, view: View, planes: PlaneSet,
 }
 
 spec fn Bounds.nearest(self, view: View) -> F32 {
-  detail.fused_squared_distance(@extent(view.eye).nearest()).low
+  if view.eye is some(eye) {
+    detail.fused_squared_distance(@extent(eye).nearest()).low
+  } else {
+    detail.flat_distance
+  }
 }
 
 // Whether the box is beyond the first `count` boundaries, unless it's empty.
@@ -197,7 +201,7 @@ proof fn surveying(box: Bounds, view: View, sphere: Packed) {
     } by {
       boundary = view.boundaries[i]
       detail.limit_grows(boundary, boundary, sphere.radius, box.limits[3])
-      detail.fused_estimate_agrees(view.position, sphere.center(), boundary.limit(sphere.radius))
+      detail.estimate_agrees(view.eye, sphere.center(), boundary.limit(sphere.radius))
     }
   }
 }

@@ -62,7 +62,24 @@ proof fn widening_keeps_order(distance: F32, limit: F32) {
   claim (distance > limit) == (F64(distance) > F64(limit))
 }
 
-pub proof fn fused_estimate_agrees(from: Vector, to: Vector, limit: F32) {
+// What the vector code takes a sphere's squared distance to be.
+pub spec fn estimate(eye: Vector?, center: Vector) -> Estimate {
+  if eye is some(from) {
+    fused_squared_distance(center - from)
+  } else {
+    Estimate { low: flat_distance, high: flat_distance }
+  }
+}
+
+pub proof fn estimate_agrees(eye: Vector?, center: Vector, limit: F32) {
+  require is_eye(eye), is_in_range(center)
+  claim if estimate(eye, center).low > limit { appears_beyond(eye, center, limit) }
+  claim if appears_beyond(eye, center, limit) { estimate(eye, center).high > limit }
+
+  if eye is some(from) { fused_estimate_agrees(from, center, limit) }
+}
+
+proof fn fused_estimate_agrees(from: Vector, to: Vector, limit: F32) {
   require is_in_range(from), is_in_range(to)
 
   spec distance = fused_squared_distance(to - from)
