@@ -1,12 +1,42 @@
 import random { Rng }
 import vectors { vec3 }
-import visibility { Camera, Id, Level, Sphere, View }
+import visibility { Camera, Id, Level, OffCenterCamera, OrthographicCamera, Sphere, View }
 import ./answers { answer, sphere_at }
-import ./geometry { any_camera, any_direction, any_magnitude, shell, simple_camera }
+import ./geometry {
+  any_camera, any_direction, any_magnitude, any_off_center, any_orthographic, shell, simple_camera,
+}
 
 const player = Camera { ..simple_camera, aspect: 1.0, near: 0.1, far: 1000.0 }
 const left_eye = Camera { ..player, position: vec3(-0.03, 0.0, 0.0) }
 const right_eye = Camera { ..player, position: vec3(0.03, 0.0, 0.0) }
+
+const sun = OrthographicCamera {
+  position: vec3(0.0, 100.0, 0.0),
+  forward: vec3(0.0, -1.0, 0.0),
+  up: vec3(0.0, 0.0, -1.0),
+  left: -200.0,
+  right: 200.0,
+  bottom: -200.0,
+  top: 200.0,
+  near: -F32.infinity(),
+  far: 200.0,
+}
+
+test "a sun borrows the player's levels, and the player can borrow the sun's" {
+  spheres = [
+    sphere_at(0.0, 0.0, 0.0, 1.0),
+    sphere_at(0.0, 0.0, -4.0, 1.0),
+    sphere_at(0.0, 0.0, 10.0, 1.0),
+    sphere_at(0.0, 0.0, -50.0, 1.0),
+    sphere_at(0.0, 5000.0, 0.0, 1.0),
+    sphere_at(0.0, 0.0, -300.0, 1.0),
+  ]
+
+  (light, seen) = (View.orthographic(sun), View(player))
+  expect answer(spheres, light.with_levels_of(seen)) == [(0, 0), (1, 0), (2, 1), (3, 2), (4, 3)]
+  expect answer(spheres, light) == [(0, 3), (1, 3), (2, 3), (3, 3), (4, 3)]
+  expect answer(spheres, seen.with_levels_of(light)) == [(0, 3), (1, 3), (3, 3), (5, 3)]
+}
 
 test "two eyes agree once one borrows from the other" {
   spheres = [sphere_at(10.0, 0.0, -17.32, 1.0)]
@@ -20,7 +50,7 @@ test "a borrower has the first lender's levels, and as many of them" {
   (cutoffs, count, level) = each(([F32(0.2), 0.05, 0.01].list(), 4, 2), ([F32(0.5)].list(), 2, 1))
   left = View(left_eye, cutoffs)
   right = View(right_eye).with_levels_of(left)
-  for view in [left, right, View(player, []).with_levels_of(right)] {
+  for view in [left, right, View.orthographic(sun).with_levels_of(right)] {
     expect view.level_count() == count
     expect answer([sphere_at(10.0, 0.0, -17.32, 1.0)], view) == [(0, Level(level))]
   }
@@ -67,4 +97,70 @@ test "a batch that's far from the borrower has detail if it's near the lender, a
   spheres = List.filled_by(1000, i => sphere_at(0.0, 0.0, F32(900 - i), 1.0))
   (picker, lender) = each((here, there), (there, here))
   expect answer(spheres, picker.with_levels_of(lender)) == mixed(spheres, picker, lender)
+}
+
+// A view through any lens, from somewhere near the origin, which sees a few hundred units at most.
+fn any_view(edit rng: Rng) -> View {
+  position = (any_direction(edit rng) * any_magnitude(edit rng, -2.0, 3.0)).to_f32()
+  cutoffs = List.filled_by(rng.below(7), i => F32(0.5 * F64(0.3).powi(i)))
+  (near, far) = (F32(rng.below(20)), [F32(300.0), F32.infinity()][rng.below(2)])
+  match rng.below(3) {
+    0 => View(Camera { ..any_camera(edit rng), position, near, far }, cutoffs)
+    1 => View.off_center(
+      OffCenterCamera { ..any_off_center(edit rng), position, near, far },
+      cutoffs,
+    )
+    else => {
+      (left, bottom) = (F32(rng.between(-200, 50)), F32(rng.between(-200, 50)))
+      (right, top) = (left + F32(rng.between(1, 400)), bottom + F32(rng.between(1, 400)))
+      camera = OrthographicCamera {
+        ..any_orthographic(edit rng),
+        position,
+        left,
+        right,
+        bottom,
+        top,
+        near: -far,
+        far,
+      }
+
+      View.orthographic(camera, cutoffs)
+    }
+  }
+}
+
+test "any view can borrow from any other, directly or through a third" (seed: u64) {
+  var rng = random.new(seed)
+  (picker, lender, middle) = (any_view(edit rng), any_view(edit rng), any_view(edit rng))
+
+  // Some scenes have only small spheres, so that whole batches are past a cutoff.
+  largest = 3.0 * rng.float() - 1.0
+  spheres = List.filled_by(1200, _ => {
+    center = any_direction(edit rng) * (400.0 * rng.float())
+    Sphere(center.to_f32(), F32(any_magnitude(edit rng, largest - 2.0, largest)))
+  })
+
+  expected = mixed(spheres, picker, lender)
+  for view in [
+    picker.with_levels_of(lender),
+    picker.with_levels_of(middle.with_levels_of(lender)),
+    picker.with_levels_of(middle).with_levels_of(lender),
+  ] {
+    expect view.level_count() == lender.level_count() and answer(spheres, view) == expected
+  }
+}
+
+test "a level that's borrowed from a box is the box's, even within rounding of a cutoff" (
+  seed: u64,
+) {
+  var rng = random.new(seed)
+  camera = any_orthographic(edit rng)
+  lender = View.orthographic(camera, [0.5, 0.050000004, 0.05, 0.049999997, 0.01])
+  at_cutoff = F32(0.05 * (F64(camera.top) - F64(camera.bottom)) / 2.0).bits()
+  spheres = List.filled_by(
+    130,
+    i => sphere_at(0.0, 0.0, -50.0, F32.from_bits(max(at_cutoff, 6) - 6 + u32(i / 10))),
+  )
+  expect answer(spheres, View(player).with_levels_of(lender))
+    == mixed(spheres, View(player), lender)
 }
