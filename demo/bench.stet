@@ -32,6 +32,12 @@ fn main() {
   scene.regroup()
 
   flight = timing.inputs([List.filled_by(frame_count, frame => View(sample.camera_at(frame)))])
+  shadows = timing.inputs([
+    List.filled_by(frame_count, frame => {
+      View.orthographic(sample.sun_at(frame)).with_levels_of(View(sample.camera_at(frame)))
+    }),
+  ])
+
   places = timing.inputs([drifted, spheres])
   loaded = timing.inputs([ungrouped])
   var moving = copy scene
@@ -40,6 +46,7 @@ fn main() {
     bench.time("flight, one at a time", flight, views => fly_plainly(spheres, views))
     bench.time("flight, never regrouped", flight, views => fly(ungrouped, views))
     bench.time("flight", flight, views => fly(scene, views))
+    bench.time("shadow pass", shadows, views => fly(scene, views))
     bench.time_with_setup(
       "regroup",
       loaded,

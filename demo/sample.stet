@@ -2,7 +2,7 @@
 import math { tau }
 import random { Rng }
 import vectors { Vec3, vec3 }
-import visibility { Camera, Id, Scene, Sphere }
+import visibility { Camera, Id, OrthographicCamera, Scene, Sphere }
 
 pub const object_count = 100_000
 pub const frame_count = 1000
@@ -39,6 +39,21 @@ pub fn camera_at(frame: Int) -> Camera {
     aspect: 16.0 / 9.0,
     near: 0.1,
     far: 1200.0,
+  }
+}
+
+// The sun shines straight down on a square around the camera, from as high up as the world goes.
+pub fn sun_at(frame: Int) -> OrthographicCamera {
+  OrthographicCamera {
+    position: camera_at(frame).position,
+    forward: vec3(0.0, -1.0, 0.0),
+    up: vec3(0.0, 0.0, -1.0),
+    left: -200.0,
+    right: 200.0,
+    bottom: -200.0,
+    top: 200.0,
+    near: -F32.infinity(),
+    far: 200.0,
   }
 }
 

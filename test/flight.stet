@@ -1,10 +1,11 @@
 // Checks every frame of the sample flight against a loop that tests one sphere at a time, while
-// some of the objects move.
+// some of the objects move. It checks the sun's view too, whose levels have to match the camera's.
 import vectors { vec3 }
-import visibility { Id, Level, Sphere, View, Visible }
+import visibility { Id, Level, Scene, Sphere, View, Visible }
 import ../demo/sample { frame_count }
 
 data WrongObject { frame: Int, id: Int }
+data WrongShadow { frame: Int, id: Int }
 data EmptyFrame { frame: Int }
 
 fn main() {
@@ -21,18 +22,38 @@ fn main() {
     }
 
     view = View(sample.camera_at(frame))
-    scene.cull(view, edit visible)
-    if visible.ids.is_empty() { fail EmptyFrame { frame } }
-
-    var levels = List<Level?>.filled(spheres.size, none)
-    for i, id in visible.ids {
-      if levels[id] is not none { fail WrongObject { frame, id } }
-      levels[id] = visible.levels[i]
+    sun = View.orthographic(sample.sun_at(frame)).with_levels_of(view)
+    seen = checked_levels(scene, spheres, view, frame, edit visible)
+    shadows = checked_levels(scene, spheres, sun, frame, edit visible)
+    for id in visible.ids {
+      if seen[id] is not none and seen[id] != shadows[id] { fail WrongShadow { frame, id } }
     }
 
-    for id, sphere in spheres {
-      expected: Level? = if view.may_show(sphere) { view.level_of(sphere) } else { none }
-      if levels[id] != expected { fail WrongObject { frame, id } }
-    }
+    if visible.ids.all(id => seen[id] is none) { fail EmptyFrame { frame } }
   }
+}
+
+// Culls the scene, and returns each object's level, if it's in view.
+fn checked_levels(
+  scene: Scene,
+  spheres: [Sphere],
+  view: View,
+  frame: Int,
+  edit visible: Visible,
+) -> List<Level?> {
+  scene.cull(view, edit visible)
+  if visible.ids.is_empty() { fail EmptyFrame { frame } }
+
+  var levels = List<Level?>.filled(spheres.size, none)
+  for i, id in visible.ids {
+    if levels[id] is not none { fail WrongObject { frame, id } }
+    levels[id] = visible.levels[i]
+  }
+
+  for id, sphere in spheres {
+    expected: Level? = if view.may_show(sphere) { view.level_of(sphere) } else { none }
+    if levels[id] != expected { fail WrongObject { frame, id } }
+  }
+
+  levels
 }
