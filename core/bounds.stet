@@ -11,7 +11,7 @@ import vectors { vec3 }
 import ./detail
 import ./frustum { Plane, PlaneSet }
 import ./mask { each_lane, larger, smaller }
-import ./sphere { Packed, Vector, max_length }
+import ./sphere { Packed, Vector, is_in_range, max_length }
 import ./view { View }
 
 // A box holds its spheres' centers, and knows their largest radius. Its limits are the largest x,

@@ -99,15 +99,15 @@ proof fn subtracting(low: F32, at: F32, high: F32, from: F32) {
   claim is_between(-low - from, at - from, high - from)
 }
 
-proof fn measuring(box: Bounds, view: View, sphere: Packed) {
-  require box.holds(sphere)
-  claim box.extent(view.position).has(sphere.center() - view.position)
+proof fn measuring(box: Bounds, position: Vector, sphere: Packed) {
+  require box.holds(sphere), is_in_range(position)
+  claim box.extent(position).has(sphere.center() - position)
   claim 0.0 <= sphere.radius <= box.limits[3] <= 1e18
 
   // Subtracting the camera's position keeps the order along each axis.
-  subtracting(box.limits[4], sphere.x, box.limits[0], view.position.x)
-  subtracting(box.limits[5], sphere.y, box.limits[1], view.position.y)
-  subtracting(box.limits[6], sphere.z, box.limits[2], view.position.z)
+  subtracting(box.limits[4], sphere.x, box.limits[0], position.x)
+  subtracting(box.limits[5], sphere.y, box.limits[1], position.y)
+  subtracting(box.limits[6], sphere.z, box.limits[2], position.z)
 }
 
 proof fn multiplying(factor: F32, low: F32, offset: F32, high: F32) {
@@ -152,11 +152,18 @@ proof fn lengths_are_bounded(extent: Extent, offset: Vector, radius: F32, most: 
   claim frustum.estimate_error(offset, radius)
     <= frustum.estimate_error(extent.farthest(), most)
     <= 1e19
-  claim detail.fused_squared_distance(extent.nearest()).low
-    <= detail.fused_squared_distance(offset).low
 
   frustum.margins_grow(offset, extent.farthest(), radius, most)
-  detail.fused_estimate_grows(extent.nearest(), offset)
+}
+
+proof fn distance_is_bounded(box: Bounds, view: View, sphere: Packed) {
+  require box.holds(sphere)
+  claim box.nearest(view) <= detail.estimate(view.eye, sphere.center()).low
+
+  if view.eye is some(eye) {
+    measuring(box, eye, sphere)
+    detail.fused_estimate_grows(box.extent(eye).nearest(), sphere.center() - eye)
+  }
 }
 
 proof fn missing(box: Bounds, view: View, sphere: Packed) {
@@ -164,7 +171,7 @@ proof fn missing(box: Bounds, view: View, sphere: Packed) {
 
   if box.holds(sphere) {
     (extent, offset) = (box.extent(view.position), sphere.center() - view.position)
-    measuring(box, view, sphere)
+    measuring(box, view.position, sphere)
     lengths_are_bounded(extent, offset, sphere.radius, box.limits[3])
     prove every i in 0..6 { not (box.is_beyond(view, i) and view.plane_shows(i, sphere)) } by {
       depth_is_bounded(extent, offset, view.planes[i])
@@ -188,7 +195,7 @@ proof fn surveying(box: Bounds, view: View, sphere: Packed) {
   }
 
   if box.holds(sphere) {
-    measuring(box, view, sphere)
+    measuring(box, view.position, sphere)
     lengths_are_bounded(extent, offset, sphere.radius, box.limits[3])
     prove every i in 0..6 {
       if box.is_inside(view, i) { view.plane_shows(i, sphere) }
@@ -200,6 +207,7 @@ proof fn surveying(box: Bounds, view: View, sphere: Packed) {
       if box.nearest(view) > view.boundaries[i].limit(box.limits[3]) { view.is_past(i, sphere) }
     } by {
       boundary = view.boundaries[i]
+      distance_is_bounded(box, view, sphere)
       detail.limit_grows(boundary, boundary, sphere.radius, box.limits[3])
       detail.estimate_agrees(view.eye, sphere.center(), boundary.limit(sphere.radius))
     }
