@@ -29,6 +29,7 @@ pub fn View.new(camera: Camera, cutoffs: [F32] = default_cutoffs) -> View
     fails BadCamera | BadCutoffs {
   claim if succeeds { result.level_count() == cutoffs.size + 1 }
   claim if succeeds { result.keeps_to(frustum.faces(camera), camera.position) }
+  claim if succeeds { identical(result.eye, some(camera.position)) }
 
   cameras.check(camera)
   faces = frustum.faces(camera)
@@ -42,6 +43,8 @@ pub fn View.off_center(camera: OffCenterCamera, cutoffs: [F32] = default_cutoffs
     result.keeps_to(frustum.off_center_faces(camera), camera.position)
   }
 
+  claim if succeeds { identical(result.eye, some(camera.position)) }
+
   cameras.check_off_center(camera)
   faces = frustum.off_center_faces(camera)
   View.of(camera.position, faces, cutoffs, cameras.off_center_half_height(camera), has_eye: true)
@@ -52,6 +55,15 @@ pub fn View.orthographic(camera: OrthographicCamera, cutoffs: [F32] = default_cu
   claim if succeeds { result.level_count() == cutoffs.size + 1 }
   claim if succeeds {
     result.keeps_to(frustum.orthographic_faces(camera), camera.position)
+  }
+
+  // Where a sphere is makes no difference to its level.
+  claim if succeeds {
+    every a: Sphere {
+      every b: Sphere {
+        if identical(a.radius, b.radius) { result.level_of(a) == result.level_of(b) }
+      }
+    }
   }
 
   cameras.check_orthographic(camera)
@@ -69,6 +81,10 @@ fn View.of(
   proved require is_in_range(position)
   claim if succeeds {
     result.level_count() == cutoffs.size + 1 and result.keeps_to(faces, position)
+  }
+
+  claim if succeeds {
+    identical(result.eye, if has_eye { some(position) } else { none })
   }
 
   // allow(slow-guard): the boundaries' order is checked once for each view, and there are few.
@@ -97,7 +113,7 @@ spec fn View.keeps_to(self, faces: [Face; 6], position: Vector) -> Bool {
 pub fn View.with_levels_of(self, lender: View) -> View {
   claim every sphere: Sphere { result.may_show(sphere) == @may_show(sphere) }
   claim every sphere: Sphere { result.level_of(sphere) == lender.level_of(sphere) }
-  claim result.level_count() == lender.level_count()
+  claim result.level_count() == lender.level_count() and identical(result.eye, lender.eye)
 
   View {
     position: @position,
