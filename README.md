@@ -39,22 +39,88 @@ It prints `draw 1 at level 0` and `draw 2 at level 3`.
 | `scene.put(id, sphere)` | Adds an object, or moves it. The id is any u32 that you choose. |
 | `scene.remove(id)`, `scene.get(id)`, `scene.size()` | Remove an object, find its sphere, and count them all. |
 | `scene.regroup()` | Gathers neighbors into the same batches. It only affects speed and order. Call it after loading, and again once many objects have come, gone or moved far. |
-| `View(camera)`, `View(camera, cutoffs)` | Prepares a perspective camera, or fails and names what's wrong. The field of view is vertical, and `far` may be infinite. `up` is +y unless you give one, as you must to look straight up or down. |
+| `View(camera)`, `View(camera, cutoffs)` | Prepares a centered perspective camera, or fails and names what's wrong. The field of view is vertical, and `far` may be infinite. `up` is +y unless you give one, as you must to look straight up or down. |
+| `View.off_center(camera)`, `View.orthographic(camera)` | The same for the other lenses, below. They take cutoffs too. |
+| `view.with_levels_of(lender)` | Returns a view that picks the same objects, and gives each the level that the lender would, even if the lender can't see it. Any view can lend, including a borrower, and it needn't be culled. |
 | `scene.cull(view, edit visible)` | Fills `visible.ids` and `visible.levels`, in no particular order. It doesn't change the scene, so several cameras can share one. |
 | `view.may_show(sphere)`, `view.level_of(sphere)` | The plain version, for one sphere. |
 
+## Other lenses
+An `OffCenterCamera` suits a headset's eye, and an `OrthographicCamera` suits a sun or a flat game.
+Each has a `position`, `forward`, `up`, `near` and `far`, and four edges: `left`, `right`, `bottom`
+and `top`. Leftward and downward are negative. Left has to be under right, and bottom under top, but
+both may be on the same side of forward.
+
+| | Its edges | `near` | `far` |
+|-|-|-|-|
+| Off-center | Angles from forward in radians, strictly between -pi/2 and pi/2 | Finite, and at least 0 | Over `near`, and may be infinite |
+| Orthographic | Distances from the position, within ±1e18 | May be negative, or minus infinity | Over `near`, and may be negative or infinite |
+
+The world is right-handed unless the camera says `handedness: :left_handed`. Looking along -z with
++y up, right is +x in a right-handed world, and -x in a left-handed one.
+
+## A shadow pass
+A sun picks its own objects, and borrows the player's levels so that each shadow matches its object.
+One eye of a headset can borrow from the other in the same way.
+
+```stet
+import game/visibility { Camera, OrthographicCamera, Scene, Sphere, View, Visible }
+import vectors { vec3 }
+
+fn main() {
+  var scene = Scene(), casters = Visible()
+  scene.put(1, Sphere(vec3(0.0, 0.0, -5.0), 1.0))
+  scene.put(2, Sphere(vec3(0.0, 5000.0, 0.0), 1.0))  // This one is out of sight, overhead.
+  scene.put(3, Sphere(vec3(0.0, 0.0, -300.0), 1.0))  // This one is off the shadow map.
+  scene.regroup()
+
+  // Do the rest in each frame.
+  player = View(Camera {
+    position: vec3(0.0, 0.0, 0.0),
+    forward: vec3(0.0, 0.0, -1.0),
+    field_of_view: F32(60.0).to_radians(),
+    aspect: 16.0 / 9.0,
+    near: 0.1,
+    far: 1000.0,
+  })
+
+  sun = View.orthographic(OrthographicCamera {
+    position: vec3(0.0, 0.0, 0.0),
+    forward: vec3(0.0, -1.0, 0.0),
+    up: vec3(0.0, 0.0, -1.0),
+    left: -200.0,
+    right: 200.0,
+    bottom: -200.0,
+    top: 200.0,
+    near: -F32.infinity(),  // This keeps everything toward the sun.
+    far: 200.0,
+  })
+
+  scene.cull(sun.with_levels_of(player), edit casters)
+  for i, id in casters.ids { Console.print("shadow of {id} at level {casters.levels[i]}") }
+}
+```
+
+It prints `shadow of 1 at level 0` and `shadow of 2 at level 3`.
+
 ## Detail levels
-A sphere's apparent size is `radius / (distance * tan(field_of_view / 2))`, which is about the share
-of the screen's height that it would cover in the middle of the view. Level 0 has the most detail,
-and an object loses a level for each cutoff that its size is under. The cutoffs are
+A sphere's apparent size is about the share of the screen's height that it would cover. Level 0 has
+the most detail, and an object loses a level for each cutoff that its size is under. The cutoffs are
 `[0.2, 0.05, 0.01]` unless you pass your own, largest first and at most 255.
 
-Levels follow that formula to a part in a million, as long as the radius and the distance are at
-least 1e-18, and neither is over 1e18 times the other. Beyond that a square can underflow or
-overflow, and the level can be far off.
+| Lens | Apparent size | Levels follow it to a part in a million if |
+|-|-|-|
+| Centered | `radius / (distance * tan(field_of_view / 2))` | The radius and the distance are at least 1e-18, and neither is over 1e18 times the other |
+| Off-center | `2 * radius / (distance * (tan(top) - tan(bottom)))` | The same |
+| Orthographic | `2 * radius / (top - bottom)` | The radius is 0 or at least 1e-18, at any distance and in any box |
+
+Beyond that range a square can underflow or overflow, and the level can be far off. The distance is
+straight from the sphere's center to the camera. Borrowed levels go by the lender's position, lens
+and cutoffs, and have its range.
 
 ## The sample scene
-A camera flies for 1,000 frames among 100,000 asteroids, and sees about 6,000 at a time.
+A camera flies for 1,000 frames among 100,000 asteroids, and sees about 6,000 at a time. The sun
+of the shadow pass above follows it, and finds about 700.
 
     stet build demo/main.stet -o tmp/demo && tmp/demo      # what's in view, level by level
     stet build demo/bench.stet -o tmp/bench && tmp/bench   # the times below
@@ -62,10 +128,14 @@ A camera flies for 1,000 frames among 100,000 asteroids, and sees about 6,000 at
 | On one core of a Xeon server | AVX-512 | AVX2 |
 |-|-:|-:|
 | A frame | 9 µs | 15 µs |
+| A shadow pass, with borrowed levels | 3 µs | 5 µs |
 | A frame, if the scene was never regrouped | 125 µs | 240 µs |
 | A frame, one sphere at a time | 1,200 µs | 1,200 µs |
 | Moving all 100,000 objects | 0.5 ms | 0.5 ms |
 | `regroup` | 1.8 ms | 2.2 ms |
+
+Through any lens, a cull takes about as long as a centered one that returns as many objects.
+Borrowing levels from a perspective view adds about a fifth to that.
 
 demo/game.stet plays the flight as a game would. In each frame a tenth of the objects move, one in
 2,000 is replaced, and two cameras are culled and read. It regroups every 300 frames.
@@ -88,7 +158,7 @@ For the best times:
   without it, but it has to be emulated.
 
 ## What's proved, and what's tested
-**Proved,** for every scene, camera and sphere, and for calls that return:
+**Proved,** for every scene and sphere, every kind of view, and calls that return:
 - `get` finds what was just `put`, and nothing after a `remove`. Neither call changes what `get`
   finds for another id. `regroup` changes it for none, and a new scene has nothing under any id.
 - `cull` returns exactly the ids for which `get` finds a sphere that passes `may_show`, each once,
@@ -96,8 +166,11 @@ For the best times:
 - `may_show` keeps a sphere that reaches the inner side of all six of the view's planes, whatever
   the rounding. It drops one that misses any of them by 1/100,000 of its distance plus its radius,
   and 1e-37 more.
+- A view that borrows gives every sphere exactly its lender's level, has as many levels, and keeps
+  the same spheres as it did before.
 - Of two spheres of the same radius, the nearer never gets less detail, if their squared distances
-  differ by three parts in a million, and 3e-37 more.
+  from the camera that their levels come from differ by three parts in a million, and 3e-37 more. If
+  that camera is orthographic, they get the same level wherever they are.
 - A sphere is accepted exactly when its numbers are in range.
 - `visible.ids` and `visible.levels` have the same size, and `level_of` is at most the number of
   cutoffs.
@@ -108,14 +181,15 @@ core/proofs/.
 **Only tested,** which is where those proofs stop:
 - That the six planes are where the camera says. The proofs start from the planes in F64, and allow
   for them to be off by 1e-8. A test finds them within 1e-10 of geometry that it works out
-  separately, for any lens. Others try spheres that barely touch the faces, edges and corners of
-  random views.
+  separately, for any lens and either handedness. Others try spheres that barely touch the faces,
+  edges and corners of random views.
 - That the nearer never gets less detail when the distances are closer than the limit above. An
   exact sum settles the closest calls, and a test compares the answers with integer arithmetic.
-- That levels change where the formula above says, over the range that's given there.
-- That `size` counts the objects, that a valid camera is accepted, and that no call panics or runs
-  forever. Tests compare changing scenes with a Map, and scripts check every frame of the sample
-  flight and some frames of the game, with up to a million objects.
+- That levels change where the formulas above say, over the ranges that are given there.
+- That `size` counts the objects, that a valid camera is accepted and any other refused, and that no
+  call panics or runs forever. Tests compare changing scenes with a Map. Scripts check every frame
+  of the sample flight and of its shadow pass, some frames of the game with up to a million objects,
+  and what the two programs on this page print.
 - That `regroup` gathers neighbors and frees a halved scene's memory, and that gaps are reused.
   These only affect speed and memory.
 
