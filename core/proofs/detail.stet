@@ -79,7 +79,7 @@ pub proof fn estimate_agrees(eye: Vector?, center: Vector, limit: F32) {
   if eye is some(from) { fused_estimate_agrees(from, center, limit) }
 }
 
-proof fn fused_estimate_agrees(from: Vector, to: Vector, limit: F32) {
+pub proof fn fused_estimate_agrees(from: Vector, to: Vector, limit: F32) {
   require is_in_range(from), is_in_range(to)
 
   spec distance = fused_squared_distance(to - from)
@@ -117,6 +117,7 @@ proof fn fused_sum_error(offset: Vector, exact: Vec3<F64>) {
     is_square(offset.z * offset.z, exact.z)
   claim is_fused_sum(fused_sum(offset), exact.x + exact.y + exact.z)
 
+  // Each of the two fused steps rounds once.
   partial = offset.y.mul_add(offset.y, offset.z * offset.z)
   fused_step(offset.y, offset.z * offset.z)
   fused_step(offset.x, partial)
@@ -181,6 +182,7 @@ proof fn product_grows(a: F32, b: F32, c: F32, d: F32) {
   require 0.0 <= a <= b <= 2e36, 0.0 <= c <= d <= F32.max_value()
   claim a * c <= b * d
 
+  // One factor grows, and then the other.
   prove a * c <= b * c
   prove b * c <= b * d
 }

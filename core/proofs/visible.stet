@@ -31,7 +31,6 @@ proof fn packing(kept: Mask, part: Int, mask: u8) {
   }
 
   joining(kept, part * 8, mask, 8)
-  prove is_order(packing_orders.by_mask[mask], mask)
 }
 
 proof fn joining(kept: Mask, first: Int, mask: Mask, end: Int) {
