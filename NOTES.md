@@ -1,14 +1,18 @@
 # Notes
 
 ## Open questions
-None.
+- Should a draw distance drop a sphere whose center is past it, but whose near side isn't? The
+  ticket measures it "as for levels", which is to the center. But it also says that the view ends
+  there, and SPEC.md never drops a sphere that reaches into the view. None of the ticket's cases
+  tells the two apart. For now rule 1 wins and the sphere is kept, as it is at far, so that a large
+  object doesn't vanish while part of it is clear of the fog.
 
 ## Rules that must always hold
 These hold for every kind of view: centered, off-center or orthographic, with its own levels or
-borrowed ones.
+borrowed ones, and with a draw distance or none.
 
 1. An object whose sphere reaches into the view is never dropped, whatever the lens or the
-   handedness, and not even by rounding.
+   handedness, and not even by rounding. That includes one whose center is past the draw distance.
 2. An object that's clearly beyond one of the view's six planes is never returned.
 3. The objects and levels are exactly those picked by testing one sphere at a time.
 4. Of two visible objects of the same size, the nearer never gets less detail. "Nearer" is the
@@ -16,11 +20,16 @@ borrowed ones.
 5. An object is judged where it was last put, is returned at most once, and is gone once removed.
 6. A view that borrows levels gives every object exactly the level that its lender gives it, even
    right at a cutoff.
+7. An object whose whole sphere is clearly past the draw distance is never returned. That's measured
+   straight from the view's own position, whatever its lens, and whoever it borrows levels from.
+8. A draw distance never adds an object to the answer, and never changes a level.
 
 ## Other rules
 - A sphere that only touches the view counts as reaching into it.
 - A sphere is kept unless it's beyond one of the six planes, even near a corner. On a 16:9 screen,
   its center can be 3 radii from a far corner at a field of view of 60 degrees, and 46 at 170.
+- The draw distance is tested apart from the planes. So a sphere that reaches both it and the near
+  plane is kept, even if the draw distance is under near and leaves nothing in view.
 - No object is dropped for being small. It just gets the last level.
 - A radius under about 1e-23 gets the level of a point, through any lens.
 - A sphere outside the range that README.md gives for levels is accepted and keeps the rules above.
