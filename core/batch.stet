@@ -7,7 +7,8 @@ part proofs/batch
 import vectors { vec3 }
 import ./bounds { Outlook }
 import ./detail { Level, flat_distance }
-import ./frustum { PlaneSet }
+import ./fog
+import ./frustum { PlaneSet, all_planes, fog_bit }
 import ./mask { Mask, Row, all_lanes, each_lane, has_lane, lanes, lanes_where, row_of, zeros }
 import ./sphere { Packed, Vector }
 import ./view { View }
@@ -125,7 +126,7 @@ inline fn estimate_planes(
   claim are_planes_right(result.0, result.1, spheres, used, outlook, view, 6)
 
   var kept = used, unsure: Mask = 0
-  each_lane(outlook.planes, i => {
+  each_lane(outlook.planes & all_planes, i => {
     invariant are_planes_right(kept, unsure, spheres, used, outlook, view, min(i, 6))
 
     plane = view.planes[i]
@@ -147,6 +148,13 @@ inline fn estimate_planes(
     kept &= near
     unsure |= doubtful
   })
+
+  if (outlook.planes & fog_bit) != 0 {
+    distances = rows.distances()
+    limit = row_of(lane => fog.limit(view.draw_distance, rows.radius[lane]))
+    kept &= lanes_where(lane => distances.low[lane] <= limit[lane])
+    unsure |= lanes_where(lane => distances.high[lane] > limit[lane])
+  }
 
   (kept, unsure)
 }
@@ -227,7 +235,7 @@ simd fn admitted(spheres: [Packed], planes: PlaneSet, view: View) -> Mask {
   reach = row_of(lane => frustum.reach(rows.offset(lane), rows.radius[lane]))
 
   var kept = all_lanes
-  each_lane(planes, i => {
+  each_lane(planes & all_planes, i => {
     invariant every lane in 0..lanes {
       has_bit(kept, lane) == is_admitted(spheres[lane], planes, view, min(i, 6))
     }
@@ -237,6 +245,12 @@ simd fn admitted(spheres: [Packed], planes: PlaneSet, view: View) -> Mask {
     prove every lane in 0..lanes { has_bit(inside, lane) == view.plane_shows(i, spheres[lane]) }
     kept &= inside
   })
+
+  if (planes & fog_bit) != 0 {
+    kept &= lanes_where(
+      lane => fog.admits(view.position, view.draw_distance, spheres[lane].unpack())
+    )
+  }
 
   kept
 }

@@ -5,7 +5,6 @@ import masks
 import ./batch
 import ./bounds { Bounds, Survey }
 import ./detail { Level }
-import ./frustum { all_planes }
 import ./grouping { Regions }
 import ./mask { Mask, all_lanes, each_lane, first_lanes, lanes }
 import ./proofs/order { is_reordered }
@@ -285,7 +284,7 @@ pub fn Batches.cull(self, view: View, hidden: [Size], edit visible: Visible) {
   for row in 0..@group_boxes.size.ceil_div(bounds.width) {
     invariant @are_picks(view, hidden, visible, found, row * bounds.width * group_slots)
 
-    groups.run(@group_boxes.chunk(row, bounds.width), all_planes, view)
+    groups.run(@group_boxes.chunk(row, bounds.width), view.plane_set(), view)
     prove @is_surveyed(groups, view, row * bounds.width, group_slots)
 
     each_lane(groups.reached, k => {

@@ -9,7 +9,7 @@ part proofs/bounds
 import masks
 import vectors { vec3 }
 import ./detail
-import ./frustum { Plane, PlaneSet }
+import ./frustum { Plane, PlaneSet, all_planes, fog_bit }
 import ./mask { each_lane, larger, smaller }
 import ./sphere { Packed, Vector, is_in_range, max_length }
 import ./view { View }
@@ -191,8 +191,8 @@ inline fn test_planes(
   reach = row_of(k => frustum.reach(offsets.extent(k).farthest(), radius[k]))
 
   // An empty box has no radius.
-  var reached = masks.bitmask_x16(k => radius[k] >= 0.0), cut = [u32(0); width]
-  each_lane(planes, i => {
+  var reached = masks.bitmask_x16(k => radius[k] >= 0.0), cut = [planes & fog_bit; width]
+  each_lane(planes & all_planes, i => {
     // A box is only dropped if it's empty, or wholly beyond a plane.
     invariant every k in 0..width { has_bit(reached, k) or boxes[k].is_missed(view) }
     invariant every k in 0..width { boxes[k].is_cut_only_by(cut[k], view, planes, min(i, 6)) }

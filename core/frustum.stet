@@ -26,10 +26,12 @@ pub data Plane { normal: Vector, camera_depth: F32 }
     normal.z.abs() <= 1.0,
     camera_depth >= -F32.max_value()
 
-// Has a bit for each of a view's planes.
+// Has a bit for each of a view's planes, and one more for its draw distance, which a cull treats as
+// a seventh plane.
 pub type PlaneSet = u32
 
 pub const all_planes: PlaneSet = 0b11_1111
+pub const fog_bit: PlaneSet = 0b100_0000
 
 pub fn faces(camera: Camera) -> [Face; 6] fails BadCamera {
   axes = cameras.axes(camera.forward, camera.up)

@@ -3,13 +3,16 @@ part proofs/view
 
 import ./camera as cameras { BadCamera, BadLens, Camera, OffCenterCamera, OrthographicCamera }
 import ./detail { BadCutoffs, Boundary, Level, max_cutoffs, wide_squared_distance }
-import ./frustum { Face, Plane, PlaneSet }
+import ./fog { BadDrawDistance }
+import ./frustum { Face, Plane, PlaneSet, all_planes, fog_bit }
 import ./sphere { Packed, Sphere, Vector, is_in_range }
 
 // A cull relies on the boundaries being in order, to skip those that a whole batch is past.
 pub type View {
   internal readonly position: Vector,
   internal readonly planes: [Plane; 6],
+  // It's measured from the position, and is infinite if there's none.
+  internal readonly draw_distance: F32,
   // Levels go by the distance from here. An orthographic lens has no eye.
   internal readonly eye: Vector?,
   // The eye is at the position, so a cull can use the same offsets for planes and for levels.
@@ -18,7 +21,7 @@ pub type View {
 }
   where boundaries.size <= max_cutoffs,
     every i in 1..boundaries.size { boundaries[i - 1].factor <= boundaries[i].factor }
-  claim is_in_range(@position) and detail.is_eye(@eye)
+  claim is_in_range(@position) and detail.is_eye(@eye) and @draw_distance > 0.0
   claim if @has_own_eye { identical(@eye, some(@position)) }
 
 const default_cutoffs: [F32] = [0.2, 0.05, 0.01]
@@ -91,6 +94,7 @@ fn View.of(
   View {
     position,
     planes: frustum.planes(faces, proof_only(position)),
+    draw_distance: F32.infinity(),
     eye: if has_eye { position } else { none },
     has_own_eye: has_eye,
     boundaries: detail.boundaries(cutoffs, half_height),
@@ -118,10 +122,23 @@ pub fn View.with_levels_of(self, lender: View) -> View {
   View {
     position: @position,
     planes: @planes,
+    draw_distance: @draw_distance,
     eye: lender.eye,
     has_own_eye: false,
     boundaries: lender.boundaries,
   }
+}
+
+// The same view, but ending at this distance from its position in every direction, in place of any
+// draw distance that it had. Infinity means none.
+pub fn View.with_draw_distance(self, draw_distance: F32) -> View fails BadDrawDistance {
+  if not draw_distance > 0.0 { fail BadDrawDistance {} }
+  View { ..self, draw_distance }
+}
+
+// What a cull has to test.
+internal fn View.plane_set(self) -> PlaneSet {
+  if @draw_distance < F32.infinity() { all_planes | fog_bit } else { all_planes }
 }
 
 pub fn View.level_count(self) -> Int { @boundaries.size + 1 }
@@ -129,11 +146,14 @@ pub fn View.level_count(self) -> Int { @boundaries.size + 1 }
 // True if the sphere reaches into the view, and for some spheres just outside its edges and
 // corners.
 pub fn View.may_show(self, sphere: Sphere) -> Bool {
-  claim result == every plane in @planes { plane.shows(@position, sphere) }
+  claim result
+    == (fog.admits(@position, @draw_distance, sphere)
+      and every plane in @planes { plane.shows(@position, sphere) })
 
   offset = sphere.center - @position
   reach = frustum.reach(offset, sphere.radius)
   @planes.all(plane => plane.admits(offset, reach))
+    and fog.admits(@position, @draw_distance, sphere)
 }
 
 // The detail that a sphere deserves, whether or not it's in view.

@@ -1,0 +1,29 @@
+// The test of a sphere against a view's draw distance.
+//
+// A sphere counts if any of it is within the draw distance, as it does if any of it is inside a
+// plane. Going by its center alone would drop spheres that reach into the view.
+import ./sphere { Sphere, Vector }
+
+pub data BadDrawDistance {}
+
+pub BadDrawDistance is Shown {
+  fn text(self) -> Text {
+    "a view's draw distance must be over 0, or infinity for none"
+  }
+}
+
+// This is far more than a squared distance can be off by in F64, so rounding can't drop a sphere.
+const margin = 1e-8
+
+// Whether a sphere gets to within the draw distance of this position. In an F32, the squares of
+// very small lengths would underflow, and all look alike.
+pub inline fn admits(position: Vector, draw_distance: F32, sphere: Sphere) -> Bool {
+  reach = F64(draw_distance) + F64(sphere.radius)
+  (sphere.center.to_f64() - position.to_f64()).length_squared() <= reach * reach * (1.0 + margin)
+}
+
+// For a quicker test, of many spheres at once. A sphere is admitted if all of its
+// `detail.fused_squared_distance` is at most this, and isn't if all of that is over it.
+pub inline fn limit(draw_distance: F32, radius: F32) -> F32 {
+  (draw_distance + radius) * (draw_distance + radius)
+}
