@@ -9,6 +9,7 @@ part proofs/bounds
 import masks
 import vectors { vec3 }
 import ./detail
+import ./fog
 import ./frustum { Plane, PlaneSet, all_planes, fog_bit }
 import ./mask { each_lane, larger, smaller }
 import ./sphere { Packed, Vector, is_in_range, max_length }
@@ -191,7 +192,7 @@ inline fn test_planes(
   reach = row_of(k => frustum.reach(offsets.extent(k).farthest(), radius[k]))
 
   // An empty box has no radius.
-  var reached = masks.bitmask_x16(k => radius[k] >= 0.0), cut = [planes & fog_bit; width]
+  var reached = masks.bitmask_x16(k => radius[k] >= 0.0), cut = [u32(0); width]
   each_lane(planes & all_planes, i => {
     // A box is only dropped if it's empty, or wholly beyond a plane.
     invariant every k in 0..width { has_bit(reached, k) or boxes[k].is_missed(view) }
@@ -217,6 +218,14 @@ inline fn test_planes(
     bit = u32(1) << i
     cut = row_of(k => cut[k] | if worst[k] < 0.0 { bit } else { 0 })
   })
+
+  if (planes & fog_bit) != 0 {
+    nearest = offsets.nearest()
+    farthest = row_of(k => detail.fused_squared_distance(offsets.extent(k).farthest()).high)
+    reached &= masks.bitmask_x16(k => nearest[k] <= fog.limit(view.draw_distance, radius[k]))
+    clear = fog.limit(view.draw_distance, 0.0)
+    cut = row_of(k => cut[k] | if farthest[k] > clear { fog_bit } else { 0 })
+  }
 
   Sides { reached, cut }
 }

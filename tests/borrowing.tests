@@ -100,7 +100,7 @@ test "a batch that's far from the borrower has detail if it's near the lender, a
 }
 
 // A view through any lens, from somewhere near the origin, which sees a few hundred units at most.
-fn any_view(edit rng: Rng) -> View {
+pub fn any_view(edit rng: Rng) -> View {
   position = (any_direction(edit rng) * any_magnitude(edit rng, -2.0, 3.0)).to_f32()
   cutoffs = List.filled_by(rng.below(7), i => F32(0.5 * F64(0.3).powi(i)))
   (near, far) = (F32(rng.below(20)), [F32(300.0), F32.infinity()][rng.below(2)])

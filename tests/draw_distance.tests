@@ -1,7 +1,13 @@
-import vectors { vec3 }
-import visibility { BadDrawDistance, Camera, Id, OffCenterCamera, OrthographicCamera, Scene, View }
+import random { Rng }
+import vectors { Vec3, vec3 }
+import visibility {
+  BadDrawDistance, Camera, Id, OffCenterCamera, OrthographicCamera, Scene, Sphere, View,
+}
 import ./answers { answer, culled, sphere_at }
-import ./geometry { simple_camera }
+import ./borrowing { any_view }
+import ./geometry {
+  Contact, any_camera, any_direction, any_magnitude, simple_camera, sphere_beside,
+}
 
 const player = Camera { ..simple_camera, aspect: 1.0, near: 0.1, far: 1000.0 }
 
@@ -113,4 +119,86 @@ test "a draw distance that isn't over 0 is refused by name" {
   bad = each(F32(0.0), F32(-0.0), F32(-1.0), -F32.infinity(), F32.nan())
   expect View(player).with_draw_distance(bad) fails BadDrawDistance {}
   expect "{BadDrawDistance {}}".contains("draw distance")
+}
+
+// A view whose planes keep every sphere near it, so that only a draw distance can drop one.
+fn open_view(position: Vec3<F32>) -> View {
+  View.orthographic(OrthographicCamera {
+    position,
+    forward: player.forward,
+    left: -1e18,
+    right: 1e18,
+    bottom: -1e18,
+    top: 1e18,
+    near: -F32.infinity(),
+    far: F32.infinity(),
+  })
+}
+
+// A sphere whose center is past the draw distance, with the smallest radius that reaches it.
+fn touching_sphere(edit rng: Rng, position: Vec3<F32>, draw_distance: F32) -> Sphere {
+  outward = any_direction(edit rng)
+  away = any_magnitude(edit rng, -8.0, 3.0) * draw_distance
+  sphere_beside(position, Contact { point: outward * F64(draw_distance), outward }, away)
+}
+
+test "a sphere that barely reaches the draw distance is kept, and one that misses it isn't" (
+  seed: u64,
+) {
+  var rng = random.new(seed)
+  camera = any_camera(edit rng)
+  view = open_view(camera.position).with_draw_distance(camera.far)
+  touching = List.filled_by(100, _ => touching_sphere(edit rng, camera.position, camera.far))
+  expect answer(touching, view).size == touching.size
+
+  missing = touching.filter_map(sphere => {
+    distance = (sphere.center.to_f64() - camera.position.to_f64()).length()
+    radius = distance * (1.0 - 2e-7) - F64(camera.far) - 1e-45
+    if radius >= 0.0 { some(Sphere(sphere.center, F32(radius))) } else { none }
+  })
+
+  expect answer(missing, view).is_empty()
+}
+
+test "a box around one or two spheres near the draw distance decides as they would" (seed: u64) {
+  var rng = random.new(seed)
+  camera = any_camera(edit rng)
+  view = open_view(camera.position).with_draw_distance(camera.far)
+  for _ in 0..30 {
+    spheres = List.filled_by(rng.between(1, 2), _ => {
+      sphere = touching_sphere(edit rng, camera.position, camera.far)
+      Sphere(sphere.center, sphere.radius * F32([0.0, 1.0 - 3e-6 * rng.float()][rng.below(2)]))
+    })
+
+    _ = answer(spheres, view)
+  }
+}
+
+test "the smallest and largest draw distances are kept to" {
+  (tiny, view) = (F32.from_bits(1), open_view(player.position))
+  specks = List.filled_by(3, i => sphere_at(0.0, tiny * F32(i), 0.0, 0.0))
+  expect answer(specks, view.with_draw_distance(tiny)) == [(0, 3), (1, 3)]
+
+  corner = vec3<F32>(1e18, 1e18, 1e18)
+  endless = View(Camera { ..player, position: -corner, forward: corner, far: F32.infinity() })
+  spheres = [Sphere(corner, 1e18), Sphere(corner, 0.0)]
+  expect answer(spheres, endless.with_draw_distance(2.4e18)).is_empty()
+  expect answer(spheres, endless.with_draw_distance(3.4e18)) == [(0, 0)]
+  expect answer(spheres, endless.with_draw_distance(each(F32(3.5e18), F32.max_value())))
+    == [(0, 0), (1, 3)]
+}
+
+test "in any view, a shorter draw distance only takes objects away" (seed: u64) {
+  var rng = random.new(seed)
+  (own, lender) = (any_view(edit rng), any_view(edit rng).with_draw_distance(1.0))
+  view = if rng.chance(0.5) { own } else { own.with_levels_of(lender) }
+  spheres = List.filled_by(1200, _ => {
+    center = any_direction(edit rng) * (400.0 * rng.float())
+    Sphere(center.to_f32(), F32(any_magnitude(edit rng, -1.0, 1.5)))
+  })
+
+  draw_distance = F32(any_magnitude(edit rng, 1.0, 3.0))
+  longer = answer(spheres, view.with_draw_distance(draw_distance * 2.0))
+  expect Set.of(answer(spheres, view)).has_all(Set.of(longer))
+  expect Set.of(longer).has_all(Set.of(answer(spheres, view.with_draw_distance(draw_distance))))
 }
