@@ -32,6 +32,12 @@ fn main() {
   scene.regroup()
 
   flight = timing.inputs([List.filled_by(frame_count, frame => View(sample.camera_at(frame)))])
+  foggy = timing.inputs([
+    List.filled_by(frame_count, frame => {
+      View(sample.camera_at(frame)).with_draw_distance(sample.draw_distance)
+    }),
+  ])
+
   shadows = timing.inputs([
     List.filled_by(frame_count, frame => {
       View.orthographic(sample.sun_at(frame)).with_levels_of(View(sample.camera_at(frame)))
@@ -46,6 +52,7 @@ fn main() {
     bench.time("flight, one at a time", flight, views => fly_plainly(spheres, views))
     bench.time("flight, never regrouped", flight, views => fly(ungrouped, views))
     bench.time("flight", flight, views => fly(scene, views))
+    bench.time("flight, with a draw distance", foggy, views => fly(scene, views))
     bench.time("shadow pass", shadows, views => fly(scene, views))
     bench.time_with_setup(
       "regroup",

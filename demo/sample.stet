@@ -7,6 +7,9 @@ import visibility { Camera, Id, OrthographicCamera, Scene, Sphere }
 pub const object_count = 100_000
 pub const frame_count = 1000
 
+// Where the fog ends, in a flight that has any.
+pub const draw_distance: F32 = 1200.0
+
 pub fn asteroids(count: Size = object_count) -> List<Sphere> {
   var rng = random.new(1)
   List.filled_by(count, _ => any_asteroid(edit rng))

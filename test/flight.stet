@@ -1,11 +1,13 @@
 // Checks every frame of the sample flight against a loop that tests one sphere at a time, while
-// some of the objects move. It checks the sun's view too, whose levels have to match the camera's.
+// some of the objects move. It checks the sun's view too, whose levels have to match the camera's,
+// and the camera's with a draw distance.
 import vectors { vec3 }
 import visibility { Id, Level, Scene, Sphere, View, Visible }
 import ../demo/sample { frame_count }
 
 data WrongObject { frame: Int, id: Int }
 data WrongShadow { frame: Int, id: Int }
+data WrongInFog { frame: Int, id: Int }
 data EmptyFrame { frame: Int }
 
 fn main() {
@@ -30,6 +32,15 @@ fn main() {
     }
 
     if visible.ids.all(id => seen[id] is none) { fail EmptyFrame { frame } }
+
+    foggy = view.with_draw_distance(sample.draw_distance)
+    position = sample.camera_at(frame).position.to_f64()
+    for id, level in checked_levels(scene, spheres, foggy, frame, edit visible) {
+      distance = (spheres[id].center.to_f64() - position).length()
+      past = distance - F64(spheres[id].radius) - F64(sample.draw_distance)
+      if level != seen[id] and (past <= 0.0 or level is not none) { fail WrongInFog { frame, id } }
+      if level is not none and past > 0.001 { fail WrongInFog { frame, id } }
+    }
   }
 }
 

@@ -61,8 +61,11 @@ fn play(objects: Size, frames: Size, check_every: Size) {
       fail WrongFrame { objects, frame }
     }
 
-    if is_checked and not agrees(scene, game, other_view(frame, frame / check_every)) {
-      fail WrongFrame { objects, frame }
+    if is_checked {
+      other = other_view(frame, frame / check_every)
+      for view in [other, other.with_draw_distance(F32(250 + frame))] {
+        if not agrees(scene, game, view) { fail WrongFrame { objects, frame } }
+      }
     }
   }
 }
