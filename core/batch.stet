@@ -63,7 +63,7 @@ simd fn estimate(
   edit levels: [Level; lanes],
 ) -> Guess {
   require spheres.size == lanes
-  claim are_planes_right(result.kept, result.unsure_of_planes, spheres, used, outlook, view, 6)
+  claim are_planes_right(result.kept, result.unsure_of_planes, spheres, used, outlook, view, 7)
   claim every lane in 0..lanes {
     if has_bit(result.kept, lane) and outlook.suits(view, spheres[lane]) {
       levels[lane] == view.level(spheres[lane]) or has_bit(result.unsure_of_level, lane)
@@ -123,8 +123,9 @@ inline fn estimate_planes(
   view: View,
 ) -> (Mask, Mask) {
   proved require rows.are_from(spheres, view.position, lanes)
-  claim are_planes_right(result.0, result.1, spheres, used, outlook, view, 6)
+  claim are_planes_right(result.0, result.1, spheres, used, outlook, view, 7)
 
+  proof frustum.splitting(outlook.planes)
   var kept = used, unsure: Mask = 0
   each_lane(outlook.planes & all_planes, i => {
     invariant are_planes_right(kept, unsure, spheres, used, outlook, view, min(i, 6))
@@ -152,8 +153,16 @@ inline fn estimate_planes(
   if (outlook.planes & fog_bit) != 0 {
     distances = rows.distances()
     limit = row_of(lane => fog.limit(view.draw_distance, rows.radius[lane]))
-    kept &= lanes_where(lane => distances.low[lane] <= limit[lane])
-    unsure |= lanes_where(lane => distances.high[lane] > limit[lane])
+    near = lanes_where(lane => distances.low[lane] <= limit[lane])
+    doubtful = lanes_where(lane => distances.high[lane] > limit[lane])
+    prove every lane in 0..lanes {
+      if view.plane_shows(6, spheres[lane]) { has_bit(near, lane) } else { has_bit(doubtful, lane) }
+    } by {
+      fog.estimate_agrees(view.position, view.draw_distance, spheres[lane].unpack())
+    }
+
+    kept &= near
+    unsure |= doubtful
   }
 
   (kept, unsure)
@@ -228,12 +237,13 @@ simd fn estimate_other_levels(
 simd fn admitted(spheres: [Packed], planes: PlaneSet, view: View) -> Mask {
   require spheres.size == lanes
   claim every lane in 0..lanes {
-    has_bit(result, lane) == is_admitted(spheres[lane], planes, view, 6)
+    has_bit(result, lane) == is_admitted(spheres[lane], planes, view, 7)
   }
 
   rows = Rows.of(spheres, view.position)
   reach = row_of(lane => frustum.reach(rows.offset(lane), rows.radius[lane]))
 
+  proof frustum.splitting(planes)
   var kept = all_lanes
   each_lane(planes & all_planes, i => {
     invariant every lane in 0..lanes {

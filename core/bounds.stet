@@ -105,7 +105,7 @@ pub data Outlook {
 
 // Whether the outlook is right about this sphere.
 pub spec fn Outlook.suits(self, view: View, sphere: Packed) -> Bool {
-  @planes < 64
+  @planes < 128
     and view.admits_apart_from(@planes, sphere)
     and @least_level <= view.boundaries.size
     and (every i in 0..@least_level { view.is_past(i, sphere) })
@@ -141,7 +141,7 @@ pub simd fn Survey.run(edit self, boxes: [Bounds], planes: PlaneSet, view: View)
   require boxes.size == width
   claim every k in 0..width {
     every sphere: Packed {
-      if boxes[k].holds(sphere) and planes < 64 and view.admits_apart_from(planes, sphere) {
+      if boxes[k].holds(sphere) and planes < 128 and view.admits_apart_from(planes, sphere) {
         @suits(k, view, sphere)
       }
     }
@@ -187,9 +187,11 @@ inline fn test_planes(
 ) -> Sides {
   proved require are_measured(boxes, offsets, radius, view)
   claim every k in 0..width { has_bit(result.reached, k) or boxes[k].is_missed(view) }
-  claim every k in 0..width { boxes[k].is_cut_only_by(result.cut[k], view, planes, 6) }
+  claim every k in 0..width { boxes[k].is_cut_only_by(result.cut[k], view, planes, 7) }
 
   reach = row_of(k => frustum.reach(offsets.extent(k).farthest(), radius[k]))
+
+  proof frustum.splitting(planes)
 
   // An empty box has no radius.
   var reached = masks.bitmask_x16(k => radius[k] >= 0.0), cut = [u32(0); width]
@@ -222,8 +224,22 @@ inline fn test_planes(
   if (planes & fog_bit) != 0 {
     nearest = offsets.nearest()
     farthest = row_of(k => detail.fused_squared_distance(offsets.extent(k).farthest()).high)
-    reached &= masks.bitmask_x16(k => nearest[k] <= fog.limit(view.draw_distance, radius[k]))
+    limit = row_of(k => fog.limit(view.draw_distance, radius[k]))
     clear = fog.limit(view.draw_distance, 0.0)
+    prove every k in 0..width { (nearest[k] <= limit[k]) != boxes[k].is_beyond(view, 6) }
+    prove every k in 0..width { (farthest[k] > clear) != boxes[k].is_inside(view, 6) }
+    prove every k in 0..width {
+      boxes[k].is_cut_only_by(
+        cut[k] | if farthest[k] > clear { fog_bit } else { 0 },
+        view,
+        planes,
+        7,
+      )
+    } by {
+      cutting(cut[k], 6)
+    }
+
+    reached &= masks.bitmask_x16(k => nearest[k] <= limit[k])
     cut = row_of(k => cut[k] | if farthest[k] > clear { fog_bit } else { 0 })
   }
 

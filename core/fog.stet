@@ -2,7 +2,10 @@
 //
 // A sphere counts if any of it is within the draw distance, as it does if any of it is inside a
 // plane. Going by its center alone would drop spheres that reach into the view.
-import ./sphere { Sphere, Vector }
+part proofs/fog
+
+import ./detail { Estimate, wide_squared_distance }
+import ./sphere { Sphere, Vector, is_in_range }
 
 pub data BadDrawDistance {}
 
@@ -10,6 +13,17 @@ pub BadDrawDistance is Shown {
   fn text(self) -> Text {
     "a view's draw distance must be over 0, or infinity for none"
   }
+}
+
+// Some of the sphere is within the draw distance. The allowance is far more than F64 can be off by.
+pub spec fn is_reached(position: Vector, draw_distance: F32, sphere: Sphere) -> Bool {
+  wide_squared_distance(position, sphere.center)
+    <= squared_reach(draw_distance, sphere.radius) * (1.0 + 1e-9)
+}
+
+pub spec fn is_clearly_missed(position: Vector, draw_distance: F32, sphere: Sphere) -> Bool {
+  wide_squared_distance(position, sphere.center)
+    > squared_reach(draw_distance, sphere.radius) * (1.0 + 1e-7)
 }
 
 // This is far more than a squared distance can be off by in F64, so rounding can't drop a sphere.

@@ -90,6 +90,10 @@ fn View.of(
     identical(result.eye, if has_eye { some(position) } else { none })
   }
 
+  prove every sphere: Sphere { fog.admits(position, F32.infinity(), sphere) } by {
+    fog.infinity_admits_all(position, sphere)
+  }
+
   // allow(slow-guard): the boundaries' order is checked once for each view, and there are few.
   View {
     position,
@@ -101,12 +105,14 @@ fn View.of(
   }
 }
 
-// Rounding never drops a sphere that reaches the inner side of all six faces, and never keeps one
-// that's clearly beyond any of them.
+// The view is at this position, and has no draw distance. Rounding never drops a sphere that
+// reaches the inner side of all six faces, and never keeps one that's clearly beyond any of them.
 spec fn View.keeps_to(self, faces: [Face; 6], position: Vector) -> Bool {
-  (every sphere: Sphere {
-    if faces.all(face => face.is_reached(position, sphere)) { @may_show(sphere) }
-  })
+  identical(@position, position)
+    and @draw_distance == F32.infinity()
+    and (every sphere: Sphere {
+      if faces.all(face => face.is_reached(position, sphere)) { @may_show(sphere) }
+    })
     and every sphere: Sphere {
       if faces.any(face => face.is_clearly_missed(position, sphere)) { not @may_show(sphere) }
     }
@@ -118,6 +124,7 @@ pub fn View.with_levels_of(self, lender: View) -> View {
   claim every sphere: Sphere { result.may_show(sphere) == @may_show(sphere) }
   claim every sphere: Sphere { result.level_of(sphere) == lender.level_of(sphere) }
   claim result.level_count() == lender.level_count() and identical(result.eye, lender.eye)
+  claim identical(result.position, @position) and identical(result.planes, @planes)
 
   View {
     position: @position,
@@ -132,12 +139,57 @@ pub fn View.with_levels_of(self, lender: View) -> View {
 // The same view, but ending at this distance from its position in every direction, in place of any
 // draw distance that it had. Infinity means none.
 pub fn View.with_draw_distance(self, draw_distance: F32) -> View fails BadDrawDistance {
+  claim succeeds == (draw_distance > 0.0)
+
+  // It keeps what the six planes keep and the new draw distance reaches, and no more.
+  claim if succeeds {
+    every sphere: Sphere {
+      if @is_inside_planes(sphere) and fog.is_reached(@position, draw_distance, sphere) {
+        result.may_show(sphere)
+      }
+    }
+  }
+
+  claim if succeeds {
+    every sphere: Sphere {
+      if not @is_inside_planes(sphere) or fog.is_clearly_missed(@position, draw_distance, sphere) {
+        not result.may_show(sphere)
+      }
+    }
+  }
+
+  claim if succeeds {
+    every sphere: Sphere { result.level_of(sphere) == @level_of(sphere) }
+  }
+
+  claim if succeeds { identical(result, View { ..self, draw_distance }) }
+
   if not draw_distance > 0.0 { fail BadDrawDistance {} }
+  prove every sphere: Sphere {
+    if fog.admits(@position, draw_distance, sphere) {
+      not fog.is_clearly_missed(@position, draw_distance, sphere)
+    } else {
+      not fog.is_reached(@position, draw_distance, sphere)
+    }
+  } by {
+    fog.margin_covers_rounding(@position, draw_distance, sphere)
+  }
+
   View { ..self, draw_distance }
+}
+
+spec fn View.is_inside_planes(self, sphere: Sphere) -> Bool {
+  every plane in @planes { plane.shows(@position, sphere) }
 }
 
 // What a cull has to test.
 internal fn View.plane_set(self) -> PlaneSet {
+  claim result < 128 and every sphere: Packed { @admits_apart_from(result, sphere) }
+
+  prove every sphere: Packed { fog.admits(@position, F32.infinity(), sphere.unpack()) } by {
+    fog.infinity_admits_all(@position, sphere.unpack())
+  }
+
   if @draw_distance < F32.infinity() { all_planes | fog_bit } else { all_planes }
 }
 
@@ -146,9 +198,7 @@ pub fn View.level_count(self) -> Int { @boundaries.size + 1 }
 // True if the sphere reaches into the view, and for some spheres just outside its edges and
 // corners.
 pub fn View.may_show(self, sphere: Sphere) -> Bool {
-  claim result
-    == (fog.admits(@position, @draw_distance, sphere)
-      and every plane in @planes { plane.shows(@position, sphere) })
+  claim result == (@is_inside_planes(sphere) and fog.admits(@position, @draw_distance, sphere))
 
   offset = sphere.center - @position
   reach = frustum.reach(offset, sphere.radius)

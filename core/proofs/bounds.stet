@@ -24,21 +24,32 @@ spec fn are_measured(boxes: [Bounds], offsets: Offsets, radius: Row, view: View)
 
 spec fn Bounds.is_beyond(self, view: View, plane: Int) -> Bool {
   extent = @extent(view.position)
+  if plane == 6 {
+    return not (detail.fused_squared_distance(extent.nearest()).low
+      <= fog.limit(view.draw_distance, @limits[3]))
+  }
+
   0 <= plane < 6
     and not (extent.best(view.planes[plane]) >= -frustum.reach(extent.farthest(), @limits[3]))
 }
 
 spec fn Bounds.is_missed(self, view: View) -> Bool {
-  not (@limits[3] >= 0.0) or any i in 0..6 { @is_beyond(view, i) }
+  not (@limits[3] >= 0.0) or any i in 0..7 { @is_beyond(view, i) }
 }
 
 spec fn Bounds.is_inside(self, view: View, plane: Int) -> Bool {
-  0 <= plane < 6 and not (@extent(view.position).worst(view.planes[plane]) < 0.0)
+  extent = @extent(view.position)
+  if plane == 6 {
+    return not (detail.fused_squared_distance(extent.farthest()).high
+      > fog.limit(view.draw_distance, 0.0))
+  }
+
+  0 <= plane < 6 and not (extent.worst(view.planes[plane]) < 0.0)
 }
 
 // The box is inside each of the `planes` before `end`, apart from those in `cut`.
 spec fn Bounds.is_cut_only_by(self, cut: PlaneSet, view: View, planes: PlaneSet, end: Int) -> Bool {
-  cut < 64 and every i in 0..end {
+  cut < 128 and every i in 0..end {
     has_bit(cut, i) or not has_bit(planes, i) or @is_inside(view, i)
   }
 }
@@ -59,9 +70,9 @@ spec fn Bounds.is_past(self, view: View, count: Int) -> Bool {
 }
 
 proof fn cutting(cut: u32, plane: Int) {
-  require cut < 64, 0 <= plane < 6
-  claim cut | (u32(1) << plane) < 64 by bits
-  claim every i in 0..6 {
+  require cut < 128, 0 <= plane < 7
+  claim cut | (u32(1) << plane) < 128 by bits
+  claim every i in 0..7 {
     has_bit(cut | (u32(1) << plane), i) == (has_bit(cut, i) or i == plane)
   } by bits
 }
@@ -166,6 +177,23 @@ proof fn distance_is_bounded(box: Bounds, view: View, sphere: Packed) {
   }
 }
 
+proof fn fog_is_bounded(box: Bounds, view: View, sphere: Packed) {
+  require box.holds(sphere)
+  claim if view.plane_shows(6, sphere) {
+    not box.is_beyond(view, 6)
+  } else {
+    not box.is_inside(view, 6)
+  }
+
+  (extent, offset) = (box.extent(view.position), sphere.center() - view.position)
+  measuring(box, view.position, sphere)
+  detail.fused_estimate_grows(extent.nearest(), offset)
+  detail.fused_estimate_shrinks(extent.farthest(), offset)
+  fog.limit_grows(view.draw_distance, 0.0, sphere.radius)
+  fog.limit_grows(view.draw_distance, sphere.radius, box.limits[3])
+  fog.estimate_agrees(view.position, view.draw_distance, sphere.unpack())
+}
+
 proof fn missing(box: Bounds, view: View, sphere: Packed) {
   claim if box.holds(sphere) and box.is_missed(view) { not view.shows(sphere) }
 
@@ -173,6 +201,7 @@ proof fn missing(box: Bounds, view: View, sphere: Packed) {
     (extent, offset) = (box.extent(view.position), sphere.center() - view.position)
     measuring(box, view.position, sphere)
     lengths_are_bounded(extent, offset, sphere.radius, box.limits[3])
+    fog_is_bounded(box, view, sphere)
     prove every i in 0..6 { not (box.is_beyond(view, i) and view.plane_shows(i, sphere)) } by {
       depth_is_bounded(extent, offset, view.planes[i])
     }
@@ -182,7 +211,7 @@ proof fn missing(box: Bounds, view: View, sphere: Packed) {
 proof fn surveying(box: Bounds, view: View, sphere: Packed) {
   spec (extent, offset) = (box.extent(view.position), sphere.center() - view.position)
   claim if box.holds(sphere) {
-    (every i in 0..6 {
+    (every i in 0..7 {
       if box.is_inside(view, i) { view.plane_shows(i, sphere) }
     })
       and (every i in 0..view.boundaries.size {
@@ -197,6 +226,7 @@ proof fn surveying(box: Bounds, view: View, sphere: Packed) {
   if box.holds(sphere) {
     measuring(box, view.position, sphere)
     lengths_are_bounded(extent, offset, sphere.radius, box.limits[3])
+    fog_is_bounded(box, view, sphere)
     prove every i in 0..6 {
       if box.is_inside(view, i) { view.plane_shows(i, sphere) }
     } by {

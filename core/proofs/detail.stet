@@ -87,6 +87,23 @@ pub proof fn fused_estimate_agrees(from: Vector, to: Vector, limit: F32) {
   claim if is_beyond(from, to, limit) { distance.high > limit }
 
   // Its bounds are so wide that `is_beyond` has a sure answer outside them.
+  fused_estimate_is_wide(from, to)
+  widening_keeps_order(distance.low, limit)
+  widening_keeps_order(distance.high, limit)
+}
+
+pub spec fn Estimate.is_clear_of(self, wide: F64) -> Bool {
+  0.0 <= wide <= 2e37
+    and F64(@low) <= clearly_under(wide)
+    and F64(@high) >= clearly_over(wide)
+    and @low.abs() <= 1e38
+    and @high.abs() <= 1e38
+}
+
+pub proof fn fused_estimate_is_wide(from: Vector, to: Vector) {
+  require is_in_range(from), is_in_range(to)
+  claim fused_squared_distance(to - from).is_clear_of(wide_squared_distance(from, to))
+
   (offset, exact) = (to - from, to.to_f64() - from.to_f64())
   offset_error(from.x, to.x)
   offset_error(from.y, to.y)
@@ -96,8 +113,6 @@ pub proof fn fused_estimate_agrees(from: Vector, to: Vector, limit: F32) {
   square_error(offset.z, exact.z)
   fused_sum_error(offset, exact.times(exact))
   fused_bounds_error(fused_sum(offset), wide_squared_distance(from, to))
-  widening_keeps_order(distance.low, limit)
-  widening_keeps_order(distance.high, limit)
 }
 
 spec fn fused_sum(offset: Vector) -> F32 {
@@ -167,6 +182,17 @@ pub proof fn fused_estimate_grows(nearer: Vector, offset: Vector) {
   claim fused_squared_distance(nearer).low <= fused_squared_distance(offset).low
 
   prove fused_sum(nearer) <= fused_sum(offset) by {
+    cases offset.x >= 0.0, offset.y >= 0.0, offset.z >= 0.0
+  }
+}
+
+pub proof fn fused_estimate_shrinks(farther: Vector, offset: Vector) {
+  require offset.x.abs() <= farther.x <= 3e18,
+    offset.y.abs() <= farther.y <= 3e18,
+    offset.z.abs() <= farther.z <= 3e18
+  claim fused_squared_distance(offset).high <= fused_squared_distance(farther).high
+
+  prove fused_sum(offset) <= fused_sum(farther) by {
     cases offset.x >= 0.0, offset.y >= 0.0, offset.z >= 0.0
   }
 }

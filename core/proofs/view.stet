@@ -1,16 +1,21 @@
 // The plain version's answers, in the terms that the proofs of the vector code use.
 part of view
 
+// Plane 6 is the draw distance.
 internal spec fn View.plane_shows(self, plane: Int, sphere: Packed) -> Bool {
-  0 <= plane < 6 and @planes[plane].shows(@position, sphere.unpack())
+  if plane == 6 {
+    fog.admits(@position, @draw_distance, sphere.unpack())
+  } else {
+    0 <= plane < 6 and @planes[plane].shows(@position, sphere.unpack())
+  }
 }
 
 internal spec fn View.shows(self, sphere: Packed) -> Bool {
-  every i in 0..6 { @plane_shows(i, sphere) }
+  every i in 0..7 { @plane_shows(i, sphere) }
 }
 
 internal spec fn View.admits_apart_from(self, planes: PlaneSet, sphere: Packed) -> Bool {
-  every i in 0..6 { has_bit(planes, i) or @plane_shows(i, sphere) }
+  every i in 0..7 { has_bit(planes, i) or @plane_shows(i, sphere) }
 }
 
 internal spec fn View.is_past(self, boundary: Int, sphere: Packed) -> Bool {
