@@ -31,7 +31,12 @@ pub inline fn cull(
     }
   }
 
-  guess = estimate(spheres, used, outlook, view, edit levels)
+  proof frustum.splitting(outlook.planes)
+  guess = if (outlook.planes & fog_bit) == 0 {
+    estimate<6>(spheres, used, outlook, view, edit levels)
+  } else {
+    estimate<7>(spheres, used, outlook, view, edit levels)
+  }
 
   // A few spheres in a million are too close to a limit for the estimate to decide.
   each_lane(guess.unsure_of_level, lane => {
@@ -55,7 +60,9 @@ pub inline fn cull(
 // `kept` has every lane that may be in view. The other masks are parts of it.
 data Guess { kept: Mask, unsure_of_planes: Mask, unsure_of_level: Mask }
 
-simd fn estimate(
+// There are 7 planes if the draw distance cuts the batch, and otherwise 6. Each count gets its own
+// code, since even a branch that isn't taken leaves the loop over the planes short of registers.
+simd fn estimate<plane_count>(
   spheres: [Packed],
   used: Mask,
   outlook: Outlook,
@@ -63,6 +70,7 @@ simd fn estimate(
   edit levels: [Level; lanes],
 ) -> Guess {
   require spheres.size == lanes
+  proved require plane_count == 7 or not has_bit(outlook.planes, 6)
   claim are_planes_right(result.kept, result.unsure_of_planes, spheres, used, outlook, view, 7)
   claim every lane in 0..lanes {
     if has_bit(result.kept, lane) and outlook.suits(view, spheres[lane]) {
@@ -71,7 +79,8 @@ simd fn estimate(
   }
 
   rows = Rows.of(spheres, view.position)
-  (kept, unsure_of_planes) = estimate_planes(proof_only(spheres), rows, used, outlook, view)
+  (kept, unsure_of_planes) =
+    estimate_planes(proof_only(spheres), rows, used, outlook, view, has_fog: plane_count == 7)
   if kept == 0 {
     return Guess { kept, unsure_of_planes: 0, unsure_of_level: 0 }
   }
@@ -121,8 +130,10 @@ inline fn estimate_planes(
   used: Mask,
   outlook: Outlook,
   view: View,
+  has_fog: Bool,
 ) -> (Mask, Mask) {
-  proved require rows.are_from(spheres, view.position, lanes)
+  proved require rows.are_from(spheres, view.position, lanes),
+    has_fog or not has_bit(outlook.planes, 6)
   claim are_planes_right(result.0, result.1, spheres, used, outlook, view, 7)
 
   proof frustum.splitting(outlook.planes)
@@ -150,7 +161,7 @@ inline fn estimate_planes(
     unsure |= doubtful
   })
 
-  if (outlook.planes & fog_bit) != 0 {
+  if has_fog {
     distances = rows.distances()
     limit = row_of(lane => fog.limit(view.draw_distance, rows.radius[lane]))
     near = lanes_where(lane => distances.low[lane] <= limit[lane])
