@@ -42,6 +42,7 @@ It prints `draw 1 at level 0` and `draw 2 at level 3`.
 | `View(camera)`, `View(camera, cutoffs)` | Prepares a centered perspective camera, or fails and names what's wrong. The field of view is vertical, and `far` may be infinite. `up` is +y unless you give one, as you must to look straight up or down. |
 | `View.off_center(camera)`, `View.orthographic(camera)` | The same for the other lenses, below. They take cutoffs too. |
 | `view.with_levels_of(lender)` | Returns a view that picks the same objects, and gives each the level that the lender would, even if the lender can't see it. Any view can lend, including a borrower, and it needn't be culled. |
+| `view.with_draw_distance(distance)` | Returns the same view, but ending at this distance in every direction. See below. |
 | `scene.cull(view, edit visible)` | Fills `visible.ids` and `visible.levels`, in no particular order. It doesn't change the scene, so several cameras can share one. |
 | `view.may_show(sphere)`, `view.level_of(sphere)` | The plain version, for one sphere. |
 
@@ -103,6 +104,20 @@ fn main() {
 
 It prints `shadow of 1 at level 0` and `shadow of 2 at level 3`.
 
+## A draw distance
+A game's fog ends at the same distance in every direction, but the corners of the far plane are much
+farther off. To leave out what's lost in the fog, give any view a draw distance:
+
+    scene.cull(View(camera).with_draw_distance(1200.0), edit visible)
+
+- An object is dropped once all of its sphere is farther than that, in a straight line from the
+  view's own position. One that reaches exactly that far is kept, wherever its center is.
+- The six planes still apply, so `far` can end the view sooner. Levels don't change.
+- It has to be over 0, or the call fails with `BadDrawDistance`. It may be under `near`. Infinity
+  means none, which is what a view starts with.
+- A second draw distance replaces the first. The view that you call it on isn't changed.
+- It isn't borrowed with levels. A borrower keeps its own, whenever it got it.
+
 ## Detail levels
 A sphere's apparent size is about the share of the screen's height that it would cover. Level 0 has
 the most detail, and an object loses a level for each cutoff that its size is under. The cutoffs are
@@ -120,7 +135,8 @@ and cutoffs, and have its range.
 
 ## The sample scene
 A camera flies for 1,000 frames among 100,000 asteroids, and sees about 6,000 at a time. The sun
-of the shadow pass above follows it, and finds about 700.
+of the shadow pass above follows it, and finds about 700. With a draw distance of 1,200, the camera
+sees about 4,200.
 
     stet build demo/main.stet -o tmp/demo && tmp/demo      # what's in view, level by level
     stet build demo/bench.stet -o tmp/bench && tmp/bench   # the times below
@@ -128,14 +144,15 @@ of the shadow pass above follows it, and finds about 700.
 | On one core of a Xeon server | AVX-512 | AVX2 |
 |-|-:|-:|
 | A frame | 9 µs | 15 µs |
+| A frame, with a draw distance of 1,200 | 8 µs | 13 µs |
 | A shadow pass, with borrowed levels | 3 µs | 5 µs |
 | A frame, if the scene was never regrouped | 125 µs | 240 µs |
 | A frame, one sphere at a time | 1,200 µs | 1,200 µs |
 | Moving all 100,000 objects | 0.5 ms | 0.5 ms |
 | `regroup` | 1.8 ms | 2.2 ms |
 
-Through any lens, a cull takes about as long as a centered one that returns as many objects.
-Borrowing levels from a perspective view adds about a fifth to that.
+Through any lens, and with or without a draw distance, a cull takes about as long as a centered one
+that returns as many objects. Borrowing levels from a perspective view adds about a fifth to that.
 
 demo/game.stet plays the flight as a game would. In each frame a tenth of the objects move, one in
 2,000 is replaced, and two cameras are culled and read. It regroups every 300 frames.
@@ -165,9 +182,15 @@ For the best times:
   and each with its `level_of`. That covers the queue, the boxes, the estimates and the vector code.
 - `may_show` keeps a sphere that reaches the inner side of all six of the view's planes, whatever
   the rounding. It drops one that misses any of them by 1/100,000 of its distance plus its radius,
-  and 1e-37 more.
+  and 1e-37 more. With a draw distance, a sphere has to reach that too to be kept.
+- With a draw distance, `may_show` keeps a sphere that passes the planes, if its distance from the
+  view's own position is at most the draw distance plus its radius. It drops one that's farther than
+  that by a part in ten million, at any scale.
+- A draw distance adds nothing to what the planes keep, changes no level, and replaces the last one.
+  It's accepted exactly when it's over 0.
 - A view that borrows gives every sphere exactly its lender's level, has as many levels, and keeps
-  the same spheres as it did before.
+  the same spheres as it did before. It also keeps its own position and planes, for a later draw
+  distance to go by.
 - Of two spheres of the same radius, the nearer never gets less detail, if their squared distances
   from the camera that their levels come from differ by three parts in a million, and 3e-37 more. If
   that camera is orthographic, they get the same level wherever they are.
@@ -188,10 +211,10 @@ core/proofs/.
 - That levels change where the formulas above say, over the ranges that are given there.
 - That `size` counts the objects, that a valid camera is accepted and any other refused, and that no
   call panics or runs forever. Tests compare changing scenes with a Map. Scripts check every frame
-  of the sample flight and of its shadow pass, some frames of the game with up to a million objects,
-  and what the two programs on this page print.
-- That `regroup` gathers neighbors and frees a halved scene's memory, and that gaps are reused.
-  These only affect speed and memory.
+  of the sample flight, with and without a draw distance, and of its shadow pass, some frames of the
+  game with up to a million objects, and what the two programs on this page print.
+- That `regroup` gathers neighbors and frees a halved scene's memory, that gaps are reused, and that
+  boxes past the draw distance are skipped. These only affect speed and memory.
 
 **Checked at run time,** when a View is made:
 - The camera and the cutoffs, which fail if they make no sense.
