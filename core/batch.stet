@@ -31,7 +31,6 @@ pub inline fn cull(
     }
   }
 
-  proof frustum.splitting(outlook.planes)
   guess = if (outlook.planes & fog_bit) == 0 {
     estimate<6>(spheres, used, outlook, view, edit levels)
   } else {

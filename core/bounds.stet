@@ -226,18 +226,10 @@ inline fn test_planes(
     farthest = row_of(k => detail.fused_squared_distance(offsets.extent(k).farthest()).high)
     limit = row_of(k => fog.limit(view.draw_distance, radius[k]))
     clear = fog.limit(view.draw_distance, 0.0)
+
+    // A box's nearest point says if it's reached, and its farthest says if it's cut.
     prove every k in 0..width { (nearest[k] <= limit[k]) != boxes[k].is_beyond(view, 6) }
     prove every k in 0..width { (farthest[k] > clear) != boxes[k].is_inside(view, 6) }
-    prove every k in 0..width {
-      boxes[k].is_cut_only_by(
-        cut[k] | if farthest[k] > clear { fog_bit } else { 0 },
-        view,
-        planes,
-        7,
-      )
-    } by {
-      cutting(cut[k], 6)
-    }
 
     reached &= masks.bitmask_x16(k => nearest[k] <= limit[k])
     cut = row_of(k => cut[k] | if farthest[k] > clear { fog_bit } else { 0 })

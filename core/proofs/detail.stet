@@ -192,9 +192,7 @@ pub proof fn fused_estimate_shrinks(farther: Vector, offset: Vector) {
     offset.z.abs() <= farther.z <= 3e18
   claim fused_squared_distance(offset).high <= fused_squared_distance(farther).high
 
-  prove fused_sum(offset) <= fused_sum(farther) by {
-    cases offset.x >= 0.0, offset.y >= 0.0, offset.z >= 0.0
-  }
+  prove fused_sum(offset) <= fused_sum(farther)
 }
 
 pub proof fn limit_grows(a: Boundary, b: Boundary, radius: F32, larger: F32) {

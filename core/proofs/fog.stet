@@ -82,11 +82,7 @@ proof fn square_error(rounded: F32, exact: F64) {
   require (F64(rounded) - exact).abs() <= 6.1e-8 * exact + 1e-44
 
   spec square = exact * exact
-  claim square * (1.0 - 3e-7) - 1e-43
-      <= F64(rounded * rounded)
-      <= square * (1.0 + 3e-7) + 1e-43 by {
-    cases F64(rounded) >= exact, exact <= 1e-30
-  }
+  claim square * (1.0 - 3e-7) - 1e-43 <= F64(rounded * rounded) <= square * (1.0 + 3e-7) + 1e-43
 }
 
 pub proof fn limit_grows(draw_distance: F32, radius: F32, larger: F32) {
