@@ -175,49 +175,50 @@ For the best times:
   without it, but it has to be emulated.
 
 ## What's proved, and what's tested
-**Proved,** for every scene and sphere, every kind of view, and calls that return:
-- `get` finds what was just `put`, and nothing after a `remove`. Neither call changes what `get`
-  finds for another id. `regroup` changes it for none, and a new scene has nothing under any id.
-- `cull` returns exactly the ids for which `get` finds a sphere that passes `may_show`, each once,
-  and each with its `level_of`. That covers the queue, the boxes, the estimates and the vector code.
-- `may_show` keeps a sphere that reaches the inner side of all six of the view's planes, whatever
-  the rounding. It drops one that misses any of them by 1/100,000 of its distance plus its radius,
-  and 1e-37 more. With a draw distance, a sphere has to reach that too to be kept.
-- With a draw distance, `may_show` keeps a sphere that passes the planes, if its distance from the
-  view's own position is at most the draw distance plus its radius. It drops one that's farther than
-  that by a part in ten million, at any scale.
-- A draw distance adds nothing to what the planes keep, changes no level, and replaces the last one.
-  It's accepted exactly when it's over 0.
-- A view that borrows gives every sphere exactly its lender's level, has as many levels, and keeps
-  the same spheres as it did before. It also keeps its own position and planes, for a later draw
-  distance to go by.
-- Of two spheres of the same radius, the nearer never gets less detail, if their squared distances
-  from the camera that their levels come from differ by three parts in a million, and 3e-37 more. If
-  that camera is orthographic, they get the same level wherever they are.
+**Proved,** for every scene, every sphere and every kind of view:
+- **A scene keeps what you give it.** `get` finds what was last `put` under an id, and nothing in a
+  new scene or after a `remove`. Neither call affects another id, and `regroup` affects none.
+- **A cull gives exactly the plain version's answer.** It returns each object that passes `may_show`
+  once, with its `level_of`, and returns no other.
+- **Rounding never drops an object.** A sphere is kept if it reaches inside each of the six planes,
+  and some of it is within the draw distance.
+- **An object that's clearly outside is dropped.** That means that all of its sphere is beyond one
+  plane by `(distance + radius) / 100,000 + 1e-37` or more, or that its distance is over
+  `draw distance + radius` by a part in ten million. A sphere outside a corner may still be kept.
+- **A draw distance adds nothing to what the planes keep, and changes no level.** It replaces the
+  last one, and is accepted exactly when it's over 0.
+- **A view that borrows has exactly its lender's levels,** and as many of them. It picks the same
+  objects as before, and still measures a draw distance from its own position.
+- **Of two spheres with the same radius, the nearer never gets less detail,** by their distances
+  from the camera that the levels come from. Near ties are only tested: those where the squared
+  distances differ by less than three parts in a million, plus 3e-37. If that camera is
+  orthographic, the two always get the same level.
 - A sphere is accepted exactly when its numbers are in range.
-- `visible.ids` and `visible.levels` have the same size, and `level_of` is at most the number of
-  cutoffs.
+- `visible.ids` and `visible.levels` have the same size, and no level is over the number of cutoffs.
 
-The claims are in core/scene.stet, core/view.stet and core/sphere.stet, and their lemmas are in
-core/proofs/.
+The claims are in scene.stet, view.stet, sphere.stet and visible.stet in core/, and their lemmas are
+in core/proofs/.
 
 **Only tested,** which is where those proofs stop:
-- That the six planes are where the camera says. The proofs start from the planes in F64, and allow
-  for them to be off by 1e-8. A test finds them within 1e-10 of geometry that it works out
-  separately, for any lens and either handedness. Others try spheres that barely touch the faces,
-  edges and corners of random views.
-- That the nearer never gets less detail when the distances are closer than the limit above. An
-  exact sum settles the closest calls, and a test compares the answers with integer arithmetic.
-- That levels change where the formulas above say, over the ranges that are given there.
-- That `size` counts the objects, that a valid camera is accepted and any other refused, and that no
-  call panics or runs forever. Tests compare changing scenes with a Map. Scripts check every frame
-  of the sample flight, with and without a draw distance, and of its shadow pass, some frames of the
-  game with up to a million objects, and what the two programs on this page print.
+- That the six planes are where the camera says. The proofs take the planes as given, and allow for
+  them to be off by 1e-8 of a sphere's distance. A test finds them within 1e-10 of geometry that it
+  works out separately, for any lens and either handedness. Others try spheres that barely touch the
+  faces, edges and corners of random views.
+- That levels change where the formulas above say, over the ranges that are given there. The proofs
+  compare levels with each other, and would still hold if every object got level 0.
+- The near ties above. An exact sum settles the closest, and a test compares its answers with integer
+  arithmetic.
+- That no call panics or runs forever. The proofs are about calls that return.
+- That `size` counts the objects, and that valid cameras and cutoffs are accepted and others refused.
 - That `regroup` gathers neighbors and frees a halved scene's memory, that gaps are reused, and that
-  boxes past the draw distance are skipped. These only affect speed and memory.
+  batches past the draw distance are skipped. These only affect speed and memory.
 
-**Checked at run time,** when a View is made:
-- The camera and the cutoffs, which fail if they make no sense.
-- That each plane's normal is at most 1 along each axis, and that the distances at which levels
-  change are numbers and in order. The proofs rely on these but can't follow `tan`, so a bug there
-  would panic. Tests try the most extreme cameras and cutoffs.
+Tests also compare changing scenes with a Map. Scripts check every frame of the sample flight, with
+and without a draw distance, and of its shadow pass. They check some frames of the game too, with up
+to a million objects, and what the two programs on this page print.
+
+**Checked each time a View is made:**
+- The camera and the cutoffs. The call fails if they make no sense.
+- Two facts that the proofs rely on but can't show, since they can't follow `tan`: each plane's
+  normal is at most 1 along each axis, and the distances at which levels change are numbers and in
+  order. A bug there would panic. Tests try the most extreme cameras and cutoffs.
