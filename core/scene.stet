@@ -200,6 +200,7 @@ fn Scene.apply_queue(edit self) {
   })
 
   @queue.clear()
+  @slots.tidy()
   @has_changed = true
 }
 
@@ -265,6 +266,7 @@ simd fn Scene.add(edit self, id: Id, sphere: Packed) {
   if batch >= @regions.count() and @batches.is_full(batch) { @open.pop() }
   @count += 1
   @arrivals += 1
+  @slots.tidy()
 }
 
 // If n objects come to a batch at random and as many go, it gains or loses about the root of n.

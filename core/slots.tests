@@ -1,4 +1,6 @@
-type Step = add(u8) | remove(u8) | make_room(u8)
+import random
+
+type Step = add(u8) | remove(u8) | make_room(u8) | tidy
 
 test "slots are found as in a Map, however the ids collide" (steps: List<Step>, scale: u32) {
   // The ids are in a row, share their low bits, end at the largest, or are scattered.
@@ -12,6 +14,7 @@ test "slots are found as in a Map, however the ids collide" (steps: List<Step>, 
       }
       :remove(n) => expect slots.remove(u32(n) *% stride) == model.swap_remove(u32(n) *% stride)
       :make_room(count) => slots.make_room(count)
+      :tidy => slots.tidy()
     }
   }
 
@@ -22,13 +25,14 @@ test "slots are found as in a Map, however the ids collide" (steps: List<Step>, 
 
 test "a slot of any size is kept, under any id" {
   id = each(Id(0), Id.max_value())
-  slot = each(0, 62, 63, 64, 1 << 32)
+  slot = each(0, 62, 63, 64, 254, 255, 256, 1 << 32)
   var slots = Slots()
   slots.make_room(15)
   expect slots.find(id) is none
   slots.add(id, slot)
   expect slots.find(id) == slot
   slots.make_room(1000)
+  slots.tidy()
   expect slots.remove(id) == slot and slots.find(id) is none
 }
 
@@ -37,7 +41,39 @@ test "ids that are counted out in order don't collide" {
   for slot in 0..1000 {
     slots.make_room(slot + 1)
     slots.add(Id(4_000_000_000 + slot), slot)
+    slots.tidy()
   }
 
+  expect slots.others.is_empty()
+}
+
+test "ids are found and removed while a table doubles, a step at a time" (seed: u64) {
+  var rng = random.new(seed), slots = Slots(), ids = List<Id>(), model = Map<Id, Size>()
+  first = Id(rng.below(1 << 32))
+  stride = [Id(1), Id.max_value(), Id(1) << rng.below(16), Id(rng.below(1 << 32))][rng.below(4)]
+  for slot in 0..2500 {
+    id = if rng.chance(0.1) { Id(rng.below(1 << 32)) } else { first +% (Id(slot) *% stride) }
+    if model.has(id) { continue }
+    slots.make_room(slot + 1)
+    slots.add(id, slot)
+    model[id] = slot
+    ids.push(id)
+
+    // Taking few steps leaves plenty of time for calls between them.
+    if rng.chance(0.1) { slots.tidy() }
+    other = ids[rng.below(ids.size)]
+    expect slots.find(other) == model.get(other)
+    if rng.chance(0.2) { expect slots.remove(other) == model.swap_remove(other) }
+  }
+
+  expect ids.all(id => slots.find(id) == model.get(id))
+}
+
+test "an id that collided gets an entry once the table has doubled" {
+  var slots = Slots()
+  for slot in 0..50 { slots.add(Id(slot / 2 + slot % 2 * 256), slot) }
+  expect not slots.others.is_empty()
+  slots.make_room(64)
+  while slots.is_untidy { slots.tidy() }
   expect slots.others.is_empty()
 }
