@@ -1,5 +1,6 @@
 // Games in which objects keep arriving under new ids, and the check that each one ends with.
 import random { Rng }
+import vectors { vec3 }
 import visibility { Id, Level, Scene, Sphere, View, Visible }
 import ./sample
 
@@ -8,22 +9,27 @@ pub data Stride { first: Id = 0, step: Id = 1 }
 
 pub fn Stride.id(self, n: Int) -> Id { @first +% (Id.wrap(n) *% @step) }
 
-// The sample's asteroids, one after another, so that a game needn't keep them.
-pub type Asteroids { rng: Rng }
+// The sample's asteroids, one after another, so that a game needn't keep them. In a world that
+// moves on, each is `drift` farther along x than the last.
+pub type Asteroids { rng: Rng, drift: F64, x: F64 = 0.0 }
 
-pub fn Asteroids.new() -> Asteroids { Asteroids { rng: random.new(1) } }
+pub fn Asteroids.new(drift: F64 = 0.0) -> Asteroids { Asteroids { rng: random.new(1), drift } }
 
-pub fn Asteroids.next(edit self) -> Sphere { sample.any_asteroid(edit @rng) }
+pub fn Asteroids.next(edit self) -> Sphere {
+  sphere = sample.any_asteroid(edit @rng)
+  @x += @drift
+  Sphere(sphere.center + vec3(F32(@x), 0.0, 0.0), sphere.radius)
+}
 
 pub data WrongScene { problem: Text }
 
 // Checks that the scene holds just the asteroids from number `from` up to `to`, and that a cull of
 // the sample's first frame returns what the plain test picks.
-pub fn check(scene: Scene, from: Size, to: Size, id_of: fn(Int) -> Id) {
+pub fn check(scene: Scene, from: Size, to: Size, id_of: fn(Int) -> Id, drift: F64 = 0.0) {
   if scene.size() != to - from { fail WrongScene { problem: "its size is {scene.size()}" } }
 
   view = View(sample.camera_at(0))
-  var asteroids = Asteroids(), expected = List<(Id, Level)>(), visible = Visible()
+  var asteroids = Asteroids(drift), expected = List<(Id, Level)>(), visible = Visible()
   for n in 0..to {
     sphere = asteroids.next()
     if n < from { continue }
