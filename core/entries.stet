@@ -6,12 +6,14 @@ part proofs/entries
 // apart.
 pub type Entries {
   // The low bits. A key whose entry would be past the end of the list doesn't have one.
-  mask: u32 = 255,
+  mask: u32 = mask_for(64),
   list: List<u32> = [],
   // Doubling a large table at once would make a frame late, so a sweep splits a few entries at a
   // time. Keys that would be in the first `swept` entries go by one more bit than the mask has.
   pub readonly is_doubling: Bool = false,
   swept: Size = 0,
+  // Once the list is this long, it's time to see whether the keys have left its front.
+  next_look: Size = 0,
 }
   claim if @is_doubling { @mask < 1 << 31 } else { @swept == 0 }
   claim is_table(@list, @mask, @swept)
@@ -33,17 +35,19 @@ pub fn Entries.new() -> Entries {
   Entries {}
 }
 
-// A table for about this many slots. Growing it bit by bit would leave its smaller copies behind in
-// the heap, so this reserves enough for keys in a row, and half as many fresh ones.
-pub fn Entries.for_count(count: Size) -> Entries {
+// A table for about this many slots, with its first `size` entries ready. Growing it bit by bit
+// would leave its smaller copies behind in the heap, so this reserves enough for keys in a row, and
+// half as many fresh ones.
+pub fn Entries.for_count(count: Size, size: Size) -> Entries {
   claim every key: u32 { result.find(key) is none }
 
   var list = List<u32>()
   list.reserve_exact(count + count / 2)
+  list.grow_to(size, vacant)
   Entries { mask: mask_for(count), list }
 }
 
-fn mask_for(count: Size) -> u32 {
+pub fn mask_for(count: Size) -> u32 {
   claim is_mask(result)
 
   u32((1 << min((count * entries_per_slot).bit_width(), 32)) - 1)
@@ -151,4 +155,61 @@ pub fn Entries.sweep(edit self) {
   } else {
     (@mask, @is_doubling, @swept) = (@mask | new_bit, false, 0)
   }
+}
+
+// Slides a run of keys along the list, if this one is just off either end of it. Returns how much
+// that took off each key. Scattered keys fill the table, so they stay where they are.
+pub fn Entries.follow(edit self, key: u32) -> u32 {
+  claim every other: u32 { @find(other -% result) == (old self).find(other) }
+
+  longest = Size(@mask / 2)
+  if @list.size > longest { return 0 }
+
+  if key == @list.size >= @next_look {
+    unused = @list.find_where(entry => entry != vacant) else @list.size
+    distance = if unused > @list.size / 16 { unused } else { 0 }
+    @slide_forward(distance)
+    @next_look = @list.size + @list.size / 16
+    return u32(distance)
+  }
+
+  behind = Size(0 -% key)
+  if behind == 0 or behind > @list.size { return 0 }
+  @list.truncate((@list.find_last_where(entry => entry != vacant) else -1) + 1)
+  distance = behind + @list.size / 8
+  if @list.size + distance > longest { return 0 }
+  @slide_back(distance)
+  0 -% u32(distance)
+}
+
+fn Entries.slide_forward(edit self, distance: Size) {
+  proved require distance <= @list.size <= @mask, every at in 0..distance { @list[at] == vacant }
+  claim every key: u32 { @find(key -% u32(distance)) == (old self).find(key) }
+
+  @list.remove_range(0, distance)
+  @swept = 0
+}
+
+fn Entries.slide_back(edit self, distance: Size) {
+  proved require @list.size + distance <= @mask
+  claim every key: u32 { @find(key +% u32(distance)) == (old self).find(key) }
+
+  size = @list.size
+  @list.grow_by(distance, vacant)
+  @list.copy_items(0, distance, size)
+  @list[..distance].fill(vacant)
+  @swept = 0
+}
+
+// Returns whether there are no keys, and if so cuts the list down to nothing.
+pub fn Entries.shrink_if_empty(edit self) -> Bool {
+  claim every key: u32 { @find(key) == (old self).find(key) }
+  claim if result {
+    every key: u32 { @find(key) is none }
+  }
+
+  if @list.any(entry => entry != vacant) { return false }
+  @list.clear()
+  @next_look = 0
+  true
 }

@@ -103,7 +103,7 @@ fn slots_of(batches: Batches) -> Slots {
   proved require batches.has_no_id_twice()
   claim agree(result, batches)
 
-  var slots = Slots.for_count(batches.count() * lanes)
+  var slots = Slots.for_ids(batches.ids, batches.used)
   for batch, used in batches.used {
     for lane in 0..lanes {
       invariant agree_up_to(slots, batches, batch * lanes + lane)
@@ -262,6 +262,7 @@ simd fn Scene.add(edit self, id: Id, sphere: Packed) {
     @open.last() else @open_a_batch()
   }
 
+  if @count == 1 { @slots.start_run(id) }
   @slots.add(id, @batches.add(batch, id, sphere))
   if batch >= @regions.count() and @batches.is_full(batch) { @open.pop() }
   @count += 1

@@ -25,7 +25,7 @@ test "slots are found as in a Map, however the ids collide" (steps: List<Step>, 
 
 test "a slot of any size is kept, under any id" {
   id = each(Id(0), Id.max_value())
-  slot = each(0, 62, 63, 64, 254, 255, 256, 1 << 32)
+  slot = each(0, 62, 63, 64, 510, 511, 512, 1 << 32)
   var slots = Slots()
   slots.make_room(15)
   expect slots.find(id) is none
@@ -71,9 +71,74 @@ test "ids are found and removed while a table doubles, a step at a time" (seed: 
 
 test "an id that collided gets an entry once the table has doubled" {
   var slots = Slots()
-  for slot in 0..50 { slots.add(Id(slot / 2 + slot % 2 * 256), slot) }
+  for slot in 0..50 { slots.add(Id(slot / 2 + slot % 2 * 512), slot) }
   expect not slots.others.is_empty()
-  slots.make_room(64)
+  slots.make_room(128)
   while slots.is_untidy { slots.tidy() }
   expect slots.others.is_empty()
+}
+
+// A stretch of a run's life, in which it gains ids at one end and loses them at the other.
+data Stretch { is_upward: Bool, added: u8, removed: u8 }
+
+test "a run keeps to the front of the table, however it grows, shrinks and moves" (
+  start: Id,
+  stretches: List<Stretch>,
+) {
+  var slots = Slots(), run = Deque<(Id, Size)>(), most = 0, elsewhere = start
+  for stretch in stretches {
+    for n in 0..4 * max(Int(stretch.added), Int(stretch.removed)) {
+      if n < 4 * Int(stretch.removed)
+          and (if stretch.is_upward { run.pop_front() } else { run.pop_back() })
+            is some((id, slot)) {
+        expect slots.remove(id) == slot
+      }
+
+      if n >= 4 * Int(stretch.added) { continue }
+
+      // Once a run has gone, the next may start anywhere.
+      elsewhere = (elsewhere *% 2_654_435_761) +% 1
+      id = if stretch.is_upward {
+        run.last().map(((last, _)) => last +% 1) else elsewhere
+      } else {
+        run.first().map(((first, _)) => first -% 1) else elsewhere
+      }
+
+      slot = run.size
+      most = max(most, run.size + 1)
+      slots.make_room(most)
+      if run.size == 1 { slots.start_run(id) }
+      slots.add(id, slot)
+      slots.tidy()
+      if stretch.is_upward { run.push_back((id, slot)) } else { run.push_front((id, slot)) }
+    }
+
+    expect run.all(((id, slot)) => slots.find(id) == slot)
+    if run.size > 1 and most >= 256 {
+      expect not slots.entries.reaches(u32(most + most / 4 + 128)) and slots.others.is_empty()
+    }
+  }
+}
+
+test "the lowest ids aren't taken for a run that starts higher, if they come shuffled" {
+  var rng = random.new(u64(each(0..4))), slots = Slots(), ids = List.filled_by(3000, id => Id(id))
+  rng.shuffle(edit ids)
+  for slot, id in ids {
+    slots.make_room(slot + 1)
+    if slot == 1 { slots.start_run(id) }
+    slots.add(id, slot)
+    slots.tidy()
+  }
+
+  expect every slot, id in ids { slots.find(id) == slot }
+  expect not slots.entries.reaches(3064)
+}
+
+test "ids that a run has left behind can be used again, and take no more room than at first" {
+  var slots =
+    Slots.for_ids(List.filled_by(4096, i => Id(4096 + i)), List.filled(64, mask.all_lanes))
+  for slot in 0..8192 { slots.add(Id((slot + 4096) % 8192), slot) }
+
+  expect every id in 0..8192 { slots.find_in_entries(Id(id)) == (id + 4096) % 8192 }
+  expect not slots.entries.reaches(8192 + 1024)
 }

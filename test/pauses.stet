@@ -96,6 +96,10 @@ fn main() -> u8 {
   strays = List.filled_by(510, n => (Id(1 + n / 2) << 24) - Id(n % 2))
   verdicts.push(is_smooth(Game { name: "strays", ids: ids_by(1, 1_060_000) + strays }))
 
+  // After a run, these ids go back to 0, which slides its entries as far as they can go.
+  ids_behind = ids_by(1, 2 * loaded).map(id => (id + loaded) % (2 * loaded))
+  verdicts.push(is_smooth(Game { name: "going back", ids: ids_behind[..1_060_000] }))
+
   for seed in 0..10 { verdicts.push(is_smooth(any_game(u64(seed)))) }
   if verdicts.has(false) { 1 } else { 0 }
 }
