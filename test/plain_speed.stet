@@ -1,7 +1,7 @@
 // Checks that the plain test doesn't pay for a draw distance that a view doesn't have. It's timed
 // beside a test of six planes and nothing else, which is what it was before there were any.
 import vectors { Vec3, vec3 }
-import visibility { Camera, Sphere, View }
+import visibility { Camera, OffCenterCamera, OrthographicCamera, Sphere, View }
 import extra/timing
 import ../demo/sample
 
@@ -41,7 +41,7 @@ fn is_as_fast(name: Str, spheres: [Sphere], view: View) -> Bool {
   // The cases take turns and count at their best, since the machine may be busy.
   both = timing.inputs([(view, wide_box)])
   for _ in 0..3 {
-    report = timing.run(timing.Options { rounds: 300 }, (edit bench) => {
+    report = timing.run(timing.Options { time_per_case: 300ms, rounds: 150 }, (edit bench) => {
       bench.time("view", both, ((tested, _)) => spheres.count(sphere => tested.may_show(sphere)))
       bench.time("planes", both, ((_, box)) => spheres.count(sphere => box.may_show(sphere)))
       bench.time("view's levels", both, ((tested, _)) => {
@@ -74,5 +74,35 @@ fn main() -> u8 {
     far: 10_000.0,
   }
 
-  if is_as_fast("centered", spheres, View(camera)) { 0 } else { 1 }
+  eye = View.off_center(OffCenterCamera {
+    position: camera.position,
+    forward: camera.forward,
+    left: -0.9,
+    right: 0.7,
+    bottom: -0.6,
+    top: 0.5,
+    near: 0.1,
+    far: F32.infinity(),
+  })
+
+  sun = View.orthographic(OrthographicCamera {
+    ..sample.sun_at(0),
+    left: -4000.0,
+    right: 4000.0,
+    bottom: -4000.0,
+    top: 4000.0,
+    far: 4000.0,
+  })
+
+  // These are all the ways to come by a view with no draw distance.
+  foggy = View(camera).with_draw_distance(100.0)
+  verdicts = [
+    is_as_fast("centered", spheres, View(camera)),
+    is_as_fast("off-center", spheres, eye),
+    is_as_fast("orthographic", spheres, sun),
+    is_as_fast("borrowing from a view that has one", spheres, sun.with_levels_of(foggy)),
+    is_as_fast("with one taken away", spheres, foggy.with_draw_distance(F32.infinity())),
+  ]
+
+  if verdicts.has(false) { 1 } else { 0 }
 }
