@@ -4,6 +4,7 @@
 // plane. Going by its center alone would drop spheres that reach into the view.
 part proofs/fog
 
+import hint
 import ./detail { Estimate, wide_squared_distance }
 import ./sphere { Sphere, Vector, is_in_range }
 
@@ -34,6 +35,31 @@ const margin = 1e-8
 pub inline fn admits(position: Vector, draw_distance: F32, sphere: Sphere) -> Bool {
   reach = F64(draw_distance) + F64(sphere.radius)
   (sphere.center.to_f64() - position.to_f64()).length_squared() <= reach * reach * (1.0 + margin)
+}
+
+// The same answer, but only a close call needs F64. If a caller's loop becomes vector code, it
+// works out both sides of an `if` for every sphere, even with no draw distance, unless one is
+// marked cold.
+pub inline fn admits_quickly(position: Vector, draw_distance: F32, sphere: Sphere) -> Bool {
+  proved require is_in_range(position), draw_distance > 0.0
+  claim result == admits(position, draw_distance, sphere)
+
+  if draw_distance == F32.infinity() { return true }
+
+  offset = sphere.center - position
+  squared = offset.x * offset.x + offset.y * offset.y + offset.z * offset.z
+  most = limit(draw_distance, sphere.radius)
+  if is_close_call(squared, most) {
+    hint.cold_path()
+    return admits(position, draw_distance, sphere)
+  }
+
+  squared <= most
+}
+
+// Each of the two can be off by about 3e-7 of itself.
+inline fn is_close_call(squared: F32, most: F32) -> Bool {
+  (squared - most).abs() <= squared * 1e-6 + 1e-37
 }
 
 // For a quicker test, of many spheres at once. A sphere is admitted if all of its

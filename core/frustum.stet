@@ -7,6 +7,7 @@ part proofs/frustum
 
 import vectors { Vec3 }
 import ./camera as cameras { BadCamera, Camera, OffCenterCamera, OrthographicCamera, half_height }
+import ./mask { smaller }
 import ./proofs/rounding { is_offset, offset_error }
 import ./sphere { Sphere, Vector, is_in_range }
 
@@ -138,8 +139,26 @@ pub inline fn reach(offset: Vector, radius: F32) -> F32 {
 
 // Whether a sphere with this reach gets to the inner side of the plane.
 pub inline fn Plane.admits(self, offset: Vector, sphere_reach: F32) -> Bool {
-  depth = @normal.x * offset.x + @normal.y * offset.y + @normal.z * offset.z + @camera_depth
-  depth >= -sphere_reach
+  @depth(offset) >= -sphere_reach
+}
+
+inline fn Plane.depth(self, offset: Vector) -> F32 {
+  @normal.x * offset.x + @normal.y * offset.y + @normal.z * offset.z + @camera_depth
+}
+
+// The same for all six planes, in two comparisons. Most spheres are off to the left or the right,
+// so they only get the first.
+pub inline fn all_admit(six: [Plane; 6], offset: Vector, sphere_reach: F32) -> Bool {
+  proved require offset.x.abs() <= 2.1e18, offset.y.abs() <= 2.1e18, offset.z.abs() <= 2.1e18
+  claim result == every plane in six { plane.admits(offset, sphere_reach) }
+
+  least_depth(six[0], six[1], offset) >= -sphere_reach
+    and smaller(least_depth(six[2], six[3], offset), least_depth(six[4], six[5], offset))
+      >= -sphere_reach
+}
+
+inline fn least_depth(a: Plane, b: Plane, offset: Vector) -> F32 {
+  smaller(a.depth(offset), b.depth(offset))
 }
 
 // What `admits` says of a sphere, for a camera at this position.

@@ -197,13 +197,12 @@ pub fn View.level_count(self) -> Int { @boundaries.size + 1 }
 
 // True if the sphere reaches into the view, and for some spheres just outside its edges and
 // corners.
-pub fn View.may_show(self, sphere: Sphere) -> Bool {
+pub inline fn View.may_show(self, sphere: Sphere) -> Bool {
   claim result == (@is_inside_planes(sphere) and fog.admits(@position, @draw_distance, sphere))
 
   offset = sphere.center - @position
-  reach = frustum.reach(offset, sphere.radius)
-  @planes.all(plane => plane.admits(offset, reach))
-    and fog.admits(@position, @draw_distance, sphere)
+  frustum.all_admit(@planes, offset, frustum.reach(offset, sphere.radius))
+    and fog.admits_quickly(@position, @draw_distance, sphere)
 }
 
 // The detail that a sphere deserves, whether or not it's in view.

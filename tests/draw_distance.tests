@@ -45,6 +45,13 @@ test "a sphere that reaches into the view is kept, though its center is past the
   expect answer(spheres, View(player).with_draw_distance(100.0)) == [(0, 0), (1, 2)]
 }
 
+test "a draw distance drops a sphere only once all of it is past" {
+  spheres = [-140.0, -150.0, -151.0].map(z => sphere_at(0.0, 0.0, F32(z), 50.0))
+  view = View(player).with_draw_distance(100.0)
+  expect answer(spheres, view) == [(0, 0), (1, 0)]
+  expect answer(spheres, view.with_draw_distance(F32.infinity())) == [(0, 0), (1, 0), (2, 0)]
+}
+
 test "another draw distance replaces the first, and leaves the first view as it was" {
   view = View(player).with_draw_distance(100.0)
   expect answer(five, view.with_draw_distance(120.0)) == [(0, 2), (1, 1), (2, 3)]
