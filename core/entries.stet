@@ -55,12 +55,15 @@ pub fn mask_for(count: Size) -> u32 {
 
 // The bits that pick this key's entry.
 inline fn Entries.bits_of(self, key: u32) -> u32 {
-  if key & @mask < @swept { (@mask <<% 1) | 1 } else { @mask }
+  if key & @mask < @swept { doubled(@mask) } else { @mask }
 }
+
+inline fn doubled(mask: u32) -> u32 { (mask <<% 1) | 1 }
 
 pub inline fn Entries.find(self, key: u32) -> Size? {
   claim result == slot_in(@list, @mask, @swept, key)
 
+  proof missing(@mask, @bits_of(key), key)
   @find_by(@bits_of(key), key)
 }
 
@@ -68,6 +71,7 @@ pub inline fn Entries.find(self, key: u32) -> Size? {
 pub inline fn Entries.find_quickly(self, key: u32) -> Size? {
   claim result is none or result == @find(key)
 
+  proof finding_quickly(@list, @mask, @swept, key)
   @find_by(@mask, key)
 }
 
@@ -91,6 +95,7 @@ pub inline fn Entries.try_add(edit self, key: u32, slot: Size) -> Bool {
   at = key & @bits_of(key)
   if at >= @list.size or @list[at] != vacant or slot >= @mask { return false }
   @list[at] = (key ^ at) | u32(slot)
+  proof filling(@list, old @list, @mask, @swept, key, u32(slot))
   true
 }
 
@@ -103,6 +108,7 @@ pub inline fn Entries.remove(edit self, key: u32) -> Size? {
 
   slot = try @find(key)
   @list[key & @bits_of(key)] = vacant
+  proof vacating(@list, old @list, @mask, @swept, key)
   slot
 }
 
@@ -111,6 +117,7 @@ pub fn Entries.grow_toward(edit self, key: u32) {
   claim every other: u32 { @find(other) == (old self).find(other) }
 
   pad(edit @list, key & @bits_of(key))
+  proof padding(@list, old @list, @mask, @swept)
 }
 
 inline fn pad(edit list: List<u32>, at: Size) {
@@ -128,33 +135,48 @@ pub fn Entries.make_room(edit self, count: Size) {
   if @mask < mask_for(count) { @is_doubling = true }
 }
 
-// Takes one step of a doubling. A key can only move to an entry that no other key could have had.
+// Takes one step of a doubling.
 pub fn Entries.sweep(edit self) {
   proved require @is_doubling
   claim every key: u32 { @find(key) == (old self).find(key) }
 
-  new_bit = @mask + 1
-  end = min(@list.size, Size(new_bit))
-  stop = min(@swept + sweep_step, end)
-  for at in @swept..stop {
-    entry = @list[at]
-    if entry & new_bit != 0 and entry != vacant {
-      to = at + Size(new_bit)
-      pad(edit @list, to)
-      if to >= @list.size {
-        @swept = at
-        return
-      }
+  for _ in 0..sweep_step {
+    invariant @is_doubling and @mask == old @mask and is_table(@list, @mask, @swept)
+    invariant are_alike(@list, @mask, @swept, old @list, @mask, old @swept)
 
-      (@list[at], @list[to]) = (vacant, entry ^ new_bit)
+    if @swept > @mask or @swept >= @list.size {
+      proof finishing(@list, @mask, @swept)
+      (@mask, @is_doubling, @swept) = (doubled(@mask), false, 0)
+      return
     }
+
+    if not split(edit @list, @mask, u32(@swept)) { return }
+    @swept += 1
+  }
+}
+
+// Moves this entry to the upper half if its key has the new bit. No other key could have had that
+// place. Returns false if the list doesn't reach it yet.
+inline fn split(edit list: List<u32>, mask: u32, at: u32) -> Bool {
+  proved require is_table(list, mask, at), at <= mask < 1 << 31, at < list.size
+
+  claim is_table(list, mask, Int(at) + Int(result))
+  claim are_alike(list, mask, Int(at) + Int(result), old list, mask, at)
+
+  (entry, new_bit) = (list[at], mask + 1)
+  if entry & new_bit == 0 or entry == vacant {
+    proof staying(list, mask, at)
+    return true
   }
 
-  if stop < end {
-    @swept = stop
-  } else {
-    (@mask, @is_doubling, @swept) = (@mask | new_bit, false, 0)
-  }
+  pad(edit list, at + new_bit)
+  proof padding(list, old list, mask, at)
+  if at + new_bit >= list.size { return false }
+
+  spec before = list
+  (list[at], list[at + new_bit]) = (vacant, entry ^ new_bit)
+  proof splitting(list, before, mask, at)
+  true
 }
 
 // Slides a run of keys along the list, if this one is just off either end of it. Returns how much
@@ -176,6 +198,7 @@ pub fn Entries.follow(edit self, key: u32) -> u32 {
   behind = Size(0 -% key)
   if behind == 0 or behind > @list.size { return 0 }
   @list.truncate((@list.find_last_where(entry => entry != vacant) else -1) + 1)
+  proof padding(@list, old @list, @mask, @swept)
   distance = behind + @list.size / 8
   if @list.size + distance > longest { return 0 }
   @slide_back(distance)
@@ -187,6 +210,7 @@ fn Entries.slide_forward(edit self, distance: Size) {
   claim every key: u32 { @find(key -% u32(distance)) == (old self).find(key) }
 
   @list.remove_range(0, distance)
+  proof sliding(@list, old @list, @mask, @swept, -distance)
   @swept = 0
 }
 
@@ -198,6 +222,7 @@ fn Entries.slide_back(edit self, distance: Size) {
   @list.grow_by(distance, vacant)
   @list.copy_items(0, distance, size)
   @list[..distance].fill(vacant)
+  proof sliding(@list, old @list, @mask, @swept, distance)
   @swept = 0
 }
 
@@ -210,6 +235,7 @@ pub fn Entries.shrink_if_empty(edit self) -> Bool {
 
   if @list.any(entry => entry != vacant) { return false }
   @list.clear()
+  proof padding(@list, old @list, @mask, @swept)
   @next_look = 0
   true
 }

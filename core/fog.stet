@@ -44,6 +44,7 @@ pub inline fn admits_quickly(position: Vector, draw_distance: F32, sphere: Spher
   proved require is_in_range(position), draw_distance > 0.0
   claim result == admits(position, draw_distance, sphere)
 
+  proof infinity_admits_all(position, sphere)
   if draw_distance == F32.infinity() { return true }
 
   offset = sphere.center - position
@@ -52,6 +53,16 @@ pub inline fn admits_quickly(position: Vector, draw_distance: F32, sphere: Spher
   if is_close_call(squared, most) {
     hint.cold_path()
     return admits(position, draw_distance, sphere)
+  }
+
+  proof {
+    detail.sum_is_close(position, sphere.center)
+    sum_decides(
+      squared,
+      wide_squared_distance(position, sphere.center),
+      draw_distance,
+      sphere.radius,
+    )
   }
 
   squared <= most

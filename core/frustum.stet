@@ -152,6 +152,22 @@ pub inline fn all_admit(six: [Plane; 6], offset: Vector, sphere_reach: F32) -> B
   proved require offset.x.abs() <= 2.1e18, offset.y.abs() <= 2.1e18, offset.z.abs() <= 2.1e18
   claim result == every plane in six { plane.admits(offset, sphere_reach) }
 
+  // A NaN would hide the other depth that it's compared with.
+  prove every plane in six { not plane.depth(offset).is_nan() } by {
+    depth_is_a_number(plane, offset)
+  }
+
+  proof {
+    least_decides(six[0].depth(offset), six[1].depth(offset), -sphere_reach)
+    least_decides(six[2].depth(offset), six[3].depth(offset), -sphere_reach)
+    least_decides(six[4].depth(offset), six[5].depth(offset), -sphere_reach)
+    least_decides(
+      least_depth(six[2], six[3], offset),
+      least_depth(six[4], six[5], offset),
+      -sphere_reach,
+    )
+  }
+
   least_depth(six[0], six[1], offset) >= -sphere_reach
     and smaller(least_depth(six[2], six[3], offset), least_depth(six[4], six[5], offset))
       >= -sphere_reach

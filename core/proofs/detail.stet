@@ -10,7 +10,19 @@ proof fn tolerance_covers_rounding(from: Vector, to: Vector) {
   claim wide * (1.0 + 1e-8) < F64(distance.high) <= clearly_over(wide)
   claim 0.0 <= wide <= 1e38, distance.low.abs() <= 1e38, distance.high.abs() <= 1e38
 
-  // The errors add up through each offset, each square, their sum and the two bounds.
+  sum_is_close(from, to)
+  bounds_error(plain_sum(to - from), wide)
+}
+
+pub spec fn plain_sum(offset: Vector) -> F32 {
+  offset.x * offset.x + offset.y * offset.y + offset.z * offset.z
+}
+
+pub proof fn sum_is_close(from: Vector, to: Vector) {
+  require is_in_range(from), is_in_range(to)
+  claim is_sum(plain_sum(to - from), wide_squared_distance(from, to))
+
+  // The errors add up through each offset, each square and their sum.
   (offset, exact) = (to - from, to.to_f64() - from.to_f64())
   offset_error(from.x, to.x)
   square_error(offset.x, exact.x)
@@ -19,7 +31,6 @@ proof fn tolerance_covers_rounding(from: Vector, to: Vector) {
   offset_error(from.z, to.z)
   square_error(offset.z, exact.z)
   sum_error(offset.times(offset), exact.times(exact))
-  bounds_error(offset.x * offset.x + offset.y * offset.y + offset.z * offset.z, wide)
 }
 
 spec fn is_square(rounded: F32, exact: F64) -> Bool {
@@ -42,7 +53,7 @@ proof fn sum_error(rounded: Vector, exact: Vec3<F64>) {
   claim is_sum(rounded.x + rounded.y + rounded.z, exact.x + exact.y + exact.z)
 }
 
-spec fn is_sum(rounded: F32, exact: F64) -> Bool {
+pub spec fn is_sum(rounded: F32, exact: F64) -> Bool {
   0.0 <= exact <= 2e37
     and 0.0 <= rounded <= 2e37
     and exact * (1.0 - 3.1e-7) - 1e-42 <= F64(rounded) <= exact * (1.0 + 3.1e-7) + 1e-42

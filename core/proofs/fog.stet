@@ -66,6 +66,28 @@ proof fn limit_decides(distance: Estimate, wide: F64, draw_distance: F32, radius
   }
 }
 
+proof fn sum_decides(squared: F32, wide: F64, draw_distance: F32, radius: F32) {
+  require detail.is_sum(squared, wide), draw_distance > 0.0, 0.0 <= radius <= 1e18
+
+  spec (most, exact) = (limit(draw_distance, radius), squared_reach(draw_distance, radius))
+  claim is_close_call(squared, most) or (squared <= most) == (wide <= exact * (1.0 + margin))
+
+  if draw_distance <= 1e19 {
+    limit_error(draw_distance, radius)
+    clear_call(squared, most)
+  } else {
+    prove most >= 9e37 and exact >= 9e37
+  }
+}
+
+proof fn clear_call(squared: F32, most: F32) {
+  require 0.0 <= squared <= 2e37, 0.0 <= most <= 2e38
+
+  spec gap = F64(squared) * 9e-7 + 1e-38
+  claim is_close_call(squared, most)
+    or if squared <= most { F64(most) > F64(squared) + gap } else { F64(most) < F64(squared) - gap }
+}
+
 proof fn limit_error(draw_distance: F32, radius: F32) {
   require 0.0 < draw_distance <= 1e19, 0.0 <= radius <= 1e18
 

@@ -238,3 +238,22 @@ pub proof fn margins_grow(offset: Vector, farther: Vector, radius: F32, larger: 
     <= farther.x.abs() + farther.y.abs() + farther.z.abs()
     <= 1e19
 }
+
+proof fn depth_is_a_number(plane: Plane, offset: Vector) {
+  require offset.x.abs() <= 2.1e18, offset.y.abs() <= 2.1e18, offset.z.abs() <= 2.1e18
+  claim not plane.depth(offset).is_nan()
+
+  lead = plane.normal.x * offset.x + plane.normal.y * offset.y + plane.normal.z * offset.z
+  prove lead.abs() <= 1e19
+  sum_is_a_number(lead, plane.camera_depth)
+}
+
+proof fn sum_is_a_number(lead: F32, camera_depth: F32) {
+  require lead.abs() <= 1e19, camera_depth >= -F32.max_value()
+  claim not (lead + camera_depth).is_nan() by { cases camera_depth <= F32.max_value() }
+}
+
+proof fn least_decides(a: F32, b: F32, limit: F32) {
+  require not a.is_nan(), not b.is_nan()
+  claim not smaller(a, b).is_nan() and (smaller(a, b) >= limit) == (a >= limit and b >= limit)
+}
