@@ -195,12 +195,11 @@ pub fn Entries.follow(edit self, key: u32) -> u32 {
     return u32(distance)
   }
 
-  behind = Size(0 -% key)
-  if behind == 0 or behind > @list.size { return 0 }
+  behind = Size((0 -% key) & @mask)
+  distance = behind + @list.size / 8
+  if behind == 0 or behind > @list.size or @list.size + distance > longest { return 0 }
   @list.truncate((@list.find_last_where(entry => entry != vacant) else -1) + 1)
   proof padding(@list, old @list, @mask, @swept)
-  distance = behind + @list.size / 8
-  if @list.size + distance > longest { return 0 }
   @slide_back(distance)
   0 -% u32(distance)
 }

@@ -131,14 +131,27 @@ test "the lowest ids aren't taken for a run that starts higher, if they come shu
   }
 
   expect every slot, id in ids { slots.find(id) == slot }
-  expect not slots.entries.reaches(3064)
+
+  // The first few may slide back, by up to half of a new table's 512 entries.
+  expect not slots.entries.reaches(3000 + 256 + 64)
 }
 
-test "ids that a run has left behind can be used again, and take no more room than at first" {
-  var slots =
-    Slots.for_ids(List.filled_by(4096, i => Id(4096 + i)), List.filled(64, mask.all_lanes))
-  for slot in 0..8192 { slots.add(Id((slot + 4096) % 8192), slot) }
-
-  expect every id in 0..8192 { slots.find_in_entries(Id(id)) == (id + 4096) % 8192 }
+test "indexes that a run has left behind can be used again, even under a new generation" {
+  generation = each(0, 1 << 24)
+  run = List.filled_by(4096, i => Id(4096 + i))
+  ids = run + List.filled_by(4096, i => Id(generation + i))
+  var slots = Slots.for_ids(run, List.filled(64, mask.all_lanes))
+  for slot, id in ids { slots.add(id, slot) }
+  expect every slot, id in ids { slots.find_in_entries(id) == slot }
   expect not slots.entries.reaches(8192 + 1024)
+}
+
+test "ids that count down with gaps get entries, once they're too spread out to slide" {
+  ids = List.filled_by(31_000, n => Id(1_000_000 - 2 * n))
+  var slots = Slots.for_ids(ids[..470 * 64], List.filled(470, mask.all_lanes))
+  for slot, id in ids { slots.add(id, slot) }
+  expect every slot, id in ids { slots.find(id) == slot }
+
+  // A few have to do without, while the list grows out to the end of the table.
+  expect ids.count(id => slots.find_in_entries(id) is none) <= 20
 }
