@@ -1,11 +1,7 @@
 # Notes
 
 ## Open questions
-- Should a draw distance drop a sphere whose center is past it, but whose near side isn't? The
-  ticket measures it "as for levels", which is to the center. But it also says that the view ends
-  there, and SPEC.md never drops a sphere that reaches into the view. None of the ticket's cases
-  tells the two apart. For now rule 1 wins and the sphere is kept, as it is at far, so that a large
-  object doesn't vanish while part of it is clear of the fog.
+None.
 
 ## Rules that must always hold
 These hold for every kind of view: centered, off-center or orthographic, with its own levels or

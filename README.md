@@ -104,6 +104,19 @@ fn main() {
 
 It prints `shadow of 1 at level 0` and `shadow of 2 at level 3`.
 
+**Put an orthographic view's position near what it shows,** and not where the sun really is. To keep
+everything toward the sun, set `near` to minus infinity, as above. A distant position is too coarse
+to aim a slanting box by, and to allow for rounding, each side of the box moves out by about a
+millionth of an object's distance from the position, or up to twice that if the box slants. Over the
+middle of the sample scene, with an infinite far, this sun gets:
+
+| From a height of | Each side moves out by | Asteroids returned |
+|-:|-:|-:|
+| 0 | Under 0.001 | 1,032 |
+| 100,000 | 0.1 | 1,034 |
+| 1e8 | 95 | 2,136 |
+| 1.5e11 | 143,000 | All 100,000 |
+
 ## A draw distance
 A game's fog ends at the same distance in every direction, but the corners of the far plane are much
 farther off. To leave out what's lost in the fog, give any view a draw distance:
@@ -153,6 +166,13 @@ sees about 4,200.
 
 Through any lens, and with or without a draw distance, a cull takes about as long as a centered one
 that returns as many objects. Borrowing levels from a perspective view adds about a fifth to that.
+
+That only holds for a scene that isn't much deeper, along the view, than it's wide. A regroup can't
+know which way a scene will be seen, so it cuts a deep one into layers, and a view has to look in
+each. **A flat game that uses depth for its drawing order should scale its depths down,** until they
+span no more than its map's width, or give every sphere the same depth and keep the order itself.
+For 693 tiles of a map that's 316 wide, a cull takes 2 µs with depths of up to 100, 3 µs with 316,
+7 µs with 1,000 and 50 µs with 100,000.
 
 demo/game.stet plays the flight as a game would. In each frame a tenth of the objects move, one in
 2,000 is replaced, and two cameras are culled and read. It regroups every 300 frames.

@@ -1,6 +1,6 @@
 import random
 import vectors { vec3 }
-import visibility { OrthographicCamera, Sphere, View }
+import visibility { Id, OrthographicCamera, Sphere, View }
 import ./answers { answer, sphere_at }
 import ./geometry {
   Face, any_direction, any_magnitude, any_orthographic, any_orthographic_contact, sphere_beside,
@@ -68,6 +68,47 @@ test "the largest box holds the whole world, and one beyond it holds nothing" {
     == [(0, 0), (1, 3)]
   (near, far) = each((-infinity, -most), (most, infinity))
   expect answer(spheres, View.orthographic(OrthographicCamera { ..widest, near, far })).is_empty()
+}
+
+test "a distant sun still keeps what's under it, though its box widens" {
+  spheres = [0.0, 201.0, 210.0].map(x => sphere_at(F32(x), 0.0, 0.0, 1.0))
+  height = each(F32(0.0), F32(10_000.0), F32(100_000.0), F32(1.5e11))
+  found = answer(spheres, View.orthographic(OrthographicCamera {
+    position: vec3(0.0, height, 0.0),
+    forward: vec3(0.0, -1.0, 0.0),
+    up: vec3(0.0, 0.0, -1.0),
+    left: -200.0,
+    right: 200.0,
+    bottom: -200.0,
+    top: 200.0,
+    near: -infinity,
+    far: infinity,
+  }))
+
+  expect found == [(0, 3), (1, 3)] or (height == 1.5e11 and found == [(0, 3), (1, 3), (2, 3)])
+}
+
+test "a flat game gets just the tiles on its screen, whatever their depths" {
+  set_time_limit(120s)
+  var rng = random.new(1), tiles = List<Sphere>(), on_screen = List<Id>()
+  for x in -158..=157 {
+    for y in -158..=157 {
+      if x.abs() <= 16 and y.abs() <= 10 { on_screen.push(Id(tiles.size)) }
+      tiles.push(sphere_at(F32(x), F32(y), F32(rng.between(-100, 0)), 0.5))
+    }
+  }
+
+  screen = OrthographicCamera {
+    ..box,
+    left: -16.0,
+    right: 16.0,
+    bottom: -10.0,
+    top: 10.0,
+    far: infinity,
+  }
+
+  expect answer(tiles, View.orthographic(screen)).map(((id, _)) => id) == on_screen
+  expect on_screen.size == 693
 }
 
 test "a sphere that barely reaches a box is never dropped" (seed: u64) {
