@@ -20,6 +20,13 @@ borrowed ones, and with a draw distance or none.
    straight from the view's own position, whatever its lens, and whoever it borrows levels from.
 8. A draw distance never adds an object to the answer, and never changes a level.
 
+These limit what a game pays:
+
+9. At a million objects, no put or remove takes over a quarter as long as a regroup, whatever the ids.
+10. While a scene's ids are one unbroken run, its peak memory is within a quarter of what it is with
+    the lowest ids, wherever the run starts and however far it has moved on.
+11. A view with no draw distance doesn't pay for one, in a cull or in the plain test.
+
 ## Other rules
 - A sphere that only touches the view counts as reaching into it.
 - A sphere is kept unless it's beyond one of the six planes, even near a corner. On a 16:9 screen,

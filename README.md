@@ -160,7 +160,7 @@ sees about 4,200.
 | A frame, with a draw distance of 1,200 | 8 µs | 13 µs |
 | A shadow pass, with borrowed levels | 3 µs | 5 µs |
 | A frame, if the scene was never regrouped | 125 µs | 240 µs |
-| A frame, one sphere at a time | 1,200 µs | 1,200 µs |
+| A frame, one sphere at a time | 900 µs | 900 µs |
 | Moving all 100,000 objects | 0.5 ms | 0.5 ms |
 | `regroup` | 1.8 ms | 2.2 ms |
 
@@ -185,7 +185,8 @@ demo/game.stet plays the flight as a game would. In each frame a tenth of the ob
 | The same, with nothing moving | 24 ms | 37 ms | 7 MB |
 | 1,000,000 objects | 1.7 s | 1.9 s | 70 MB |
 
-About half of that memory is the game's own. A scene takes about 26 bytes an object.
+About half of that memory is the game's own. A scene takes about 26 bytes an object while its ids
+are one unbroken run.
 
 For the best times:
 - Count ids out in order, or keep an index in their low bits. Random ids take up to twice as long to
@@ -193,6 +194,31 @@ For the best times:
 - Remove an object that isn't needed, and don't park it far away, which stretches its batch's box.
 - Build for a processor with fused multiply-add, such as one with AVX2. The answers are the same
   without it, but it has to be emulated.
+
+## What ids cost
+At a million objects, no put or remove takes over a quarter as long as a regroup, whatever the ids.
+While a scene's ids are one unbroken run, it peaks within a quarter of what it would with the lowest
+ids. The run may start anywhere, count up or down, wrap past the largest id and move on for good.
+
+| A million objects, with ids | Longest pause | In a later scene | `regroup` | Peak memory | In a long game |
+|-|-:|-:|-:|-:|-:|
+| In one run | 1 ms | 6 ms | 40 ms | 25 MB | 34 MB |
+| Scattered, by a step of 2,654,435,761 | 5 ms | 10 ms | 60 ms | 40 MB | 63 MB |
+| Random | 5 ms | 6 ms | 55 ms | 44 MB | 68 MB |
+| Multiples of 1,024 | 8 ms | 8 ms | 100 ms | 84 MB | 100 MB |
+
+- The pauses are over loading, adding 60,000 more and replacing 340,000. Each comes when one of the
+  scene's lists doubles and the allocator copies it, which is likelier once the process has freed a
+  large block, as it has by a later scene. The first put into a copy of a scene can take 15 ms.
+- The long game replaces its oldest object under the next id, and regroups every 150,000.
+- A run with gaps, or one that leaves an old id behind, takes 4 more bytes for each missing id, and
+  once most are missing it costs about as much as scattered ids. So does a run of high ids that's
+  loaded in a shuffled order, until it's regrouped.
+
+To measure these:
+
+    stet build test/pauses.stet -o tmp/pauses && tmp/pauses
+    stet build demo/peak.stet -o tmp/peak && tmp/peak 1000000 0 1 3000000 150000 0 fresh
 
 ## What's proved, and what's tested
 **Proved,** for every scene, every sphere and every kind of view:
@@ -232,6 +258,8 @@ in core/proofs/.
 - That `size` counts the objects, and that valid cameras and cutoffs are accepted and others refused.
 - That `regroup` gathers neighbors and frees a halved scene's memory, that gaps are reused, and that
   batches past the draw distance are skipped. These only affect speed and memory.
+- The limits on pauses and on a run's peak, and that the plain test takes about as long as six planes
+  alone if there's no draw distance. Scripts measure those, with many kinds of id and of view.
 
 Tests also compare changing scenes with a Map. Scripts check every frame of the sample flight, with
 and without a draw distance, and of its shadow pass. They check some frames of the game too, with up
