@@ -117,7 +117,6 @@ pub fn Entries.grow_toward(edit self, key: u32) {
   claim every other: u32 { @find(other) == (old self).find(other) }
 
   pad(edit @list, key & @bits_of(key))
-  proof padding(@list, old @list, @mask, @swept)
 }
 
 inline fn pad(edit list: List<u32>, at: Size) {
@@ -141,6 +140,7 @@ pub fn Entries.sweep(edit self) {
   claim every key: u32 { @find(key) == (old self).find(key) }
 
   for _ in 0..sweep_step {
+    // Each split leaves a sound table, in which every key has the slot that it had.
     invariant @is_doubling and @mask == old @mask and is_table(@list, @mask, @swept)
     invariant are_alike(@list, @mask, @swept, old @list, @mask, old @swept)
 
@@ -170,7 +170,6 @@ inline fn split(edit list: List<u32>, mask: u32, at: u32) -> Bool {
   }
 
   pad(edit list, at + new_bit)
-  proof padding(list, old list, mask, at)
   if at + new_bit >= list.size { return false }
 
   spec before = list
@@ -187,6 +186,8 @@ pub fn Entries.follow(edit self, key: u32) -> u32 {
   longest = Size(@mask / 2)
   if @list.size > longest { return 0 }
 
+  // A slide moves the whole list, so each has to gain a share of it, and they're few and far
+  // between.
   if key == @list.size >= @next_look {
     unused = @list.find_where(entry => entry != vacant) else @list.size
     distance = if unused > @list.size / 16 { unused } else { 0 }
@@ -195,6 +196,7 @@ pub fn Entries.follow(edit self, key: u32) -> u32 {
     return u32(distance)
   }
 
+  // Going back at most doubles the list, which limits the pause.
   behind = Size((0 -% key) & @mask)
   distance = behind + @list.size / 8
   if behind == 0 or behind > @list.size or @list.size + distance > longest { return 0 }
@@ -234,7 +236,6 @@ pub fn Entries.shrink_if_empty(edit self) -> Bool {
 
   if @list.any(entry => entry != vacant) { return false }
   @list.clear()
-  proof padding(@list, old @list, @mask, @swept)
   @next_look = 0
   true
 }

@@ -79,11 +79,7 @@ proof fn finding_quickly(list: [u32], mask: u32, swept: Int, key: u32) {
   spec quick = slot_from(entry_at(list, key & mask), mask, mask, key)
   claim quick is none or quick == slot_in(list, mask, swept, key)
 
-  missing(mask, mask, key)
-  if key & mask < swept {
-    prove is_entry(entry_at(list, key & mask), mask, doubled(mask), key & mask)
-    swept_entry_matches(entry_at(list, key & mask), mask, key)
-  }
+  if key & mask < swept { swept_entry_matches(entry_at(list, key & mask), mask, key) }
 }
 
 proof fn swept_entry_matches(entry: u32, mask: u32, key: u32) {
@@ -195,14 +191,11 @@ proof fn splitting(list: [u32], before: [u32], mask: u32, done: u32) {
 
   claim is_table(list, mask, done + 1) and are_alike(list, mask, done + 1, before, mask, done)
 
-  places(mask, done, done)
-  prove entry == vacant or entry & mask < mask
   prove every at: u32 {
     is_entry(entry_at(list, at), mask, bits_at(mask, done + 1, at), at)
   } by {
     places(mask, done, at)
     halves_are_alike(entry, mask, at)
-    prove is_entry(entry_at(before, at), mask, bits_at(mask, done, at), at)
   }
 
   prove every key: u32 {
@@ -210,7 +203,6 @@ proof fn splitting(list: [u32], before: [u32], mask: u32, done: u32) {
   } by {
     places(mask, done, key)
     halves_are_alike(entry, mask, key)
-    cases key & mask < done, key & mask == done
   }
 }
 
@@ -221,7 +213,6 @@ proof fn staying(list: [u32], mask: u32, done: u32) {
   claim is_table(list, mask, done + 1) and are_alike(list, mask, done + 1, list, mask, done)
 
   places(mask, done, done)
-  prove entry_at(list, done + mask + 1) == vacant
   splitting(list, list, mask, done)
 }
 
@@ -232,13 +223,9 @@ proof fn finishing(list: [u32], mask: u32, swept: Int) {
   spec wide = doubled(mask)
   claim is_table(list, wide, 0) and are_alike(list, wide, 0, list, mask, swept)
 
-  prove is_mask(wide) and mask < wide by bits
   prove every at: u32 {
     entry_at(list, at) == vacant
       or (entry_at(list, at) & wide < mask and at & mask < swept and at <= wide)
-  } by {
-    places(mask, 0, at)
-    prove is_entry(entry_at(list, at), mask, bits_at(mask, swept, at), at)
   }
 
   prove every key: u32 {
@@ -264,7 +251,6 @@ proof fn unsweeping(list: [u32], mask: u32, swept: Int) {
   claim is_table(list, mask, 0) and are_alike(list, mask, 0, list, mask, swept)
 
   prove every at: u32 { is_entry(entry_at(list, at), mask, mask, at) } by {
-    prove is_entry(entry_at(list, at), mask, bits_at(mask, swept, at), at)
     fewer_bits(entry_at(list, at), mask, at)
   }
 
@@ -297,7 +283,6 @@ proof fn sliding(list: [u32], before: [u32], mask: u32, swept: Int, distance: In
     missing(mask, mask, key)
     missing(mask, mask, moved)
     if entry_at(before, key & mask) != vacant {
-      prove entry_at(list, (key & mask) + distance) != vacant
       keeping_high_bits(mask, key, moved, u32((key & mask) + distance))
     } else if entry_at(list, moved & mask) != vacant {
       keeping_high_bits(mask, moved, key, u32((moved & mask) - distance))
@@ -305,12 +290,6 @@ proof fn sliding(list: [u32], before: [u32], mask: u32, swept: Int, distance: In
   }
 
   unsweeping(before, mask, swept)
-  prove every at: u32 { is_entry(entry_at(list, at), mask, mask, at) } by {
-    if entry_at(list, at) != vacant {
-      from = u32(at - distance)
-      prove is_entry(entry_at(before, from), mask, mask, from)
-    }
-  }
 }
 
 proof fn keeping_high_bits(mask: u32, key: u32, moved: u32, to: u32) {

@@ -250,7 +250,7 @@ proof fn depth_is_a_number(plane: Plane, offset: Vector) {
 
 proof fn sum_is_a_number(lead: F32, camera_depth: F32) {
   require lead.abs() <= 1e19, camera_depth >= -F32.max_value()
-  claim not (lead + camera_depth).is_nan() by { cases camera_depth <= F32.max_value() }
+  claim not (lead + camera_depth).is_nan()
 }
 
 proof fn least_decides(a: F32, b: F32, limit: F32) {
