@@ -211,9 +211,9 @@ ids. The run may start anywhere, count up or down, wrap past the largest id and 
   scene's lists doubles and the allocator copies it, which is likelier once the process has freed a
   large block, as it has by a later scene. The first put into a copy of a scene can take 15 ms.
 - The long game replaces its oldest object under the next id, and regroups every 150,000.
-- A run with gaps, or one that leaves an old id behind, takes 4 more bytes for each missing id, and
-  once most are missing it costs about as much as scattered ids. So does a run of high ids that's
-  loaded in a shuffled order, until it's regrouped.
+- A run with gaps, or one that leaves an old id behind, takes memory for the missing ids too. Using
+  every other id peaks at 34 MB, and once most are missing it costs about as much as scattered ids.
+  So does a run of high ids that's loaded in a shuffled order, until it's regrouped.
 
 To measure these:
 
