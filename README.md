@@ -217,7 +217,7 @@ ids. The run may start anywhere, count up or down, wrap past the largest id and 
 
 To measure these:
 
-    stet build test/pauses.stet -o tmp/pauses && tmp/pauses
+    stet build demo/pauses.stet -o tmp/pauses && tmp/pauses
     stet build demo/peak.stet -o tmp/peak && tmp/peak 1000000 0 1 3000000 150000 0 fresh
 
 ## What's proved, and what's tested

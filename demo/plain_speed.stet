@@ -3,7 +3,7 @@
 import vectors { Vec3, vec3 }
 import visibility { Camera, OffCenterCamera, OrthographicCamera, Sphere, View }
 import extra/timing
-import ../demo/sample
+import ./sample
 
 data Plane { normal: Vec3<F32>, camera_depth: F32 }
 data SixPlanes { position: Vec3<F32>, planes: [Plane; 6] }

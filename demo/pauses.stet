@@ -2,7 +2,7 @@
 // prints the longest pause of each game.
 import random { Rng }
 import visibility { Id, Scene }
-import ../demo/turnover { Asteroids, Stride }
+import ./turnover { Asteroids, Stride }
 
 const loaded = 1_000_000
 
