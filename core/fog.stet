@@ -4,7 +4,6 @@
 // plane. Going by its center alone would drop spheres that reach into the view.
 part proofs/fog
 
-import hint
 import ./detail { Estimate, wide_squared_distance }
 import ./sphere { Sphere, Vector, is_in_range }
 
@@ -37,9 +36,7 @@ pub inline fn admits(position: Vector, draw_distance: F32, sphere: Sphere) -> Bo
   (sphere.center.to_f64() - position.to_f64()).length_squared() <= reach * reach * (1.0 + margin)
 }
 
-// The same answer, but only a close call needs F64. If a caller's loop becomes vector code, it
-// works out both sides of an `if` for every sphere, even with no draw distance, unless one is
-// marked cold.
+// The same answer, but only a close call needs F64.
 pub inline fn admits_quickly(position: Vector, draw_distance: F32, sphere: Sphere) -> Bool {
   proved require is_in_range(position), draw_distance > 0.0
   claim result == admits(position, draw_distance, sphere)
@@ -50,10 +47,7 @@ pub inline fn admits_quickly(position: Vector, draw_distance: F32, sphere: Spher
   offset = sphere.center - position
   squared = offset.x * offset.x + offset.y * offset.y + offset.z * offset.z
   most = limit(draw_distance, sphere.radius)
-  if is_close_call(squared, most) {
-    hint.cold_path()
-    return admits(position, draw_distance, sphere)
-  }
+  if is_close_call(squared, most) { return settle(position, draw_distance, sphere) }
 
   proof {
     detail.sum_is_close(position, sphere.center)
@@ -66,6 +60,14 @@ pub inline fn admits_quickly(position: Vector, draw_distance: F32, sphere: Spher
   }
 
   squared <= most
+}
+
+// `simd` keeps this from being inlined. If it were, a caller's loop that becomes vector code would
+// run it for every sphere, even with no draw distance.
+simd fn settle(position: Vector, draw_distance: F32, sphere: Sphere) -> Bool {
+  claim result == admits(position, draw_distance, sphere)
+
+  admits(position, draw_distance, sphere)
 }
 
 // Each of the two can be off by about 3e-7 of itself.

@@ -1,7 +1,6 @@
 // Finds where each id's object is stored, almost always with one read of four bytes.
 //
 // Work on all the ids at once would make a frame late, so `tidy` does it a step at a time.
-import hint
 import ./entries { Entries, mask_for }
 import ./mask { Mask, lanes }
 import ./overflow { Overflow }
@@ -81,12 +80,13 @@ pub inline fn Slots.add(edit self, id: Id, slot: Size) {
   if not @entries.try_add(@key(id), slot) { @add_slowly(id, slot) }
 }
 
-fn Slots.add_slowly(edit self, id: Id, slot: Size) {
+// `simd` keeps this and the other rare steps from being inlined, where they would crowd the common
+// one.
+simd fn Slots.add_slowly(edit self, id: Id, slot: Size) {
   proved require @find(id) is none
   claim @find(id) == slot
   claim every other: Id { other == id or @find(other) == (old self).find(other) }
 
-  hint.no_inline()
   if not @entries.reaches(@key(id)) {
     @first +%= @entries.follow(@key(id))
     @entries.grow_toward(@key(id))
@@ -99,10 +99,9 @@ fn Slots.add_slowly(edit self, id: Id, slot: Size) {
 
 // Call this before adding the second id. If the two are in a row, keys start from there. One id
 // isn't enough to go by, since it may be any of the lowest ids, in a shuffled order.
-pub fn Slots.start_run(edit self, second: Id) {
+pub simd fn Slots.start_run(edit self, second: Id) {
   claim every id: Id { @find(id) == (old self).find(id) }
 
-  hint.no_inline()
   for neighbor in [second -% 1, second +% 1] {
     slot = @remove(neighbor) else continue
     if @entries.shrink_if_empty() { @first = neighbor }
@@ -133,10 +132,9 @@ pub inline fn Slots.tidy(edit self) {
   if @is_untidy { @take_a_step() }
 }
 
-fn Slots.take_a_step(edit self) {
+simd fn Slots.take_a_step(edit self) {
   claim every id: Id { @find(id) == (old self).find(id) }
 
-  hint.no_inline()
   if @others.is_full() { @others.set_all_aside() }
   if @entries.is_doubling {
     @entries.sweep()
