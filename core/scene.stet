@@ -46,7 +46,9 @@ pub fn Scene.size(self) -> Size {
 
 pub fn Scene.get(self, id: Id) -> Sphere? {
   claim identical(result, @sphere_of(id).map(sphere => sphere.unpack()))
+  claim never panics
 
+  prove if @slots.find(id) is some(slot) { @batches.has(slot) and slot < @batches.spheres.size }
   (@queue.get(id) else @batches.spheres[try @slots.find(id)]).unpack()
 }
 
