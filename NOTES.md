@@ -22,7 +22,8 @@ borrowed ones, and with a draw distance or none.
 
 These limit what a game pays:
 
-9. At a million objects, no put or remove takes over a quarter as long as a regroup, whatever the ids.
+9. At a million objects, no put or remove takes over a quarter as long as a regroup, whatever the
+   ids.
 10. While a scene's ids are one unbroken run, its peak memory is within a quarter of what it is with
     the lowest ids, wherever the run starts and however far it has moved on.
 11. A view with no draw distance doesn't pay for one, in a cull or in the plain test.

@@ -254,7 +254,8 @@ in core/proofs/.
   compare levels with each other, and would still hold if every object got level 0.
 - The near ties above. An exact sum settles the closest, and a test compares its answers with integer
   arithmetic.
-- That no call panics or runs forever. The proofs are about calls that return.
+- That no call panics or runs forever, though `get` is proved not to panic. The other proofs are
+  about calls that return.
 - That `size` counts the objects, and that valid cameras and cutoffs are accepted and others refused.
 - That `regroup` gathers neighbors and frees a halved scene's memory, that gaps are reused, and that
   batches past the draw distance are skipped. These only affect speed and memory.
