@@ -45,10 +45,13 @@ pub fn camera_at(frame: Int) -> Camera {
   }
 }
 
-// The sun shines straight down on a square around the camera, from as high up as the world goes.
-pub fn sun_at(frame: Int) -> OrthographicCamera {
+// The sun follows the camera.
+pub fn sun_at(frame: Int) -> OrthographicCamera { overhead_sun(camera_at(frame).position) }
+
+// It shines straight down on a square 400 m wide, from as high up as the world goes.
+pub fn overhead_sun(position: Vec3<F32>) -> OrthographicCamera {
   OrthographicCamera {
-    position: camera_at(frame).position,
+    position,
     forward: vec3(0.0, -1.0, 0.0),
     up: vec3(0.0, 0.0, -1.0),
     left: -200.0,

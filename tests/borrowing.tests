@@ -1,26 +1,15 @@
 import random { Rng }
 import vectors { vec3 }
-import visibility { Camera, Id, Level, OffCenterCamera, OrthographicCamera, Sphere, View }
+import visibility { Camera, Id, Level, Sphere, View }
+import ../demo/sample { overhead_sun }
 import ./answers { answer, sphere_at }
-import ./geometry {
-  any_camera, any_direction, any_magnitude, any_off_center, any_orthographic, shell, simple_camera,
-}
+import ./geometry { any_camera, any_direction, any_magnitude, any_orthographic, shell }
+import ./views { any_view, player }
 
-const player = Camera { ..simple_camera, aspect: 1.0, near: 0.1, far: 1000.0 }
 const left_eye = Camera { ..player, position: vec3(-0.03, 0.0, 0.0) }
 const right_eye = Camera { ..player, position: vec3(0.03, 0.0, 0.0) }
 
-const sun = OrthographicCamera {
-  position: vec3(0.0, 100.0, 0.0),
-  forward: vec3(0.0, -1.0, 0.0),
-  up: vec3(0.0, 0.0, -1.0),
-  left: -200.0,
-  right: 200.0,
-  bottom: -200.0,
-  top: 200.0,
-  near: -F32.infinity(),
-  far: 200.0,
-}
+const sun = overhead_sun(vec3(0.0, 100.0, 0.0))
 
 test "a sun borrows the player's levels, and the player can borrow the sun's" {
   spheres = [
@@ -97,36 +86,6 @@ test "a batch that's far from the borrower has detail if it's near the lender, a
   spheres = List.filled_by(1000, i => sphere_at(0.0, 0.0, F32(900 - i), 1.0))
   (picker, lender) = each((here, there), (there, here))
   expect answer(spheres, picker.with_levels_of(lender)) == mixed(spheres, picker, lender)
-}
-
-// A view through any lens, from somewhere near the origin, which sees a few hundred units at most.
-pub fn any_view(edit rng: Rng) -> View {
-  position = (any_direction(edit rng) * any_magnitude(edit rng, -2.0, 3.0)).to_f32()
-  cutoffs = List.filled_by(rng.below(7), i => F32(0.5 * F64(0.3).powi(i)))
-  (near, far) = (F32(rng.below(20)), [F32(300.0), F32.infinity()][rng.below(2)])
-  match rng.below(3) {
-    0 => View(Camera { ..any_camera(edit rng), position, near, far }, cutoffs)
-    1 => View.off_center(
-      OffCenterCamera { ..any_off_center(edit rng), position, near, far },
-      cutoffs,
-    )
-    else => {
-      (left, bottom) = (F32(rng.between(-200, 50)), F32(rng.between(-200, 50)))
-      (right, top) = (left + F32(rng.between(1, 400)), bottom + F32(rng.between(1, 400)))
-      camera = OrthographicCamera {
-        ..any_orthographic(edit rng),
-        position,
-        left,
-        right,
-        bottom,
-        top,
-        near: -far,
-        far,
-      }
-
-      View.orthographic(camera, cutoffs)
-    }
-  }
 }
 
 test "any view can borrow from any other, directly or through a third" (seed: u64) {

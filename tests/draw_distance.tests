@@ -4,12 +4,8 @@ import visibility {
   BadDrawDistance, Camera, Id, OffCenterCamera, OrthographicCamera, Scene, Sphere, View,
 }
 import ./answers { answer, culled, sphere_at }
-import ./borrowing { any_view }
-import ./geometry {
-  Contact, any_camera, any_direction, any_magnitude, simple_camera, sphere_beside,
-}
-
-const player = Camera { ..simple_camera, aspect: 1.0, near: 0.1, far: 1000.0 }
+import ./geometry { Contact, any_camera, any_direction, any_magnitude, sphere_beside }
+import ./views { any_view, player }
 
 const five = [
   sphere_at(0.0, 0.0, -90.0, 1.0),

@@ -5,6 +5,7 @@ import ./answers { answer, sphere_at }
 import ./geometry {
   Face, any_direction, any_magnitude, any_off_center, any_off_center_contact, sphere_beside,
 }
+import ./views { refusal }
 
 fn degrees(angle: F32) -> F32 { angle.to_radians() }
 
@@ -95,11 +96,6 @@ test "the widest and narrowest angles are accepted, with the most extreme cutoff
   expect answer([sphere_at(0.0, 0.0, 0.0, 1.0)], view) == [(0, 0)]
 }
 
-fn refusal(camera: OffCenterCamera) -> Text {
-  _ = View.off_center(camera) catch e { return "{e}" }
-  "accepted"
-}
-
 test "an angle that isn't under a right angle is refused by name" {
   bad = each(degrees(90.0), degrees(-90.0), F32(45.0), F32.infinity(), F32.nan())
   (camera, name) = each(
@@ -109,20 +105,21 @@ test "an angle that isn't under a right angle is refused by name" {
     (OffCenterCamera { ..quarter, top: bad }, "top"),
   )
 
-  expect refusal(camera)
+  expect refusal(() => View.off_center(camera))
     == "an off-center camera's {name} must be over -pi/2 and under pi/2 radians"
 }
 
 test "angles that are equal or the wrong way round are refused" {
   (low, high) = (degrees(10.0), degrees(each(F32(10.0), F32(-10.0))))
-  expect refusal(OffCenterCamera { ..quarter, left: low, right: high })
+  expect refusal(() => View.off_center(OffCenterCamera { ..quarter, left: low, right: high }))
     == "a camera's left must be under its right"
-  expect refusal(OffCenterCamera { ..quarter, bottom: low, top: high })
+  expect refusal(() => View.off_center(OffCenterCamera { ..quarter, bottom: low, top: high }))
     == "a camera's bottom must be under its top"
 }
 
 test "the rest of an off-center camera is checked as a centered one is" {
-  expect refusal(OffCenterCamera { ..quarter, near: each(F32(-1.0), F32.nan(), F32.infinity()) })
+  near = each(F32(-1.0), F32.nan(), F32.infinity())
+  expect refusal(() => View.off_center(OffCenterCamera { ..quarter, near }))
     == "a camera's near must be finite and at least 0"
   expect View.off_center(OffCenterCamera { ..quarter, far: each(F32(0.1), F32.nan()) }) fails :far
   expect View.off_center(OffCenterCamera {

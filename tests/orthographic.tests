@@ -1,10 +1,12 @@
 import random
 import vectors { vec3 }
 import visibility { Id, OrthographicCamera, Sphere, View }
+import ../demo/sample { overhead_sun }
 import ./answers { answer, sphere_at }
 import ./geometry {
   Face, any_direction, any_magnitude, any_orthographic, any_orthographic_contact, sphere_beside,
 }
+import ./views { refusal }
 
 const box = OrthographicCamera {
   position: vec3(0.0, 0.0, 0.0),
@@ -73,18 +75,8 @@ test "the largest box holds the whole world, and one beyond it holds nothing" {
 test "a distant sun still keeps what's under it, though its box widens" {
   spheres = [0.0, 201.0, 210.0].map(x => sphere_at(F32(x), 0.0, 0.0, 1.0))
   height = each(F32(0.0), F32(10_000.0), F32(100_000.0), F32(1.5e11))
-  found = answer(spheres, View.orthographic(OrthographicCamera {
-    position: vec3(0.0, height, 0.0),
-    forward: vec3(0.0, -1.0, 0.0),
-    up: vec3(0.0, 0.0, -1.0),
-    left: -200.0,
-    right: 200.0,
-    bottom: -200.0,
-    top: 200.0,
-    near: -infinity,
-    far: infinity,
-  }))
-
+  sun = OrthographicCamera { ..overhead_sun(vec3(0.0, height, 0.0)), far: infinity }
+  found = answer(spheres, View.orthographic(sun))
   expect found == [(0, 3), (1, 3)] or (height == 1.5e11 and found == [(0, 3), (1, 3), (2, 3)])
 }
 
@@ -156,11 +148,6 @@ test "a size that's exactly a cutoff isn't under it" {
   expect answer(spheres, view) == [(0, 0), (1, 1)]
 }
 
-fn refusal(camera: OrthographicCamera) -> Text {
-  _ = View.orthographic(camera) catch e { return "{e}" }
-  "accepted"
-}
-
 test "an edge that's out of range is refused by name" {
   over = F32(1e18).nextafter(infinity)
   bad = each(over, -over, infinity, -infinity, F32.nan())
@@ -171,19 +158,21 @@ test "an edge that's out of range is refused by name" {
     (OrthographicCamera { ..box, top: bad }, "top"),
   )
 
-  expect refusal(camera) == "an orthographic camera's {name} must be from -1e18 to 1e18"
+  expect refusal(() => View.orthographic(camera))
+    == "an orthographic camera's {name} must be from -1e18 to 1e18"
 }
 
 test "edges that are equal or the wrong way round are refused" {
   high = each(F32(5.0), F32(-5.0))
-  expect refusal(OrthographicCamera { ..box, left: 5.0, right: high })
+  expect refusal(() => View.orthographic(OrthographicCamera { ..box, left: 5.0, right: high }))
     == "a camera's left must be under its right"
-  expect refusal(OrthographicCamera { ..box, bottom: 5.0, top: high })
+  expect refusal(() => View.orthographic(OrthographicCamera { ..box, bottom: 5.0, top: high }))
     == "a camera's bottom must be under its top"
 }
 
 test "a box needs a near, and a far that's over it" {
-  expect refusal(OrthographicCamera { ..box, near: each(F32.nan(), infinity), far: infinity })
+  no_near = OrthographicCamera { ..box, near: each(F32.nan(), infinity), far: infinity }
+  expect refusal(() => View.orthographic(no_near))
     == "an orthographic camera's near must be finite, or minus infinity"
   (near, far) = each(
     (-infinity, -infinity),
@@ -191,11 +180,13 @@ test "a box needs a near, and a far that's over it" {
     (F32(0.0), F32(-1.0)),
     (F32(0.0), F32.nan()),
   )
-  expect refusal(OrthographicCamera { ..box, near, far }) == "a camera's far must be over its near"
+  expect refusal(() => View.orthographic(OrthographicCamera { ..box, near, far }))
+    == "a camera's far must be over its near"
 }
 
 test "the rest of an orthographic camera is checked as a centered one is" {
-  expect refusal(OrthographicCamera { ..box, forward: vec3(0.0, -1.0, 0.0) })
+  downward = OrthographicCamera { ..box, forward: vec3(0.0, -1.0, 0.0) }
+  expect refusal(() => View.orthographic(downward))
     == "a camera's up must be finite, and neither zero nor parallel to its forward"
   expect View.orthographic(OrthographicCamera {
     ..box,
