@@ -1,4 +1,5 @@
 import vectors { vec3 }
+import ../tests/answers { CheckedScene }
 import ./camera { Camera }
 
 test "objects that come and go reuse the gaps, even if the scene is never regrouped again" {
@@ -71,25 +72,16 @@ test "puts count at once, while they wait in the queue and after" (
   })
 
   stride = each(Id(1), Id(1 << 24))  // The second makes them all collide.
-  var scene = Scene(), model = Map<Id, Sphere>(), visible = Visible()
+  var checked = CheckedScene()
   for i, put in before + later {
-    if i == before.size { scene.queue.set_limit(queue.capacity) }  // As in a large scene.
-    id = Id(put.id % 32) * stride
-    model[id] = Sphere(vec3(0.0, 0.0, F32(i + 2) * if put.is_ahead { -5.0 } else { 5.0 }), 1.0)
-    scene.put(id, model[id])
+    if i == before.size { checked.scene.queue.set_limit(queue.capacity) }  // As in a large scene.
+    z = F32(i + 2) * if put.is_ahead { -5.0 } else { 5.0 }
+    checked.put(Id(put.id % 32) * stride, Sphere(vec3(0.0, 0.0, z), 1.0))
   }
 
-  expected = model.filter_map((id, sphere) => if view.may_show(sphere) {
-    some((id, view.level_of(sphere)))
-  } else {
-    none
-  })
-
   for _ in 0..2 {
-    scene.cull(view, edit visible)
-    expect List.filled_by(visible.ids.size, i => (visible.ids[i], visible.levels[i])).sorted()
-      == expected.sorted()
-    expect scene.size() == model.size and model.all((id, sphere) => scene.get(id) == sphere)
-    scene.apply_queue()
+    checked.check_cull(view)
+    checked.check_contents()
+    checked.scene.apply_queue()
   }
 }

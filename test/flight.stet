@@ -4,29 +4,31 @@
 import vectors { vec3 }
 import visibility { Id, Level, Scene, Sphere, View, Visible }
 import ../demo/sample { frame_count }
+import ../tests/compare
 
-data WrongObject { frame: Int, id: Int }
+data WrongCull { frame: Int, mismatch: compare.Mismatch }
 data WrongShadow { frame: Int, id: Int }
 data WrongInFog { frame: Int, id: Int }
 data EmptyFrame { frame: Int }
 
 fn main() {
-  var spheres = sample.asteroids()
-  var scene = sample.scene_of(spheres)
+  asteroids = sample.asteroids()
+  var scene = sample.scene_of(asteroids), objects = compare.numbered(asteroids)
   scene.regroup()
 
   var visible = Visible()
   for frame in 0..frame_count {
-    for id in frame..spheres.size by frame_count {
+    for id in frame..objects.size by frame_count {
       drift = vec3(F32(id % 41 - 20), F32(id % 43 - 21), F32(id % 47 - 23))
-      spheres[id] = Sphere(spheres[id].center + drift, spheres[id].radius)
-      scene.put(Id(id), spheres[id])
+      moved = Sphere(asteroids[id].center + drift, asteroids[id].radius)
+      objects[id] = (Id(id), moved)
+      scene.put(Id(id), moved)
     }
 
     view = View(sample.camera_at(frame))
     sun = View.orthographic(sample.sun_at(frame)).with_levels_of(view)
-    seen = checked_levels(scene, spheres, view, frame, edit visible)
-    shadows = checked_levels(scene, spheres, sun, frame, edit visible)
+    seen = checked_levels(scene, objects, view, frame, edit visible)
+    shadows = checked_levels(scene, objects, sun, frame, edit visible)
     for id in visible.ids {
       if seen[id] is not none and seen[id] != shadows[id] { fail WrongShadow { frame, id } }
     }
@@ -35,9 +37,10 @@ fn main() {
 
     foggy = view.with_draw_distance(sample.draw_distance)
     position = sample.camera_at(frame).position.to_f64()
-    for id, level in checked_levels(scene, spheres, foggy, frame, edit visible) {
-      distance = (spheres[id].center.to_f64() - position).length()
-      past = distance - F64(spheres[id].radius) - F64(sample.draw_distance)
+    for id, level in checked_levels(scene, objects, foggy, frame, edit visible) {
+      (_, sphere) = objects[id]
+      distance = (sphere.center.to_f64() - position).length()
+      past = distance - F64(sphere.radius) - F64(sample.draw_distance)
       if level != seen[id] and (past <= 0.0 or level is not none) { fail WrongInFog { frame, id } }
       if level is not none and past > 0.001 { fail WrongInFog { frame, id } }
     }
@@ -47,24 +50,17 @@ fn main() {
 // Culls the scene, and returns each object's level, if it's in view.
 fn checked_levels(
   scene: Scene,
-  spheres: [Sphere],
+  objects: [(Id, Sphere)],
   view: View,
   frame: Int,
   edit visible: Visible,
 ) -> List<Level?> {
-  scene.cull(view, edit visible)
+  if compare.cull(scene, objects, view, edit visible) is some(mismatch) {
+    fail WrongCull { frame, mismatch }
+  }
+
   if visible.ids.is_empty() { fail EmptyFrame { frame } }
-
-  var levels = List<Level?>.filled(spheres.size, none)
-  for i, id in visible.ids {
-    if levels[id] is not none { fail WrongObject { frame, id } }
-    levels[id] = visible.levels[i]
-  }
-
-  for id, sphere in spheres {
-    expected: Level? = if view.may_show(sphere) { view.level_of(sphere) } else { none }
-    if levels[id] != expected { fail WrongObject { frame, id } }
-  }
-
+  var levels = List<Level?>.filled(objects.size, none)
+  for i, id in visible.ids { levels[id] = visible.levels[i] }
   levels
 }

@@ -1,22 +1,17 @@
 // Plays the demo's game, in which objects move, come and go, and checks its frames against a loop
 // that tests one sphere at a time.
-import visibility { Camera, Id, Level, OffCenterCamera, Scene, Sphere, View, Visible }
+import visibility { Camera, OffCenterCamera, Scene, Sphere, View, Visible }
 import ../demo/sample
 import ../demo/world { World }
+import ../tests/compare { Mismatch }
 
-data WrongFrame { objects: Int, frame: Int }
+data WrongFrame { objects: Int, frame: Int, mismatch: Mismatch }
 
-fn agrees(scene: Scene, game: World, view: View) -> Bool {
-  var visible = Visible(), expected = List<(Id, Level)>()
-  scene.cull(view, edit visible)
-  for object in game.objects {
-    sphere = Sphere(object.center, object.radius)
-    if scene.get(object.id) != sphere { return false }
-    if view.may_show(sphere) { expected.push((object.id, view.level_of(sphere))) }
-  }
-
-  found = List.filled_by(visible.ids.size, i => (visible.ids[i], visible.levels[i]))
-  scene.size() == game.objects.size and found.sorted() == expected.sorted()
+fn check(scene: Scene, game: World, view: View, frame: Int) {
+  objects = game.objects.map(object => (object.id, Sphere(object.center, object.radius)))
+  var visible = Visible()
+  found = compare.contents(scene, objects) else compare.cull(scene, objects, view, edit visible)
+  if found is some(mismatch) { fail WrongFrame { objects: objects.size, frame, mismatch } }
 }
 
 // Takes the other kinds of view in turn.
@@ -55,17 +50,14 @@ fn play(objects: Size, frames: Size, check_every: Size) {
 
     // The first check finds moves in the scene's queue, and the second finds a new object there.
     game.move_a_tenth(frame, edit scene)
-    if is_checked and not agrees(scene, game, View(ahead)) { fail WrongFrame { objects, frame } }
+    if is_checked { check(scene, game, View(ahead), frame) }
     game.replace_some(edit scene)
-    if is_checked and not agrees(scene, game, View(Camera { ..ahead, forward: -ahead.forward })) {
-      fail WrongFrame { objects, frame }
-    }
+    if not is_checked { continue }
 
-    if is_checked {
-      other = other_view(frame, frame / check_every)
-      for view in [other, other.with_draw_distance(F32(250 + frame))] {
-        if not agrees(scene, game, view) { fail WrongFrame { objects, frame } }
-      }
+    behind = View(Camera { ..ahead, forward: -ahead.forward })
+    other = other_view(frame, frame / check_every)
+    for view in [behind, other, other.with_draw_distance(F32(250 + frame))] {
+      check(scene, game, view, frame)
     }
   }
 }

@@ -1,9 +1,7 @@
 import random { Rng }
 import vectors { Vec3, vec3 }
-import visibility {
-  BadDrawDistance, Camera, Id, OffCenterCamera, OrthographicCamera, Scene, Sphere, View,
-}
-import ./answers { answer, culled, sphere_at }
+import visibility { BadDrawDistance, Camera, Id, OffCenterCamera, OrthographicCamera, Sphere, View }
+import ./answers { CheckedScene, answer, sphere_at }
 import ./geometry { Contact, any_camera, any_direction, any_magnitude, sphere_beside }
 import ./views { any_view, player }
 
@@ -103,19 +101,21 @@ test "a borrower keeps its own draw distance, and measures it from its own posit
   expect answer(spheres, second.with_levels_of(lender).with_draw_distance(100.0)) == [(0, 2)]
 }
 
-fn culled_ids(scene: Scene, view: View) -> List<Id> { culled(scene, view).map(((id, _)) => id) }
+fn culled_ids(edit scene: CheckedScene, view: View) -> List<Id> {
+  scene.check_cull(view).map(((id, _)) => id)
+}
 
 test "a row of objects is cut at the draw distance, after a regroup and after moves" {
   view = View(player).with_draw_distance(500.5)
-  var scene = Scene()
+  var scene = CheckedScene()
   for n in 1..=1000 { scene.put(Id(n), sphere_at(0.0, 0.0, F32(-n), 0.25)) }
   first_500 = List.filled_by(500, i => Id(i + 1))
-  expect culled_ids(scene, view) == first_500
+  expect culled_ids(edit scene, view) == first_500
   scene.regroup()
-  expect culled_ids(scene, view) == first_500
+  expect culled_ids(edit scene, view) == first_500
   scene.put(1, sphere_at(0.0, 0.0, -800.0, 0.25))
   scene.put(1000, sphere_at(0.0, 0.0, -10.0, 0.25))
-  expect culled_ids(scene, view) == first_500[1..] + [1000]
+  expect culled_ids(edit scene, view) == first_500[1..] + [1000]
 }
 
 test "a draw distance that isn't over 0 is refused by name" {

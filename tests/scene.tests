@@ -1,23 +1,26 @@
 import random { Rng }
 import vectors { vec3 }
 import visibility { Camera, Id, Level, Scene, Sphere, View, Visible }
-import ./answers { culled, plainly_culled }
+import ./answers { CheckedScene }
 import ./geometry { Face, any_camera, any_contact, grazing_sphere, shell, simple_camera }
 
-expect culled(Scene(), View(simple_camera)).is_empty()
+test "a new scene has nothing in view" {
+  var scene = CheckedScene()
+  expect scene.check_cull(View(simple_camera)).is_empty()
+}
 
 test "an object is judged where it was last put, until it's removed" {
   view = View(simple_camera)
   id = each(Id(0), Id.max_value())
-  var scene = Scene()
+  var scene = CheckedScene()
   scene.put(id, Sphere(vec3(0.0, 0.0, 10.0), 1.0))
-  expect culled(scene, view).is_empty()
+  expect scene.check_cull(view).is_empty()
   scene.put(id, Sphere(vec3(0.0, 0.0, -10.0), 1.0))
-  expect culled(scene, view) == [(id, 1)]
+  expect scene.check_cull(view) == [(id, 1)]
   scene.put(id, Sphere(vec3(0.0, 0.0, 10.0), 12.0))
-  expect culled(scene, view) == [(id, 0)]
+  expect scene.check_cull(view) == [(id, 0)]
   scene.remove(id)
-  expect culled(scene, view).is_empty()
+  expect scene.check_cull(view).is_empty()
 }
 
 test "a Visible forgets the frame before" {
@@ -33,40 +36,36 @@ test "a batch that's partly used returns only its objects" {
   // The view includes the origin, which is where a lane that was never used would be.
   view = View(Camera { ..simple_camera, position: vec3(0.0, 0.0, 10.0) })
   count = each(1, 63, 64, 65, 128, 129)
-  var scene = Scene()
+  var scene = CheckedScene()
   for id in 0..=count { scene.put(Id(id), Sphere(vec3(0.0, 0.0, 0.0), 1.0)) }
   scene.remove(0)
-  expect culled(scene, view) == List.filled_by(count, i => (Id(i + 1), Level(1)))
+  expect scene.check_cull(view) == List.filled_by(count, i => (Id(i + 1), Level(1)))
 }
 
 test "levels within rounding of a cutoff agree with the plain version" (seed: u64) {
-  var rng = random.new(seed), scene = Scene(), model = Map<Id, Sphere>()
+  var rng = random.new(seed)
   camera = Camera { ..any_camera(edit rng), field_of_view: 3.0 }
-  for id, sphere in shell(edit rng, camera, 0.05, 150) {
-    model[Id(id)] = sphere
-    scene.put(Id(id), sphere)
-  }
+  var scene = CheckedScene.of(shell(edit rng, camera, 0.05, 150))
 
   // Three of these are so close that a sphere can be within rounding of them all.
-  view = View(camera, [0.5, 0.050000004, 0.05, 0.049999997, 0.01])
-  expect culled(scene, view) == plainly_culled(model, view)
+  scene.check_cull(View(camera, [0.5, 0.050000004, 0.05, 0.049999997, 0.01]))
 }
 
 test "a scene can use from 1 to 256 levels" {
   count = each(0, 255)
-  var scene = Scene()
+  var scene = CheckedScene()
   scene.put(7, Sphere(vec3(0.0, 0.0, -50.0), 1.0))
   view = View(simple_camera, List.filled_by(count, i => F32(300 - i)))
-  expect culled(scene, view) == [(7, Level(count))]
+  expect scene.check_cull(view) == [(7, Level(count))]
 }
 
 test "the largest lengths don't overflow" {
   corner = vec3<F32>(1e18, 1e18, 1e18)
   view = View(Camera { ..simple_camera, position: -corner, forward: corner, far: F32.infinity() })
-  var scene = Scene()
+  var scene = CheckedScene()
   scene.put(1, Sphere(corner, 1e18))
   scene.put(2, Sphere(corner, 1.0))
-  expect culled(scene, view) == [(1, 0), (2, 3)]
+  expect scene.check_cull(view) == [(1, 0), (2, 3)]
 }
 
 // A step changes a run of ids, so that a few steps make a scene grow and shrink by hundreds.
@@ -89,63 +88,42 @@ test "the box around one or two spheres decides as they would themselves" (seed:
   camera = any_camera(edit rng)
   view = View(if rng.chance(0.2) { Camera { ..camera, far: F32.infinity() } } else { camera })
   for _ in 0..50 {
-    var scene = Scene(), model = Map<Id, Sphere>()
-    for id in 0..rng.between(1, 2) {
-      model[Id(id)] = any_sphere(edit rng, camera)
-      scene.put(Id(id), model[Id(id)])
-    }
-
-    expect culled(scene, view) == plainly_culled(model, view)
+    var scene =
+      CheckedScene.of(List.filled_by(rng.between(1, 2), _ => any_sphere(edit rng, camera)))
+    scene.check_cull(view)
   }
 }
 
 test "a scene grows past 64 batches, shrinks back and grows again" {
   view = View(Camera { ..simple_camera, position: vec3(4090.0, 0.0, 0.0) })
-  var scene = Scene(), model = Map<Id, Sphere>()
+  var scene = CheckedScene()
   for size in [4200, 4097, 4096, 4000, 4097, 4200] {
-    for id in model.size..size {
-      model[Id(id)] = Sphere(vec3(F32(id), 0.0, -50.0), 1.0)
-      scene.put(Id(id), model[Id(id)])
-    }
-
-    for id in size..model.size {
-      model.swap_remove(Id(id))
-      scene.remove(Id(id))
-    }
-
-    expect culled(scene, view) == plainly_culled(model, view)
+    for id in scene.model.size..size { scene.put(Id(id), Sphere(vec3(F32(id), 0.0, -50.0), 1.0)) }
+    for id in size..scene.model.size { scene.remove(Id(id)) }
+    scene.check_cull(view)
   }
 }
 
 test "a changing scene agrees with the plain version" (seed: u64, steps: List<Step>) {
-  var rng = random.new(seed), scene = Scene(), model = Map<Id, Sphere>()
+  var rng = random.new(seed), scene = CheckedScene()
   camera = any_camera(edit rng)
   view = View(camera)
   for step in steps {
     match step {
-      :put(run) => for id in run.ids() {
-        model[id] = any_sphere(edit rng, camera)
-        scene.put(id, model[id])
-      }
+      :put(run) => for id in run.ids() { scene.put(id, any_sphere(edit rng, camera)) }
       // A batch of equal spheres has the tightest box that there can be.
       :pile_up(run) => {
         sphere = any_sphere(edit rng, camera)
-        for id in run.ids() {
-          model[id] = sphere
-          scene.put(id, sphere)
-        }
+        for id in run.ids() { scene.put(id, sphere) }
       }
-      :remove(run) => for id in run.ids() {
-        model.swap_remove(id)
-        scene.remove(id)
-      }
+      :remove(run) => for id in run.ids() { scene.remove(id) }
       :regroup => scene.regroup()
     }
 
-    expect culled(scene, view) == plainly_culled(model, view)
+    scene.check_cull(view)
   }
 
-  expect scene.size() == model.size and model.all((id, sphere) => scene.get(id) == sphere)
+  scene.check_contents()
 }
 
 type Edit = put(u8) | remove(u8) | regroup
@@ -154,33 +132,25 @@ test "get finds what was last put, and an edit leaves other ids alone" (edits: L
   // The ids are in a row, share their low bits, end at the largest, or are scattered.
   stride = each(Id(1), Id(1 << 24), Id.max_value(), Id(2_654_435_761))
   ids = List.filled_by(40, i => Id(i) *% stride)
-  var scene = Scene(), model = Map<Id, Sphere>()
+  var scene = CheckedScene()
   for i, change in edits {
     match change {
-      :put(n) => {
-        sphere = Sphere(vec3(F32(i), 0.0, -50.0), 1.0)
-        model[ids[n % 40]] = sphere
-        scene.put(ids[n % 40], sphere)
-      }
-      :remove(n) => {
-        model.swap_remove(ids[n % 40])
-        scene.remove(ids[n % 40])
-      }
+      :put(n) => scene.put(ids[n % 40], Sphere(vec3(F32(i), 0.0, -50.0), 1.0))
+      :remove(n) => scene.remove(ids[n % 40])
       :regroup => scene.regroup()
     }
 
-    expect scene.size() == model.size and ids.all(id => scene.get(id) == model.get(id))
+    scene.check_ids(ids)
   }
 }
 
 // Puts only wait in the queue of a scene that has 256 objects, and it takes 16,384 to fill one.
 test "a scene that's large enough to queue its puts agrees with a Map" (seed: u64) {
-  var rng = random.new(seed), scene = Scene(), model = Map<Id, Sphere>()
+  var rng = random.new(seed), scene = CheckedScene()
   size = [300, 1100, 17_000][rng.below(3)]
   stride = [Id(1), Id(1 << 12), Id.max_value(), Id(2_654_435_761)][rng.below(4)]
   for n in 0..size {
-    model[Id(n) *% stride] = Sphere(vec3(F32(n % 200), 0.0, F32(n / 200)), 0.5)
-    scene.put(Id(n) *% stride, model[Id(n) *% stride])
+    scene.put(Id(n) *% stride, Sphere(vec3(F32(n % 200), 0.0, F32(n / 200)), 0.5))
   }
 
   // The edits are to a few ids, so that one is often in the queue twice. Some of them are new.
@@ -189,24 +159,22 @@ test "a scene that's large enough to queue its puts agrees with a Map" (seed: u6
   for step in 1..=300 {
     id = ids[rng.below(ids.size)]
     if rng.chance(0.02) {
-      model.swap_remove(id)
       scene.remove(id)
     } else if rng.chance(0.003) {
       scene.regroup()
     } else {
-      model[id] = Sphere(vec3(0.0, 0.0, F32(rng.between(-150, 50))), 1.0)
-      scene.put(id, model[id])
+      scene.put(id, Sphere(vec3(0.0, 0.0, F32(rng.between(-150, 50))), 1.0))
     }
 
-    expect scene.size() == model.size and ids.all(other => scene.get(other) == model.get(other))
-    if step % 60 == 0 { expect culled(scene, view) == plainly_culled(model, view) }
+    scene.check_ids(ids)
+    if step % 60 == 0 { scene.check_cull(view) }
   }
 
-  expect model.all((id, sphere) => scene.get(id) == sphere)
+  scene.check_contents()
 }
 
 test "spheres within rounding of a plane agree with the plain version" (seed: u64) {
-  var rng = random.new(seed), scene = Scene(), model = Map<Id, Sphere>()
+  var rng = random.new(seed), scene = CheckedScene()
   camera = any_camera(edit rng)
   view = View(camera)
   for id in 0..3 {
@@ -224,21 +192,19 @@ test "spheres within rounding of a plane agree with the plain version" (seed: u6
 
     for step in 0..64 {
       sphere = Sphere(center, min(F32.from_bits(max(kept, 32) - 32 + u32(step)), 1e18))
-      model[Id(id * 64 + step)] = sphere
       scene.put(Id(id * 64 + step), sphere)
     }
   }
 
-  expect culled(scene, view) == plainly_culled(model, view)
+  scene.check_cull(view)
 }
 
 test "an object at the edge of the world doesn't blur the rest of its batch" {
   view = View(simple_camera)
-  var scene = Scene(), model = Map<Id, Sphere>()
+  var scene = CheckedScene()
   for id in 0..128 {
-    model[Id(id)] = Sphere(vec3(if id == 5 { 1e18 } else { F32(id) }, 0.0, -30.0), 1.0)
-    scene.put(Id(id), model[Id(id)])
+    scene.put(Id(id), Sphere(vec3(if id == 5 { 1e18 } else { F32(id) }, 0.0, -30.0), 1.0))
   }
 
-  expect culled(scene, view) == plainly_culled(model, view)
+  scene.check_cull(view)
 }
