@@ -29,6 +29,8 @@ pub fn CheckedScene.remove(edit self, id: Id) {
   @scene.remove(id)
 }
 
+pub fn CheckedScene.size(self) -> Size { @scene.size() }
+
 pub fn CheckedScene.regroup(edit self) { @scene.regroup() }
 
 // What a cull returns, which has to be what the plain test picks.
@@ -42,7 +44,7 @@ pub fn CheckedScene.check_contents(self) { expect compare.contents(@scene, @obje
 
 // The same for its size and a few ids, which needn't be in the Map.
 pub fn CheckedScene.check_ids(self, ids: [Id]) {
-  expect @scene.size() == @model.size and ids.all(id => @scene.get(id) == @model.get(id))
+  expect @size() == @model.size and ids.all(id => @scene.get(id) == @model.get(id))
 }
 
 fn CheckedScene.objects(self) -> List<(Id, Sphere)> { @model.map((id, sphere) => (id, sphere)) }

@@ -1,6 +1,6 @@
 import random { Rng }
 import vectors { vec3 }
-import visibility { Camera, Id, Level, Sphere, View }
+import visibility { Camera, Id, Level, OffCenterCamera, OrthographicCamera, Sphere, View }
 import ../demo/sample { overhead_sun }
 import ./answers { answer, sphere_at }
 import ./geometry { any_camera, any_direction, any_magnitude, any_orthographic, shell }
@@ -50,6 +50,35 @@ test "a borrower picks its own objects, even those that the lender can't see" {
   mirror = View(Camera { ..player, position: vec3(0.0, 0.0, 9.0), forward: vec3(0.0, 0.0, 1.0) })
   expect answer(spheres, mirror) == [(1, 0)]
   expect answer(spheres, mirror.with_levels_of(View(player))) == [(1, 1)]
+}
+
+test "a view with a draw distance can borrow from itself, or through another lens" {
+  eighth_turn = F32(45.0).to_radians()
+  eye = OffCenterCamera {
+    position: vec3(0.0, 0.0, -200.0),
+    forward: vec3(0.0, 0.0, 1.0),
+    handedness: :left_handed,
+    left: 0.0,
+    right: eighth_turn,
+    bottom: -eighth_turn,
+    top: eighth_turn,
+    near: 0.1,
+    far: 1000.0,
+  }
+
+  spheres = [
+    sphere_at(10.0, 0.0, -180.0, 2.0),
+    sphere_at(10.0, 0.0, -95.0, 8.0),
+    sphere_at(-10.0, 0.0, -180.0, 2.0),
+    sphere_at(10.0, 0.0, -90.0, 8.0),
+  ]
+
+  view = View.off_center(eye).with_draw_distance(100.0)
+  box = View.orthographic(OrthographicCamera { ..sun, bottom: -25.0, top: 25.0 })
+  expect answer(spheres, view) == [(0, 1), (1, 1)]
+  expect answer(spheres, view.with_levels_of(view)) == [(0, 1), (1, 1)]
+  expect answer(spheres, view.with_levels_of(View(player))) == [(0, 2), (1, 1)]
+  expect answer(spheres, view.with_levels_of(box)) == [(0, 1), (1, 0)]
 }
 
 // The objects that one view picks, with the levels that another gives them.

@@ -46,6 +46,15 @@ test "a draw distance drops a sphere only once all of it is past" {
   expect answer(spheres, view.with_draw_distance(F32.infinity())) == [(0, 0), (1, 0), (2, 0)]
 }
 
+test "the draw distance is tested apart from the planes" {
+  beside = [sphere_at(130.0, 0.0, -65.0, 50.0), sphere_at(140.0, 0.0, -65.0, 50.0)]
+  expect answer(beside, View(player).with_draw_distance(100.0)) == [(0, 0)]
+
+  // This draw distance is under near, so nothing is really in view.
+  ahead = [sphere_at(0.0, 0.0, -1.0, 1.0), sphere_at(0.0, 0.0, -1.1, 1.0)]
+  expect answer(ahead, View(player).with_draw_distance(0.05)) == [(0, 0)]
+}
+
 test "another draw distance replaces the first, and leaves the first view as it was" {
   view = View(player).with_draw_distance(100.0)
   expect answer(five, view.with_draw_distance(120.0)) == [(0, 2), (1, 1), (2, 3)]

@@ -1,8 +1,9 @@
 import random { Rng }
 import vectors { vec3 }
 import visibility { Camera, Id, Level, Scene, Sphere, View, Visible }
-import ./answers { CheckedScene }
+import ./answers { CheckedScene, sphere_at }
 import ./geometry { Face, any_camera, any_contact, grazing_sphere, shell, simple_camera }
+import ./views { player }
 
 test "a new scene has nothing in view" {
   var scene = CheckedScene()
@@ -21,6 +22,52 @@ test "an object is judged where it was last put, until it's removed" {
   expect scene.check_cull(view) == [(id, 0)]
   scene.remove(id)
   expect scene.check_cull(view).is_empty()
+}
+
+test "a copy of a scene goes its own way, even with moves still waiting in it" {
+  var original = CheckedScene()
+  for id in 1..=1000 { original.put(Id(id), sphere_at(0.0, 0.0, 50.0, 1.0)) }
+  original.regroup()
+  original.put(1, sphere_at(0.0, 0.0, -4.0, 1.0))
+  original.put(2, sphere_at(0.0, 0.0, -10.0, 1.0))
+
+  var other = copy original
+  other.remove(1)
+  other.put(2, sphere_at(0.0, 0.0, -50.0, 1.0))
+  other.regroup()
+  original.put(3, sphere_at(0.0, 0.0, -200.0, 1.0))
+
+  expect original.size() == 1000 and other.size() == 999
+  expect original.check_cull(View(player)) == [(1, 0), (2, 1), (3, 3)]
+  expect other.check_cull(View(player)) == [(2, 2)]
+}
+
+test "ids may run down past 0, and a scene that's been emptied can be used again" {
+  view = View(player)
+  left: List<Id> = [1, 4_294_967_294, 4_294_967_295]
+  var scene = CheckedScene()
+  for id in [Id(1), 0, 4_294_967_295, 4_294_967_294] {
+    scene.put(id, sphere_at(0.0, 0.0, -10.0, 1.0))
+  }
+
+  scene.remove(0)
+  scene.remove(7)  // This one was never there.
+  expect scene.size() == 3 and scene.check_cull(view) == left.map(id => (id, Level(1)))
+
+  for id in left { scene.remove(id) }
+  scene.regroup()
+  expect scene.size() == 0 and scene.check_cull(view).is_empty()
+
+  scene.put(0, sphere_at(0.0, 0.0, -4.0, 1.0))
+  expect scene.check_cull(view) == [(0, 0)]
+}
+
+test "levels have no memory" {
+  var scene = CheckedScene()
+  for (z, level) in [(-99.9, 2), (-100.1, 3), (-99.9, 2)] {
+    scene.put(1, sphere_at(0.0, 0.0, F32(z), 1.0))
+    expect scene.check_cull(View(player)) == [(1, Level(level))]
+  }
 }
 
 test "a Visible forgets the frame before" {

@@ -1,7 +1,9 @@
 import random
 import vectors { vec3 }
 import visibility { Camera, Sphere, View }
+import ./answers { answer, sphere_at }
 import ./geometry { Face, any_camera, any_contact, any_magnitude, grazing_sphere, simple_camera }
+import ./views { player, refusal }
 
 test "a point on each face is kept, and one just past it is dropped" {
   view = View(simple_camera)
@@ -22,6 +24,11 @@ test "a sphere around the whole view is kept" {
   expect View(simple_camera).may_show(Sphere(vec3(0.0, 0.0, 5000.0), 1e18))
 }
 
+test "a sphere outside an edge of the view is kept if it reaches inside both planes" {
+  spheres = [sphere_at(1020.0, 0.0, -1008.0, 10.0), sphere_at(1023.0, 0.0, -1008.0, 10.0)]
+  expect answer(spheres, View(player)) == [(0, 3)]
+}
+
 test "a view with no end reaches the edge of the world, but only ahead" {
   view = View(Camera { ..simple_camera, far: each(F32.infinity(), F32.max_value()) })
   expect view.may_show(Sphere(vec3(0.0, 0.0, -1e18), 0.0))
@@ -30,6 +37,20 @@ test "a view with no end reaches the edge of the world, but only ahead" {
 
 expect View(Camera { ..simple_camera, field_of_view: 60.0 }) fails :field_of_view
 expect View(Camera { ..simple_camera, forward: vec3(0.0, -1.0, 0.0) }) fails :up
+
+test "a refusal says what's wrong" {
+  expect refusal(() => View(Camera { ..player, position: vec3(2e18, 0.0, 0.0) }))
+    == "a camera's coordinates must be from -1e18 to 1e18"
+  expect refusal(() => View(Camera { ..player, forward: vec3(0.0, 0.0, 0.0) }))
+    == "a camera's forward must be finite, and not zero"
+  expect refusal(() => View(Camera { ..player, field_of_view: 60.0 }))
+    == "a camera's field of view must be over 0 and under pi radians"
+  expect refusal(() => View(Camera { ..player, aspect: 0.0 }))
+    == "a camera's aspect must be finite and over 0"
+  expect refusal(() => View(player, [0.1, 0.1]))
+    == "each cutoff must be smaller than the one before it"
+  expect refusal(() => sphere_at(0.0, 0.0, 0.0, -1.0)) == "a sphere's radius must be from 0 to 1e18"
+}
 
 test "a sphere that barely reaches the view is never dropped" (seed: u64) {
   var rng = random.new(seed)
