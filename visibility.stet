@@ -7,7 +7,7 @@ pub module
 
 import ./core/camera
 import ./core/detail
-import ./core/fog
+import ./core/draw_distance
 import ./core/scene
 import ./core/sphere
 import ./core/view
@@ -31,4 +31,4 @@ pub type BadCamera = camera.BadCamera
 pub type BadLens = camera.BadLens
 pub type Edge = camera.Edge
 pub type BadCutoffs = detail.BadCutoffs
-pub type BadDrawDistance = fog.BadDrawDistance
+pub type BadDrawDistance = draw_distance.BadDrawDistance

@@ -7,7 +7,7 @@ part proofs/batch
 import vectors { vec3 }
 import ./bounds { Outlook }
 import ./detail { Level, flat_distance }
-import ./fog
+import ./draw_distance
 import ./frustum { PlaneSet, all_planes, fog_bit }
 import ./mask { Mask, Row, all_lanes, each_lane, has_lane, lanes, lanes_where, row_of, zeros }
 import ./sphere { Packed, Vector }
@@ -162,13 +162,13 @@ inline fn estimate_planes(
 
   if has_fog {
     distances = rows.distances()
-    limit = row_of(lane => fog.limit(view.draw_distance, rows.radius[lane]))
+    limit = row_of(lane => draw_distance.limit(view.draw_distance, rows.radius[lane]))
     near = lanes_where(lane => distances.low[lane] <= limit[lane])
     doubtful = lanes_where(lane => distances.high[lane] > limit[lane])
     prove every lane in 0..lanes {
       if view.plane_shows(6, spheres[lane]) { has_bit(near, lane) } else { has_bit(doubtful, lane) }
     } by {
-      fog.estimate_agrees(view.position, view.draw_distance, spheres[lane].unpack())
+      draw_distance.estimate_agrees(view.position, view.draw_distance, spheres[lane].unpack())
     }
 
     kept &= near
@@ -268,7 +268,7 @@ simd fn admitted(spheres: [Packed], planes: PlaneSet, view: View) -> Mask {
 
   if (planes & fog_bit) != 0 {
     kept &= lanes_where(
-      lane => fog.admits(view.position, view.draw_distance, spheres[lane].unpack())
+      lane => draw_distance.admits(view.position, view.draw_distance, spheres[lane].unpack())
     )
   }
 

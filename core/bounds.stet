@@ -9,7 +9,7 @@ part proofs/bounds
 import masks
 import vectors { vec3 }
 import ./detail
-import ./fog
+import ./draw_distance
 import ./frustum { Plane, PlaneSet, all_planes, fog_bit }
 import ./mask { each_lane, larger, smaller }
 import ./sphere { Packed, Vector, is_in_range, max_length }
@@ -224,8 +224,8 @@ inline fn test_planes(
   if (planes & fog_bit) != 0 {
     nearest = offsets.nearest()
     farthest = row_of(k => detail.fused_squared_distance(offsets.extent(k).farthest()).high)
-    limit = row_of(k => fog.limit(view.draw_distance, radius[k]))
-    clear = fog.limit(view.draw_distance, 0.0)
+    limit = row_of(k => draw_distance.limit(view.draw_distance, radius[k]))
+    clear = draw_distance.limit(view.draw_distance, 0.0)
 
     // A box's nearest point says if it's reached, and its farthest says if it's cut.
     prove every k in 0..width { (nearest[k] <= limit[k]) != boxes[k].is_beyond(view, 6) }

@@ -17,10 +17,10 @@ test "a survey skips boxes past the draw distance, and tests only those that it 
     around([1, 9].map(at => Sphere(vec3(0.0, 0.0, F32(-10 * k - at)), 0.5).pack()))
   })
 
-  foggy = view.with_draw_distance(25.0)
+  limited = view.with_draw_distance(25.0)
   var survey = Survey()
-  survey.run(boxes, foggy.plane_set(), foggy)
+  survey.run(boxes, limited.plane_set(), limited)
   expect survey.reached == 0b111
   expect [0, 1, 2].map(k => survey.outlook(k).planes) == [0, 0, fog_bit]
-  expect foggy.with_draw_distance(F32.infinity()).plane_set() == all_planes
+  expect limited.with_draw_distance(F32.infinity()).plane_set() == all_planes
 }

@@ -3,7 +3,7 @@ part proofs/view
 
 import ./camera as cameras { BadCamera, BadLens, Camera, OffCenterCamera, OrthographicCamera }
 import ./detail { BadCutoffs, Boundary, Level, max_cutoffs, wide_squared_distance }
-import ./fog { BadDrawDistance }
+import ./draw_distance as draw_distances { BadDrawDistance }
 import ./frustum { Face, Plane, PlaneSet, all_planes, fog_bit }
 import ./sphere { Packed, Sphere, Vector, is_in_range }
 
@@ -90,8 +90,8 @@ fn View.of(
     identical(result.eye, if has_eye { some(position) } else { none })
   }
 
-  prove every sphere: Sphere { fog.admits(position, F32.infinity(), sphere) } by {
-    fog.infinity_admits_all(position, sphere)
+  prove every sphere: Sphere { draw_distances.admits(position, F32.infinity(), sphere) } by {
+    draw_distances.infinity_admits_all(position, sphere)
   }
 
   // allow(slow-guard): the boundaries' order is checked once for each view, and there are few.
@@ -144,7 +144,7 @@ pub fn View.with_draw_distance(self, draw_distance: F32) -> View fails BadDrawDi
   // It keeps what the six planes keep and the new draw distance reaches, and no more.
   claim if succeeds {
     every sphere: Sphere {
-      if @is_inside_planes(sphere) and fog.is_reached(@position, draw_distance, sphere) {
+      if @is_inside_planes(sphere) and draw_distances.is_reached(@position, draw_distance, sphere) {
         result.may_show(sphere)
       }
     }
@@ -152,7 +152,8 @@ pub fn View.with_draw_distance(self, draw_distance: F32) -> View fails BadDrawDi
 
   claim if succeeds {
     every sphere: Sphere {
-      if not @is_inside_planes(sphere) or fog.is_clearly_missed(@position, draw_distance, sphere) {
+      if not @is_inside_planes(sphere)
+          or draw_distances.is_clearly_missed(@position, draw_distance, sphere) {
         not result.may_show(sphere)
       }
     }
@@ -166,13 +167,13 @@ pub fn View.with_draw_distance(self, draw_distance: F32) -> View fails BadDrawDi
 
   if not draw_distance > 0.0 { fail BadDrawDistance {} }
   prove every sphere: Sphere {
-    if fog.admits(@position, draw_distance, sphere) {
-      not fog.is_clearly_missed(@position, draw_distance, sphere)
+    if draw_distances.admits(@position, draw_distance, sphere) {
+      not draw_distances.is_clearly_missed(@position, draw_distance, sphere)
     } else {
-      not fog.is_reached(@position, draw_distance, sphere)
+      not draw_distances.is_reached(@position, draw_distance, sphere)
     }
   } by {
-    fog.margin_covers_rounding(@position, draw_distance, sphere)
+    draw_distances.margin_covers_rounding(@position, draw_distance, sphere)
   }
 
   View { ..self, draw_distance }
@@ -186,8 +187,10 @@ spec fn View.is_inside_planes(self, sphere: Sphere) -> Bool {
 internal fn View.plane_set(self) -> PlaneSet {
   claim result < 128 and every sphere: Packed { @admits_apart_from(result, sphere) }
 
-  prove every sphere: Packed { fog.admits(@position, F32.infinity(), sphere.unpack()) } by {
-    fog.infinity_admits_all(@position, sphere.unpack())
+  prove every sphere: Packed {
+    draw_distances.admits(@position, F32.infinity(), sphere.unpack())
+  } by {
+    draw_distances.infinity_admits_all(@position, sphere.unpack())
   }
 
   if @draw_distance < F32.infinity() { all_planes | fog_bit } else { all_planes }
@@ -198,11 +201,12 @@ pub fn View.level_count(self) -> Int { @boundaries.size + 1 }
 // True if the sphere reaches into the view, and for some spheres just outside its edges and
 // corners.
 pub inline fn View.may_show(self, sphere: Sphere) -> Bool {
-  claim result == (@is_inside_planes(sphere) and fog.admits(@position, @draw_distance, sphere))
+  claim result
+    == (@is_inside_planes(sphere) and draw_distances.admits(@position, @draw_distance, sphere))
 
   offset = sphere.center - @position
   frustum.all_admit(@planes, offset, frustum.reach(offset, sphere.radius))
-    and fog.admits_quickly(@position, @draw_distance, sphere)
+    and draw_distances.admits_quickly(@position, @draw_distance, sphere)
 }
 
 // The detail that a sphere deserves, whether or not it's in view.

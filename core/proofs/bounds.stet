@@ -26,7 +26,7 @@ spec fn Bounds.is_beyond(self, view: View, plane: Int) -> Bool {
   extent = @extent(view.position)
   if plane == 6 {
     return not (detail.fused_squared_distance(extent.nearest()).low
-      <= fog.limit(view.draw_distance, @limits[3]))
+      <= draw_distance.limit(view.draw_distance, @limits[3]))
   }
 
   0 <= plane < 6
@@ -41,7 +41,7 @@ spec fn Bounds.is_inside(self, view: View, plane: Int) -> Bool {
   extent = @extent(view.position)
   if plane == 6 {
     return not (detail.fused_squared_distance(extent.farthest()).high
-      > fog.limit(view.draw_distance, 0.0))
+      > draw_distance.limit(view.draw_distance, 0.0))
   }
 
   0 <= plane < 6 and not (extent.worst(view.planes[plane]) < 0.0)
@@ -177,7 +177,7 @@ proof fn distance_is_bounded(box: Bounds, view: View, sphere: Packed) {
   }
 }
 
-proof fn fog_is_bounded(box: Bounds, view: View, sphere: Packed) {
+proof fn draw_distance_is_bounded(box: Bounds, view: View, sphere: Packed) {
   require box.holds(sphere)
   claim if view.plane_shows(6, sphere) {
     not box.is_beyond(view, 6)
@@ -189,9 +189,9 @@ proof fn fog_is_bounded(box: Bounds, view: View, sphere: Packed) {
   measuring(box, view.position, sphere)
   detail.fused_estimate_grows(extent.nearest(), offset)
   detail.fused_estimate_shrinks(extent.farthest(), offset)
-  fog.limit_grows(view.draw_distance, 0.0, sphere.radius)
-  fog.limit_grows(view.draw_distance, sphere.radius, box.limits[3])
-  fog.estimate_agrees(view.position, view.draw_distance, sphere.unpack())
+  draw_distance.limit_grows(view.draw_distance, 0.0, sphere.radius)
+  draw_distance.limit_grows(view.draw_distance, sphere.radius, box.limits[3])
+  draw_distance.estimate_agrees(view.position, view.draw_distance, sphere.unpack())
 }
 
 proof fn missing(box: Bounds, view: View, sphere: Packed) {
@@ -201,7 +201,7 @@ proof fn missing(box: Bounds, view: View, sphere: Packed) {
     (extent, offset) = (box.extent(view.position), sphere.center() - view.position)
     measuring(box, view.position, sphere)
     lengths_are_bounded(extent, offset, sphere.radius, box.limits[3])
-    fog_is_bounded(box, view, sphere)
+    draw_distance_is_bounded(box, view, sphere)
     prove every i in 0..6 { not (box.is_beyond(view, i) and view.plane_shows(i, sphere)) } by {
       depth_is_bounded(extent, offset, view.planes[i])
     }
@@ -226,7 +226,7 @@ proof fn surveying(box: Bounds, view: View, sphere: Packed) {
   if box.holds(sphere) {
     measuring(box, view.position, sphere)
     lengths_are_bounded(extent, offset, sphere.radius, box.limits[3])
-    fog_is_bounded(box, view, sphere)
+    draw_distance_is_bounded(box, view, sphere)
     prove every i in 0..6 {
       if box.is_inside(view, i) { view.plane_shows(i, sphere) }
     } by {

@@ -4,7 +4,7 @@ part of view
 // Plane 6 is the draw distance.
 internal spec fn View.plane_shows(self, plane: Int, sphere: Packed) -> Bool {
   if plane == 6 {
-    fog.admits(@position, @draw_distance, sphere.unpack())
+    draw_distances.admits(@position, @draw_distance, sphere.unpack())
   } else {
     0 <= plane < 6 and @planes[plane].shows(@position, sphere.unpack())
   }

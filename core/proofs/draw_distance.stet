@@ -1,5 +1,5 @@
 // Bounds on the rounding in the test of a draw distance.
-part of fog
+part of draw_distance
 
 spec fn squared_reach(draw_distance: F32, radius: F32) -> F64 {
   reach = F64(draw_distance) + F64(radius)

@@ -2,7 +2,7 @@
 //
 // A sphere counts if any of it is within the draw distance, as it does if any of it is inside a
 // plane. Going by its center alone would drop spheres that reach into the view.
-part proofs/fog
+part proofs/draw_distance
 
 import ./detail { Estimate, wide_squared_distance }
 import ./sphere { Sphere, Vector, is_in_range }
@@ -75,8 +75,8 @@ inline fn is_close_call(squared: F32, most: F32) -> Bool {
   (squared - most).abs() <= squared * 1e-6 + 1e-37
 }
 
-// For a quicker test, of many spheres at once. A sphere is admitted if all of its
-// `detail.fused_squared_distance` is at most this, and isn't if all of that is over it.
+// The squared distance at which a sphere of this radius just reaches the draw distance, rounded to
+// an F32. The plain test, batches and boxes all compare with it, and leave close calls to `admits`.
 pub inline fn limit(draw_distance: F32, radius: F32) -> F32 {
   (draw_distance + radius) * (draw_distance + radius)
 }
