@@ -8,10 +8,10 @@ import vectors { vec3 }
 import ./bounds { Outlook }
 import ./detail { Level, flat_distance }
 import ./draw_distance
-import ./frustum { PlaneSet, all_planes, fog_bit }
+import ./frustum { PlaneSet, all_planes, plane_count }
 import ./mask { Mask, Row, all_lanes, each_lane, has_lane, lanes, lanes_where, row_of, zeros }
 import ./sphere { Packed, Vector }
-import ./view { View }
+import ./view { Checks, View }
 
 // Returns the `used` lanes that may be in view, and sets their levels.
 pub inline fn cull(
@@ -31,10 +31,10 @@ pub inline fn cull(
     }
   }
 
-  guess = if (outlook.planes & fog_bit) == 0 {
-    estimate<6>(spheres, used, outlook, view, edit levels)
+  guess = if outlook.checks.has_draw_distance {
+    estimate_with_draw_distance(spheres, used, outlook, view, edit levels)
   } else {
-    estimate<7>(spheres, used, outlook, view, edit levels)
+    estimate_without_draw_distance(spheres, used, outlook, view, edit levels)
   }
 
   // A few spheres in a million are too close to a limit for the estimate to decide.
@@ -49,19 +49,19 @@ pub inline fn cull(
     levels[lane] = view.level_of(spheres[lane].unpack())
   })
 
-  if guess.unsure_of_planes == 0 {
+  if guess.unsure_of_checks == 0 {
     guess.kept
   } else {
-    guess.kept & admitted(spheres, outlook.planes, view)
+    guess.kept & admitted(spheres, outlook.checks, view)
   }
 }
 
 // `kept` has every lane that may be in view. The other masks are parts of it.
-data Guess { kept: Mask, unsure_of_planes: Mask, unsure_of_level: Mask }
+data Guess { kept: Mask, unsure_of_checks: Mask, unsure_of_level: Mask }
 
-// There are 7 planes if the draw distance cuts the batch, and otherwise 6. Each count gets its own
-// code, since even a branch that isn't taken leaves the loop over the planes short of registers.
-simd fn estimate<plane_count>(
+// These two each get their own copy of `estimate`, since even a branch that isn't taken leaves the
+// loop over the planes short of registers.
+simd fn estimate_with_draw_distance(
   spheres: [Packed],
   used: Mask,
   outlook: Outlook,
@@ -69,19 +69,47 @@ simd fn estimate<plane_count>(
   edit levels: [Level; lanes],
 ) -> Guess {
   require spheres.size == lanes
-  proved require plane_count == 7 or not has_bit(outlook.planes, 6)
-  claim are_planes_right(result.kept, result.unsure_of_planes, spheres, used, outlook, view, 7)
-  claim every lane in 0..lanes {
-    if has_bit(result.kept, lane) and outlook.suits(view, spheres[lane]) {
-      levels[lane] == view.level(spheres[lane]) or has_bit(result.unsure_of_level, lane)
-    }
-  }
+  claim result.is_right(levels, spheres, used, outlook, view)
+
+  estimate(spheres, used, outlook, view, edit levels, has_draw_distance: true)
+}
+
+simd fn estimate_without_draw_distance(
+  spheres: [Packed],
+  used: Mask,
+  outlook: Outlook,
+  view: View,
+  edit levels: [Level; lanes],
+) -> Guess {
+  require spheres.size == lanes
+  proved require not outlook.checks.has_draw_distance
+  claim result.is_right(levels, spheres, used, outlook, view)
+
+  estimate(spheres, used, outlook, view, edit levels, has_draw_distance: false)
+}
+
+inline fn estimate(
+  spheres: [Packed],
+  used: Mask,
+  outlook: Outlook,
+  view: View,
+  edit levels: [Level; lanes],
+  has_draw_distance: Bool,
+) -> Guess {
+  require spheres.size == lanes
+  proved require has_draw_distance or not outlook.checks.has_draw_distance
+  claim result.is_right(levels, spheres, used, outlook, view)
 
   rows = Rows.of(spheres, view.position)
-  (kept, unsure_of_planes) =
-    estimate_planes(proof_only(spheres), rows, used, outlook, view, has_fog: plane_count == 7)
+  var (kept, unsure) = estimate_planes(proof_only(spheres), rows, used, outlook, view)
+  if has_draw_distance {
+    (near, doubtful) = estimate_draw_distance(proof_only(spheres), rows, view)
+    kept &= near
+    unsure |= doubtful
+  }
+
   if kept == 0 {
-    return Guess { kept, unsure_of_planes: 0, unsure_of_level: 0 }
+    return Guess { kept, unsure_of_checks: 0, unsure_of_level: 0 }
   }
 
   unsure_of_level = if view.has_own_eye {
@@ -90,7 +118,7 @@ simd fn estimate<plane_count>(
     estimate_other_levels(spheres, outlook, view, edit levels)
   }
 
-  Guess { kept, unsure_of_planes: kept & unsure_of_planes, unsure_of_level: kept & unsure_of_level }
+  Guess { kept, unsure_of_checks: kept & unsure, unsure_of_level: kept & unsure_of_level }
 }
 
 // A batch's offsets from a camera, and its radii.
@@ -122,23 +150,21 @@ inline fn Rows.distances(self) -> Distances {
   }
 }
 
-// Returns the lanes that may be in view, and the lanes that it's unsure of.
+// Returns the `used` lanes that may be inside the planes, and the lanes that it's unsure of.
 inline fn estimate_planes(
   spheres: ProofOnly<[Packed]>,
   rows: Rows,
   used: Mask,
   outlook: Outlook,
   view: View,
-  has_fog: Bool,
 ) -> (Mask, Mask) {
-  proved require rows.are_from(spheres, view.position, lanes),
-    has_fog or not has_bit(outlook.planes, 6)
-  claim are_planes_right(result.0, result.1, spheres, used, outlook, view, 7)
+  proved require rows.are_from(spheres, view.position, lanes)
+  claim are_planes_right(result.0, result.1, spheres, used, outlook, view, plane_count)
 
-  proof frustum.splitting(outlook.planes)
+  proof frustum.masking(outlook.checks.planes)
   var kept = used, unsure: Mask = 0
-  each_lane(outlook.planes & all_planes, i => {
-    invariant are_planes_right(kept, unsure, spheres, used, outlook, view, min(i, 6))
+  each_lane(outlook.checks.planes & all_planes, i => {
+    invariant are_planes_right(kept, unsure, spheres, used, outlook, view, min(i, plane_count))
 
     plane = view.planes[i]
     lead = row_of(lane => plane.estimate(rows.offset(lane), rows.radius[lane]))
@@ -160,22 +186,27 @@ inline fn estimate_planes(
     unsure |= doubtful
   })
 
-  if has_fog {
-    distances = rows.distances()
-    limit = row_of(lane => draw_distance.limit(view.draw_distance, rows.radius[lane]))
-    near = lanes_where(lane => distances.low[lane] <= limit[lane])
-    doubtful = lanes_where(lane => distances.high[lane] > limit[lane])
-    prove every lane in 0..lanes {
-      if view.plane_shows(6, spheres[lane]) { has_bit(near, lane) } else { has_bit(doubtful, lane) }
-    } by {
-      draw_distance.estimate_agrees(view.position, view.draw_distance, spheres[lane].unpack())
-    }
+  (kept, unsure)
+}
 
-    kept &= near
-    unsure |= doubtful
+// Returns the lanes that may reach the draw distance, and the lanes that may not.
+inline fn estimate_draw_distance(
+  spheres: ProofOnly<[Packed]>,
+  rows: Rows,
+  view: View,
+) -> (Mask, Mask) {
+  proved require rows.are_from(spheres, view.position, lanes)
+  claim every lane in 0..lanes {
+    has_bit(if view.draw_distance_shows(spheres[lane]) { result.0 } else { result.1 }, lane)
+  } by {
+    draw_distance.estimate_agrees(view.position, view.draw_distance, spheres[lane].unpack())
   }
 
-  (kept, unsure)
+  distances = rows.distances()
+  limit = row_of(lane => draw_distance.limit(view.draw_distance, rows.radius[lane]))
+  near = lanes_where(lane => distances.low[lane] <= limit[lane])
+  doubtful = lanes_where(lane => distances.high[lane] > limit[lane])
+  (near, doubtful)
 }
 
 // Sets the levels, and returns the lanes that it's unsure of.
@@ -242,22 +273,20 @@ simd fn estimate_other_levels(
   }
 }
 
-// The lanes that these planes admit, by the plain arithmetic. This uses vectors too, since one
+// The lanes that pass these checks, by the plain arithmetic. This uses vectors too, since one
 // object that's very far from the rest of its batch leaves doubt about all of them.
-simd fn admitted(spheres: [Packed], planes: PlaneSet, view: View) -> Mask {
+simd fn admitted(spheres: [Packed], checks: Checks, view: View) -> Mask {
   require spheres.size == lanes
-  claim every lane in 0..lanes {
-    has_bit(result, lane) == is_admitted(spheres[lane], planes, view, 7)
-  }
+  claim every lane in 0..lanes { has_bit(result, lane) == passes(spheres[lane], checks, view) }
 
   rows = Rows.of(spheres, view.position)
   reach = row_of(lane => frustum.reach(rows.offset(lane), rows.radius[lane]))
 
-  proof frustum.splitting(planes)
+  proof frustum.masking(checks.planes)
   var kept = all_lanes
-  each_lane(planes & all_planes, i => {
+  each_lane(checks.planes & all_planes, i => {
     invariant every lane in 0..lanes {
-      has_bit(kept, lane) == is_admitted(spheres[lane], planes, view, min(i, 6))
+      has_bit(kept, lane) == is_inside(spheres[lane], checks.planes, view, min(i, plane_count))
     }
 
     plane = view.planes[i]
@@ -266,7 +295,7 @@ simd fn admitted(spheres: [Packed], planes: PlaneSet, view: View) -> Mask {
     kept &= inside
   })
 
-  if (planes & fog_bit) != 0 {
+  if checks.has_draw_distance {
     kept &= lanes_where(
       lane => draw_distance.admits(view.position, view.draw_distance, spheres[lane].unpack())
     )

@@ -284,7 +284,7 @@ pub fn Batches.cull(self, view: View, hidden: [Size], edit visible: Visible) {
   for row in 0..@group_boxes.size.ceil_div(bounds.width) {
     invariant @are_picks(view, hidden, visible, found, row * bounds.width * group_slots)
 
-    groups.run(@group_boxes.chunk(row, bounds.width), view.plane_set(), view)
+    groups.run(@group_boxes.chunk(row, bounds.width), view.checks(), view)
     prove @is_surveyed(groups, view, row * bounds.width, group_slots)
 
     each_lane(groups.reached, k => {
@@ -297,7 +297,7 @@ pub fn Batches.cull(self, view: View, hidden: [Size], edit visible: Visible) {
       )
 
       group = row * bounds.width + k
-      members.run(@boxes.chunk(group, group_size), groups.outlook(k).planes, view)
+      members.run(@boxes.chunk(group, group_size), groups.outlook(k).checks, view)
       prove @is_surveyed(members, view, group * group_size, lanes)
 
       visible.grow_to(found + members.reached.count_ones() * lanes)

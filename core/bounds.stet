@@ -10,10 +10,10 @@ import masks
 import vectors { vec3 }
 import ./detail
 import ./draw_distance
-import ./frustum { Plane, PlaneSet, all_planes, fog_bit }
+import ./frustum { Plane, PlaneSet, all_planes, plane_count }
 import ./mask { each_lane, larger, smaller }
 import ./sphere { Packed, Vector, is_in_range, max_length }
-import ./view { View }
+import ./view { Checks, View }
 
 // A box holds its spheres' centers, and knows their largest radius. Its limits are the largest x,
 // y, z and radius, and then the largest of their negatives, so one instruction grows all of them.
@@ -95,8 +95,8 @@ const zeros: Row = [0.0; width]
 
 // What a box leaves to be settled for its spheres.
 pub data Outlook {
-  // The planes that may not admit them all.
-  planes: PlaneSet,
+  // The checks that some of them may fail.
+  checks: Checks,
   // None of them has a lower level.
   least_level: u32,
   // The `frustum.estimate_error` of each is at most this.
@@ -105,8 +105,8 @@ pub data Outlook {
 
 // Whether the outlook is right about this sphere.
 pub spec fn Outlook.suits(self, view: View, sphere: Packed) -> Bool {
-  @planes < 128
-    and view.admits_apart_from(@planes, sphere)
+  @checks.planes <= all_planes
+    and view.admits_apart_from(@checks, sphere)
     and @least_level <= view.boundaries.size
     and (every i in 0..@least_level { view.is_past(i, sphere) })
     and frustum.estimate_error(sphere.center() - view.position, sphere.radius) <= @error <= 1e19
@@ -115,7 +115,8 @@ pub spec fn Outlook.suits(self, view: View, sphere: Packed) -> Bool {
 // An Outlook for each of the boxes that may have a sphere in view.
 pub type Survey {
   pub readonly reached: u16 = 0,
-  planes: [u32; width] = [0; width],
+  planes: [PlaneSet; width] = [0; width],
+  has_draw_distance: [Bool; width] = [false; width],
   least_level: [u32; width] = [0; width],
   error: Row = zeros,
 }
@@ -123,7 +124,8 @@ pub type Survey {
 pub fn Survey.new() -> Survey { Survey {} }
 
 pub inline fn Survey.outlook(self, box: Size) -> Outlook {
-  Outlook { planes: @planes[box], least_level: @least_level[box], error: @error[box] }
+  checks = Checks { planes: @planes[box], has_draw_distance: @has_draw_distance[box] }
+  Outlook { checks, least_level: @least_level[box], error: @error[box] }
 }
 
 // Whether the survey is right about a sphere in one of its boxes.
@@ -136,12 +138,12 @@ pub spec fn Survey.suits(self, box: Size, view: View, sphere: Packed) -> Bool {
     }
 }
 
-// Tests the boxes against these planes. The other planes have to admit all of their spheres.
-pub simd fn Survey.run(edit self, boxes: [Bounds], planes: PlaneSet, view: View) {
+// Puts the boxes through these checks. All of their spheres have to pass the view's other checks.
+pub simd fn Survey.run(edit self, boxes: [Bounds], checks: Checks, view: View) {
   require boxes.size == width
   claim every k in 0..width {
     every sphere: Packed {
-      if boxes[k].holds(sphere) and planes < 128 and view.admits_apart_from(planes, sphere) {
+      if boxes[k].holds(sphere) and view.admits_apart_from(checks, sphere) {
         @suits(k, view, sphere)
       }
     }
@@ -149,8 +151,14 @@ pub simd fn Survey.run(edit self, boxes: [Bounds], planes: PlaneSet, view: View)
 
   offsets = Offsets.of(boxes, view.position)
   radius = row_of(k => boxes[k].limits[3])
-  sides = test_planes(proof_only(boxes), offsets, radius, planes, view)
-  @reached = sides.reached
+  sides = test_planes(proof_only(boxes), offsets, radius, checks.planes, view)
+  range = if checks.has_draw_distance {
+    test_draw_distance(proof_only(boxes), offsets, radius, view)
+  } else {
+    Range { reached: u16.max_value(), is_cut: [false; width] }
+  }
+
+  @reached = sides.reached & range.reached
   prove every k in 0..width {
     every sphere: Packed {
       if boxes[k].holds(sphere) and boxes[k].is_missed(view) { not view.shows(sphere) }
@@ -159,14 +167,15 @@ pub simd fn Survey.run(edit self, boxes: [Bounds], planes: PlaneSet, view: View)
     missing(boxes[k], view, sphere)
   }
 
-  if sides.reached == 0 { return }
+  if @reached == 0 { return }
 
   @planes = sides.cut
+  @has_draw_distance = range.is_cut
   @least_level = least_levels(proof_only(boxes), distances(boxes, offsets, view), radius, view)
   @error = row_of(k => frustum.estimate_error(offsets.extent(k).farthest(), radius[k]))
   prove every k in 0..width {
     every sphere: Packed {
-      if boxes[k].holds(sphere) and view.admits_apart_from(planes, sphere) {
+      if boxes[k].holds(sphere) and view.admits_apart_from(checks, sphere) {
         @outlook(k).suits(view, sphere)
       }
     }
@@ -187,18 +196,22 @@ inline fn test_planes(
 ) -> Sides {
   proved require are_measured(boxes, offsets, radius, view)
   claim every k in 0..width { has_bit(result.reached, k) or boxes[k].is_missed(view) }
-  claim every k in 0..width { boxes[k].is_cut_only_by(result.cut[k], view, planes, 7) }
+  claim every k in 0..width {
+    boxes[k].is_cut_only_by(result.cut[k], view, planes, plane_count)
+  }
 
   reach = row_of(k => frustum.reach(offsets.extent(k).farthest(), radius[k]))
 
-  proof frustum.splitting(planes)
+  proof frustum.masking(planes)
 
   // An empty box has no radius.
   var reached = masks.bitmask_x16(k => radius[k] >= 0.0), cut = [u32(0); width]
   each_lane(planes & all_planes, i => {
     // A box is only dropped if it's empty, or wholly beyond a plane.
     invariant every k in 0..width { has_bit(reached, k) or boxes[k].is_missed(view) }
-    invariant every k in 0..width { boxes[k].is_cut_only_by(cut[k], view, planes, min(i, 6)) }
+    invariant every k in 0..width {
+      boxes[k].is_cut_only_by(cut[k], view, planes, min(i, plane_count))
+    }
 
     plane = view.planes[i]
     best = row_of(k => offsets.extent(k).best(plane))
@@ -221,21 +234,33 @@ inline fn test_planes(
     cut = row_of(k => cut[k] | if worst[k] < 0.0 { bit } else { 0 })
   })
 
-  if (planes & fog_bit) != 0 {
-    nearest = offsets.nearest()
-    farthest = row_of(k => detail.fused_squared_distance(offsets.extent(k).farthest()).high)
-    limit = row_of(k => draw_distance.limit(view.draw_distance, radius[k]))
-    clear = draw_distance.limit(view.draw_distance, 0.0)
+  Sides { reached, cut }
+}
 
-    // A box's nearest point says if it's reached, and its farthest says if it's cut.
-    prove every k in 0..width { (nearest[k] <= limit[k]) != boxes[k].is_beyond(view, 6) }
-    prove every k in 0..width { (farthest[k] > clear) != boxes[k].is_inside(view, 6) }
+// The boxes that reach the draw distance, and for each box, whether it may stick out past it.
+data Range { reached: u16, is_cut: [Bool; width] }
 
-    reached &= masks.bitmask_x16(k => nearest[k] <= limit[k])
-    cut = row_of(k => cut[k] | if farthest[k] > clear { fog_bit } else { 0 })
+inline fn test_draw_distance(
+  boxes: ProofOnly<[Bounds]>,
+  offsets: Offsets,
+  radius: Row,
+  view: View,
+) -> Range {
+  proved require are_measured(boxes, offsets, radius, view)
+  claim every k in 0..width {
+    has_bit(result.reached, k) != boxes[k].is_beyond_draw_distance(view)
   }
 
-  Sides { reached, cut }
+  claim every k in 0..width { result.is_cut[k] != boxes[k].is_within_draw_distance(view) }
+
+  nearest = offsets.nearest()
+  farthest = row_of(k => detail.fused_squared_distance(offsets.extent(k).farthest()).high)
+  limit = row_of(k => draw_distance.limit(view.draw_distance, radius[k]))
+  clear = draw_distance.limit(view.draw_distance, 0.0)
+  Range {
+    reached: masks.bitmask_x16(k => nearest[k] <= limit[k]),
+    is_cut: row_of(k => farthest[k] > clear),
+  }
 }
 
 // No sphere in a box has a smaller squared distance from the view's eye than this.

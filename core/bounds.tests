@@ -19,8 +19,11 @@ test "a survey skips boxes past the draw distance, and tests only those that it 
 
   limited = view.with_draw_distance(25.0)
   var survey = Survey()
-  survey.run(boxes, limited.plane_set(), limited)
+  survey.run(boxes, limited.checks(), limited)
   expect survey.reached == 0b111
-  expect [0, 1, 2].map(k => survey.outlook(k).planes) == [0, 0, fog_bit]
-  expect limited.with_draw_distance(F32.infinity()).plane_set() == all_planes
+  checks = [0, 1, 2].map(k => survey.outlook(k).checks)
+  expect checks.map(left => left.planes) == [0, 0, 0]
+  expect checks.map(left => left.has_draw_distance) == [false, false, true]
+  expect limited.with_draw_distance(F32.infinity()).checks()
+    == Checks { planes: all_planes, has_draw_distance: false }
 }

@@ -27,14 +27,15 @@ pub data Plane { normal: Vector, camera_depth: F32 }
     normal.z.abs() <= 1.0,
     camera_depth >= -F32.max_value()
 
-// Has a bit for each of a view's planes, and one more for its draw distance, which a cull treats as
-// a seventh plane.
+// A view's planes are its left, right, bottom, top, near and far, in that order.
+pub const plane_count = 6
+
+// Has a bit for each of a view's planes.
 pub type PlaneSet = u32
 
-pub const all_planes: PlaneSet = 0b11_1111
-pub const fog_bit: PlaneSet = 0b100_0000
+pub const all_planes: PlaneSet = (1 << plane_count) - 1
 
-pub fn faces(camera: Camera) -> [Face; 6] fails BadCamera {
+pub fn faces(camera: Camera) -> [Face; plane_count] fails BadCamera {
   axes = cameras.axes(camera.forward, camera.up)
   height = half_height(camera)
   width = height * camera.aspect
@@ -48,7 +49,7 @@ pub fn faces(camera: Camera) -> [Face; 6] fails BadCamera {
   ]
 }
 
-pub fn off_center_faces(camera: OffCenterCamera) -> [Face; 6] fails BadCamera {
+pub fn off_center_faces(camera: OffCenterCamera) -> [Face; plane_count] fails BadCamera {
   axes = cameras.axes(camera.forward, camera.up, camera.handedness)
   [
     side(axes.forward, axes.right, -F64(camera.left).tan()),
@@ -60,7 +61,7 @@ pub fn off_center_faces(camera: OffCenterCamera) -> [Face; 6] fails BadCamera {
   ]
 }
 
-pub fn orthographic_faces(camera: OrthographicCamera) -> [Face; 6] fails BadCamera {
+pub fn orthographic_faces(camera: OrthographicCamera) -> [Face; plane_count] fails BadCamera {
   axes = cameras.axes(camera.forward, camera.up, camera.handedness)
   [
     Face { normal: axes.right, camera_depth: -camera.left },
@@ -99,14 +100,14 @@ pub spec fn Face.is_clearly_missed(self, position: Vector, sphere: Sphere) -> Bo
 }
 
 // The faces, rounded to F32 and moved outward by their margins.
-pub fn planes(exact: [Face; 6], position: ProofOnly<Vector>) -> [Plane; 6] {
+pub fn planes(exact: [Face; plane_count], position: ProofOnly<Vector>) -> [Plane; plane_count] {
   proved require is_in_range(position)
-  claim every i in 0..6 { result[i].stands_for(exact[i], position) }
+  claim every i in 0..plane_count { result[i].stands_for(exact[i], position) }
 
-  var all = [rounded(exact[0]); 6]
-  for i in 1..6 { all[i] = rounded(exact[i]) }
+  var all = [rounded(exact[0]); plane_count]
+  for i in 1..plane_count { all[i] = rounded(exact[i]) }
 
-  prove every i in 0..6 { all[i].stands_for(exact[i], position) } by {
+  prove every i in 0..plane_count { all[i].stands_for(exact[i], position) } by {
     margin_covers_rounding(exact[i], all[i], position)
   }
 
@@ -148,7 +149,7 @@ inline fn Plane.depth(self, offset: Vector) -> F32 {
 
 // The same for all six planes, in two comparisons. Most spheres are off to the left or the right,
 // so they only get the first.
-pub inline fn all_admit(six: [Plane; 6], offset: Vector, sphere_reach: F32) -> Bool {
+pub inline fn all_admit(six: [Plane; plane_count], offset: Vector, sphere_reach: F32) -> Bool {
   proved require offset.x.abs() <= 2.1e18, offset.y.abs() <= 2.1e18, offset.z.abs() <= 2.1e18
   claim result == every plane in six { plane.admits(offset, sphere_reach) }
 

@@ -4,13 +4,13 @@ part proofs/view
 import ./camera as cameras { BadCamera, BadLens, Camera, OffCenterCamera, OrthographicCamera }
 import ./detail { BadCutoffs, Boundary, Level, max_cutoffs, wide_squared_distance }
 import ./draw_distance as draw_distances { BadDrawDistance }
-import ./frustum { Face, Plane, PlaneSet, all_planes, fog_bit }
+import ./frustum { Face, Plane, PlaneSet, all_planes, plane_count }
 import ./sphere { Packed, Sphere, Vector, is_in_range }
 
 // A cull relies on the boundaries being in order, to skip those that a whole batch is past.
 pub type View {
   internal readonly position: Vector,
-  internal readonly planes: [Plane; 6],
+  internal readonly planes: [Plane; plane_count],
   // It's measured from the position, and is infinite if there's none.
   internal readonly draw_distance: F32,
   // Levels go by the distance from here. An orthographic lens has no eye.
@@ -76,7 +76,7 @@ pub fn View.orthographic(camera: OrthographicCamera, cutoffs: [F32] = default_cu
 
 fn View.of(
   position: Vector,
-  faces: [Face; 6],
+  faces: [Face; plane_count],
   cutoffs: [F32],
   half_height: F64,
   has_eye: Bool,
@@ -107,7 +107,7 @@ fn View.of(
 
 // The view is at this position, and has no draw distance. Rounding never drops a sphere that
 // reaches the inner side of all six faces, and never keeps one that's clearly beyond any of them.
-spec fn View.keeps_to(self, faces: [Face; 6], position: Vector) -> Bool {
+spec fn View.keeps_to(self, faces: [Face; plane_count], position: Vector) -> Bool {
   identical(@position, position)
     and @draw_distance == F32.infinity()
     and (every sphere: Sphere {
@@ -183,9 +183,13 @@ spec fn View.is_inside_planes(self, sphere: Sphere) -> Bool {
   every plane in @planes { plane.shows(@position, sphere) }
 }
 
-// What a cull has to test.
-internal fn View.plane_set(self) -> PlaneSet {
-  claim result < 128 and every sphere: Packed { @admits_apart_from(result, sphere) }
+// The checks that some spheres still have to pass. A box that's wholly inside a plane, or wholly
+// within the draw distance, saves its spheres that check.
+internal data Checks { planes: PlaneSet, has_draw_distance: Bool }
+
+// The checks that a cull begins with.
+internal fn View.checks(self) -> Checks {
+  claim result.planes <= all_planes and every sphere: Packed { @admits_apart_from(result, sphere) }
 
   prove every sphere: Packed {
     draw_distances.admits(@position, F32.infinity(), sphere.unpack())
@@ -193,7 +197,7 @@ internal fn View.plane_set(self) -> PlaneSet {
     draw_distances.infinity_admits_all(@position, sphere.unpack())
   }
 
-  if @draw_distance < F32.infinity() { all_planes | fog_bit } else { all_planes }
+  Checks { planes: all_planes, has_draw_distance: @draw_distance < F32.infinity() }
 }
 
 pub fn View.level_count(self) -> Int { @boundaries.size + 1 }

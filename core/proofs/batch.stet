@@ -17,8 +17,36 @@ spec fn are_measured(spheres: [Packed], distances: Distances, radius: Row, eye: 
 }
 
 // Whether those of the `planes` that are before `end` admit a sphere.
-spec fn is_admitted(sphere: Packed, planes: PlaneSet, view: View, end: Int) -> Bool {
+spec fn is_inside(sphere: Packed, planes: PlaneSet, view: View, end: Int) -> Bool {
   every i in 0..end { not has_bit(planes, i) or view.plane_shows(i, sphere) }
+}
+
+spec fn passes(sphere: Packed, checks: Checks, view: View) -> Bool {
+  is_inside(sphere, checks.planes, view, plane_count)
+    and (not checks.has_draw_distance or view.draw_distance_shows(sphere))
+}
+
+// It drops only lanes that are unused or out of view, and it's right about whatever it's sure of.
+spec fn Guess.is_right(
+  self,
+  levels: [Level; lanes],
+  spheres: [Packed],
+  used: Mask,
+  outlook: Outlook,
+  view: View,
+) -> Bool {
+  spheres.size == lanes and every lane in 0..lanes {
+    if not has_bit(used, lane) {
+      not has_bit(@kept, lane)
+    } else if not outlook.suits(view, spheres[lane]) {
+      true
+    } else if has_bit(@kept, lane) {
+      (has_bit(@unsure_of_checks, lane) or passes(spheres[lane], outlook.checks, view))
+        and (has_bit(@unsure_of_level, lane) or levels[lane] == view.level(spheres[lane]))
+    } else {
+      not view.shows(spheres[lane])
+    }
+  }
 }
 
 // A lane that's been dropped is unused or out of view. One that's kept is inside the planes before
@@ -38,7 +66,7 @@ spec fn are_planes_right(
     } else if not outlook.suits(view, spheres[lane]) {
       true
     } else if has_bit(kept, lane) {
-      has_bit(unsure, lane) or is_admitted(spheres[lane], outlook.planes, view, end)
+      has_bit(unsure, lane) or is_inside(spheres[lane], outlook.checks.planes, view, end)
     } else {
       not view.shows(spheres[lane])
     }

@@ -24,32 +24,33 @@ spec fn are_measured(boxes: [Bounds], offsets: Offsets, radius: Row, view: View)
 
 spec fn Bounds.is_beyond(self, view: View, plane: Int) -> Bool {
   extent = @extent(view.position)
-  if plane == 6 {
-    return not (detail.fused_squared_distance(extent.nearest()).low
-      <= draw_distance.limit(view.draw_distance, @limits[3]))
-  }
-
-  0 <= plane < 6
+  0 <= plane < plane_count
     and not (extent.best(view.planes[plane]) >= -frustum.reach(extent.farthest(), @limits[3]))
 }
 
-spec fn Bounds.is_missed(self, view: View) -> Bool {
-  not (@limits[3] >= 0.0) or any i in 0..7 { @is_beyond(view, i) }
+spec fn Bounds.is_inside(self, view: View, plane: Int) -> Bool {
+  0 <= plane < plane_count and not (@extent(view.position).worst(view.planes[plane]) < 0.0)
 }
 
-spec fn Bounds.is_inside(self, view: View, plane: Int) -> Bool {
-  extent = @extent(view.position)
-  if plane == 6 {
-    return not (detail.fused_squared_distance(extent.farthest()).high
-      > draw_distance.limit(view.draw_distance, 0.0))
-  }
+spec fn Bounds.is_beyond_draw_distance(self, view: View) -> Bool {
+  not (detail.fused_squared_distance(@extent(view.position).nearest()).low
+    <= draw_distance.limit(view.draw_distance, @limits[3]))
+}
 
-  0 <= plane < 6 and not (extent.worst(view.planes[plane]) < 0.0)
+spec fn Bounds.is_within_draw_distance(self, view: View) -> Bool {
+  not (detail.fused_squared_distance(@extent(view.position).farthest()).high
+    > draw_distance.limit(view.draw_distance, 0.0))
+}
+
+spec fn Bounds.is_missed(self, view: View) -> Bool {
+  not (@limits[3] >= 0.0)
+    or (any i in 0..plane_count { @is_beyond(view, i) })
+    or @is_beyond_draw_distance(view)
 }
 
 // The box is inside each of the `planes` before `end`, apart from those in `cut`.
 spec fn Bounds.is_cut_only_by(self, cut: PlaneSet, view: View, planes: PlaneSet, end: Int) -> Bool {
-  cut < 128 and every i in 0..end {
+  cut <= all_planes and every i in 0..end {
     has_bit(cut, i) or not has_bit(planes, i) or @is_inside(view, i)
   }
 }
@@ -69,10 +70,10 @@ spec fn Bounds.is_past(self, view: View, count: Int) -> Bool {
       or every i in 0..count { @nearest(view) > view.boundaries[i].limit(@limits[3]) })
 }
 
-proof fn cutting(cut: u32, plane: Int) {
-  require cut < 128, 0 <= plane < 7
-  claim cut | (u32(1) << plane) < 128 by bits
-  claim every i in 0..7 {
+proof fn cutting(cut: PlaneSet, plane: Int) {
+  require cut <= all_planes, 0 <= plane < plane_count
+  claim cut | (u32(1) << plane) <= all_planes by bits
+  claim every i in 0..plane_count {
     has_bit(cut | (u32(1) << plane), i) == (has_bit(cut, i) or i == plane)
   } by bits
 }
@@ -179,10 +180,10 @@ proof fn distance_is_bounded(box: Bounds, view: View, sphere: Packed) {
 
 proof fn draw_distance_is_bounded(box: Bounds, view: View, sphere: Packed) {
   require box.holds(sphere)
-  claim if view.plane_shows(6, sphere) {
-    not box.is_beyond(view, 6)
+  claim if view.draw_distance_shows(sphere) {
+    not box.is_beyond_draw_distance(view)
   } else {
-    not box.is_inside(view, 6)
+    not box.is_within_draw_distance(view)
   }
 
   (extent, offset) = (box.extent(view.position), sphere.center() - view.position)
@@ -202,7 +203,9 @@ proof fn missing(box: Bounds, view: View, sphere: Packed) {
     measuring(box, view.position, sphere)
     lengths_are_bounded(extent, offset, sphere.radius, box.limits[3])
     draw_distance_is_bounded(box, view, sphere)
-    prove every i in 0..6 { not (box.is_beyond(view, i) and view.plane_shows(i, sphere)) } by {
+    prove every i in 0..plane_count {
+      not (box.is_beyond(view, i) and view.plane_shows(i, sphere))
+    } by {
       depth_is_bounded(extent, offset, view.planes[i])
     }
   }
@@ -211,9 +214,10 @@ proof fn missing(box: Bounds, view: View, sphere: Packed) {
 proof fn surveying(box: Bounds, view: View, sphere: Packed) {
   spec (extent, offset) = (box.extent(view.position), sphere.center() - view.position)
   claim if box.holds(sphere) {
-    (every i in 0..7 {
+    (every i in 0..plane_count {
       if box.is_inside(view, i) { view.plane_shows(i, sphere) }
     })
+      and (not box.is_within_draw_distance(view) or view.draw_distance_shows(sphere))
       and (every i in 0..view.boundaries.size {
         if box.nearest(view) > view.boundaries[i].limit(box.limits[3]) { view.is_past(i, sphere) }
       })
@@ -227,7 +231,7 @@ proof fn surveying(box: Bounds, view: View, sphere: Packed) {
     measuring(box, view.position, sphere)
     lengths_are_bounded(extent, offset, sphere.radius, box.limits[3])
     draw_distance_is_bounded(box, view, sphere)
-    prove every i in 0..6 {
+    prove every i in 0..plane_count {
       if box.is_inside(view, i) { view.plane_shows(i, sphere) }
     } by {
       depth_is_bounded(extent, offset, view.planes[i])

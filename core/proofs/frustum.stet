@@ -217,12 +217,10 @@ proof fn error_decides(
   }
 }
 
-pub proof fn splitting(planes: PlaneSet) {
+pub proof fn masking(planes: PlaneSet) {
   claim every i in 0..64 {
-    has_bit(planes & all_planes, i) == (i < 6 and has_bit(planes, i))
+    has_bit(planes & all_planes, i) == (i < plane_count and has_bit(planes, i))
   } by bits
-
-  claim ((planes & fog_bit) != 0) == has_bit(planes, 6) by bits
 }
 
 pub proof fn margins_grow(offset: Vector, farther: Vector, radius: F32, larger: F32) {

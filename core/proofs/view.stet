@@ -1,21 +1,22 @@
 // The plain version's answers, in the terms that the proofs of the vector code use.
 part of view
 
-// Plane 6 is the draw distance.
 internal spec fn View.plane_shows(self, plane: Int, sphere: Packed) -> Bool {
-  if plane == 6 {
-    draw_distances.admits(@position, @draw_distance, sphere.unpack())
-  } else {
-    0 <= plane < 6 and @planes[plane].shows(@position, sphere.unpack())
-  }
+  0 <= plane < plane_count and @planes[plane].shows(@position, sphere.unpack())
+}
+
+internal spec fn View.draw_distance_shows(self, sphere: Packed) -> Bool {
+  draw_distances.admits(@position, @draw_distance, sphere.unpack())
 }
 
 internal spec fn View.shows(self, sphere: Packed) -> Bool {
-  every i in 0..7 { @plane_shows(i, sphere) }
+  (every i in 0..plane_count { @plane_shows(i, sphere) }) and @draw_distance_shows(sphere)
 }
 
-internal spec fn View.admits_apart_from(self, planes: PlaneSet, sphere: Packed) -> Bool {
-  every i in 0..7 { has_bit(planes, i) or @plane_shows(i, sphere) }
+// The sphere passes every check that isn't among these.
+internal spec fn View.admits_apart_from(self, checks: Checks, sphere: Packed) -> Bool {
+  (every i in 0..plane_count { has_bit(checks.planes, i) or @plane_shows(i, sphere) })
+    and (checks.has_draw_distance or @draw_distance_shows(sphere))
 }
 
 internal spec fn View.is_past(self, boundary: Int, sphere: Packed) -> Bool {
