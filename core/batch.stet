@@ -112,10 +112,17 @@ inline fn estimate(
     return Guess { kept, unsure_of_checks: 0, unsure_of_level: 0 }
   }
 
-  unsure_of_level = if view.has_own_eye {
-    estimate_levels(proof_only(spheres), rows.distances(), rows.radius, outlook, view, edit levels)
-  } else {
-    estimate_other_levels(spheres, outlook, view, edit levels)
+  unsure_of_level = match view.eye {
+    :own(_) => estimate_levels(
+      proof_only(spheres),
+      rows.distances(),
+      rows.radius,
+      outlook,
+      view,
+      edit levels,
+    )
+    :borrowed(eye) => estimate_borrowed_levels(spheres, eye, outlook, view, edit levels)
+    :absent => estimate_flat_levels(spheres, outlook, view, edit levels)
   }
 
   Guess { kept, unsure_of_checks: kept & unsure, unsure_of_level: kept & unsure_of_level }
@@ -218,7 +225,7 @@ inline fn estimate_levels(
   view: View,
   edit levels: [Level; lanes],
 ) -> Mask {
-  proved require are_measured(spheres, distances, radius, view.eye)
+  proved require are_measured(spheres, distances, radius, view.eye.position())
   claim are_levels_right(levels, result, spheres, outlook, view, view.boundaries.size)
 
   // These count at most 255 boundaries, so nothing wraps, and a guard would only slow the loop.
@@ -240,7 +247,7 @@ inline fn estimate_levels(
         not has_bit(beyond, lane)
       }
     } by {
-      detail.estimate_agrees(view.eye, spheres[lane].center(), limit[lane])
+      detail.estimate_agrees(view.eye.position(), spheres[lane].center(), limit[lane])
     }
 
     unsure |= beyond ^ maybe_beyond
@@ -251,26 +258,38 @@ inline fn estimate_levels(
   unsure
 }
 
-// The same for a view whose eye is borrowed, or that has none. Inlining this would slow the other
-// views down.
-simd fn estimate_other_levels(
+// The same for a borrowed eye. This and the next aren't inlined, since that would slow down a view
+// that has its own eye.
+simd fn estimate_borrowed_levels(
+  spheres: [Packed],
+  eye: Vector,
+  outlook: Outlook,
+  view: View,
+  edit levels: [Level; lanes],
+) -> Mask {
+  require spheres.size == lanes
+  proved require identical(view.eye.position(), some(eye))
+  claim are_levels_right(levels, result, spheres, outlook, view, view.boundaries.size)
+
+  rows = Rows.of(spheres, eye)
+  estimate_levels(proof_only(spheres), rows.distances(), rows.radius, outlook, view, edit levels)
+}
+
+// The same for a view that has no eye.
+simd fn estimate_flat_levels(
   spheres: [Packed],
   outlook: Outlook,
   view: View,
   edit levels: [Level; lanes],
 ) -> Mask {
   require spheres.size == lanes
+  proved require view.eye is :absent
   claim are_levels_right(levels, result, spheres, outlook, view, view.boundaries.size)
 
-  if view.eye is some(eye) {
-    rows = Rows.of(spheres, eye)
-    estimate_levels(proof_only(spheres), rows.distances(), rows.radius, outlook, view, edit levels)
-  } else {
-    // These are exact, so even a scene whose radii are all right at a cutoff leaves no doubt.
-    flat = Distances { low: [flat_distance; lanes], high: [flat_distance; lanes] }
-    radius = row_of(lane => spheres[lane].radius)
-    estimate_levels(proof_only(spheres), flat, radius, outlook, view, edit levels)
-  }
+  // These are exact, so even a scene whose radii are all right at a cutoff leaves no doubt.
+  flat = Distances { low: [flat_distance; lanes], high: [flat_distance; lanes] }
+  radius = row_of(lane => spheres[lane].radius)
+  estimate_levels(proof_only(spheres), flat, radius, outlook, view, edit levels)
 }
 
 // The lanes that pass these checks, by the plain arithmetic. This uses vectors too, since one

@@ -272,12 +272,10 @@ inline fn distances(boxes: [Bounds], offsets: Offsets, view: View) -> Row {
 
   claim every k in 0..width { identical(result[k], boxes[k].nearest(view)) }
 
-  if view.has_own_eye {
-    offsets.nearest()
-  } else if view.eye is some(eye) {
-    Offsets.of(boxes, eye).nearest()
-  } else {
-    [detail.flat_distance; width]
+  match view.eye {
+    :own(_) => offsets.nearest()
+    :borrowed(eye) => Offsets.of(boxes, eye).nearest()
+    :absent => [detail.flat_distance; width]
   }
 }
 

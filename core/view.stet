@@ -7,22 +7,36 @@ import ./draw_distance as draw_distances { BadDrawDistance }
 import ./frustum { Face, Plane, PlaneSet, all_planes, plane_count }
 import ./sphere { Packed, Sphere, Vector, is_in_range }
 
+// Levels go by the distance from a view's eye.
+internal type Eye =
+  // It's at the view's position, so a cull can use the same offsets for planes and for levels. This
+  // repeats the position, so that `level_of` finds either kind of eye in the same place.
+  | own(Vector)
+  // It's where the lender's eye is.
+  | borrowed(Vector)
+  // The levels come from an orthographic lens, so distance makes no difference.
+  | absent
+
+internal inline fn Eye.position(self) -> Vector? {
+  match self {
+    :own(point) | :borrowed(point) => point
+    :absent => none
+  }
+}
+
 // A cull relies on the boundaries being in order, to skip those that a whole batch is past.
 pub type View {
   internal readonly position: Vector,
   internal readonly planes: [Plane; plane_count],
   // It's measured from the position, and is infinite if there's none.
   internal readonly draw_distance: F32,
-  // Levels go by the distance from here. An orthographic lens has no eye.
-  internal readonly eye: Vector?,
-  // The eye is at the position, so a cull can use the same offsets for planes and for levels.
-  internal readonly has_own_eye: Bool,
+  internal readonly eye: Eye,
   internal readonly boundaries: List<Boundary>,
 }
   where boundaries.size <= max_cutoffs,
     every i in 1..boundaries.size { boundaries[i - 1].factor <= boundaries[i].factor }
-  claim is_in_range(@position) and detail.is_eye(@eye) and @draw_distance > 0.0
-  claim if @has_own_eye { identical(@eye, some(@position)) }
+  claim is_in_range(@position) and detail.is_eye(@eye.position()) and @draw_distance > 0.0
+  claim if @eye is :own(point) { identical(point, @position) }
 
 const default_cutoffs: [F32] = [0.2, 0.05, 0.01]
 
@@ -32,11 +46,11 @@ pub fn View.new(camera: Camera, cutoffs: [F32] = default_cutoffs) -> View
     fails BadCamera | BadCutoffs {
   claim if succeeds { result.level_count() == cutoffs.size + 1 }
   claim if succeeds { result.keeps_to(frustum.faces(camera), camera.position) }
-  claim if succeeds { identical(result.eye, some(camera.position)) }
+  claim if succeeds { identical(result.eye.position(), some(camera.position)) }
 
   cameras.check(camera)
   faces = frustum.faces(camera)
-  View.of(camera.position, faces, cutoffs, cameras.half_height(camera), has_eye: true)
+  View.of(camera.position, faces, cutoffs, cameras.half_height(camera), eye: :own(camera.position))
 }
 
 pub fn View.off_center(camera: OffCenterCamera, cutoffs: [F32] = default_cutoffs) -> View
@@ -46,11 +60,12 @@ pub fn View.off_center(camera: OffCenterCamera, cutoffs: [F32] = default_cutoffs
     result.keeps_to(frustum.off_center_faces(camera), camera.position)
   }
 
-  claim if succeeds { identical(result.eye, some(camera.position)) }
+  claim if succeeds { identical(result.eye.position(), some(camera.position)) }
 
   cameras.check_off_center(camera)
   faces = frustum.off_center_faces(camera)
-  View.of(camera.position, faces, cutoffs, cameras.off_center_half_height(camera), has_eye: true)
+  half_height = cameras.off_center_half_height(camera)
+  View.of(camera.position, faces, cutoffs, half_height, eye: :own(camera.position))
 }
 
 pub fn View.orthographic(camera: OrthographicCamera, cutoffs: [F32] = default_cutoffs) -> View
@@ -71,7 +86,7 @@ pub fn View.orthographic(camera: OrthographicCamera, cutoffs: [F32] = default_cu
 
   cameras.check_orthographic(camera)
   faces = frustum.orthographic_faces(camera)
-  View.of(camera.position, faces, cutoffs, cameras.orthographic_half_height(camera), has_eye: false)
+  View.of(camera.position, faces, cutoffs, cameras.orthographic_half_height(camera), eye: :absent)
 }
 
 fn View.of(
@@ -79,16 +94,14 @@ fn View.of(
   faces: [Face; plane_count],
   cutoffs: [F32],
   half_height: F64,
-  has_eye: Bool,
+  eye: Eye,
 ) -> View fails BadCutoffs {
-  proved require is_in_range(position)
+  proved require is_in_range(position), eye is :absent or identical(eye, :own(position))
   claim if succeeds {
     result.level_count() == cutoffs.size + 1 and result.keeps_to(faces, position)
   }
 
-  claim if succeeds {
-    identical(result.eye, if has_eye { some(position) } else { none })
-  }
+  claim if succeeds { identical(result.eye, eye) }
 
   prove every sphere: Sphere { draw_distances.admits(position, F32.infinity(), sphere) } by {
     draw_distances.infinity_admits_all(position, sphere)
@@ -99,8 +112,7 @@ fn View.of(
     position,
     planes: frustum.planes(faces, proof_only(position)),
     draw_distance: F32.infinity(),
-    eye: if has_eye { position } else { none },
-    has_own_eye: has_eye,
+    eye,
     boundaries: detail.boundaries(cutoffs, half_height),
   }
 }
@@ -123,15 +135,15 @@ spec fn View.keeps_to(self, faces: [Face; plane_count], position: Vector) -> Boo
 pub fn View.with_levels_of(self, lender: View) -> View {
   claim every sphere: Sphere { result.may_show(sphere) == @may_show(sphere) }
   claim every sphere: Sphere { result.level_of(sphere) == lender.level_of(sphere) }
-  claim result.level_count() == lender.level_count() and identical(result.eye, lender.eye)
+  claim result.level_count() == lender.level_count()
+  claim identical(result.eye.position(), lender.eye.position())
   claim identical(result.position, @position) and identical(result.planes, @planes)
 
   View {
     position: @position,
     planes: @planes,
     draw_distance: @draw_distance,
-    eye: lender.eye,
-    has_own_eye: false,
+    eye: if lender.eye.position() is some(point) { :borrowed(point) } else { :absent },
     boundaries: lender.boundaries,
   }
 }
@@ -217,14 +229,14 @@ pub inline fn View.may_show(self, sphere: Sphere) -> Bool {
 pub fn View.level_of(self, sphere: Sphere) -> Level {
   claim result < @level_count()
 
-  detail.level(@boundaries, @eye, sphere.center, sphere.radius)
+  detail.level(@boundaries, @eye.position(), sphere.center, sphere.radius)
 }
 
 // Distances that are closer than this are told apart by an exact sum, which is only tested.
 // With no eye, it holds wherever the two spheres are.
 pub proof fn nearer_never_gets_less_detail(view: View, nearer: Sphere, farther: Sphere) {
   require identical(nearer.radius, farther.radius)
-  require if view.eye is some(eye) {
+  require if view.eye.position() is some(eye) {
     detail.clearly_over(wide_squared_distance(eye, nearer.center))
       <= detail.clearly_under(wide_squared_distance(eye, farther.center))
   }

@@ -56,7 +56,7 @@ spec fn Bounds.is_cut_only_by(self, cut: PlaneSet, view: View, planes: PlaneSet,
 }
 
 spec fn Bounds.nearest(self, view: View) -> F32 {
-  if view.eye is some(eye) {
+  if view.eye.position() is some(eye) {
     detail.fused_squared_distance(@extent(eye).nearest()).low
   } else {
     detail.flat_distance
@@ -170,9 +170,9 @@ proof fn lengths_are_bounded(extent: Extent, offset: Vector, radius: F32, most: 
 
 proof fn distance_is_bounded(box: Bounds, view: View, sphere: Packed) {
   require box.holds(sphere)
-  claim box.nearest(view) <= detail.estimate(view.eye, sphere.center()).low
+  claim box.nearest(view) <= detail.estimate(view.eye.position(), sphere.center()).low
 
-  if view.eye is some(eye) {
+  if view.eye.position() is some(eye) {
     measuring(box, eye, sphere)
     detail.fused_estimate_grows(box.extent(eye).nearest(), sphere.center() - eye)
   }
@@ -243,7 +243,7 @@ proof fn surveying(box: Bounds, view: View, sphere: Packed) {
       boundary = view.boundaries[i]
       distance_is_bounded(box, view, sphere)
       detail.limit_grows(boundary, boundary, sphere.radius, box.limits[3])
-      detail.estimate_agrees(view.eye, sphere.center(), boundary.limit(sphere.radius))
+      detail.estimate_agrees(view.eye.position(), sphere.center(), boundary.limit(sphere.radius))
     }
   }
 }

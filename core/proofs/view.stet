@@ -21,7 +21,11 @@ internal spec fn View.admits_apart_from(self, checks: Checks, sphere: Packed) ->
 
 internal spec fn View.is_past(self, boundary: Int, sphere: Packed) -> Bool {
   0 <= boundary < @boundaries.size
-    and detail.appears_beyond(@eye, sphere.center(), @boundaries[boundary].limit(sphere.radius))
+    and detail.appears_beyond(
+      @eye.position(),
+      sphere.center(),
+      @boundaries[boundary].limit(sphere.radius),
+    )
 }
 
 // How many of the first `count` boundaries a sphere is past.
