@@ -89,39 +89,49 @@ pub BadLens is Shown {
   }
 }
 
-// Fails unless the camera's position and lens make sense. `axes` checks its directions.
-pub fn check(camera: Camera) fails BadCamera {
-  if not is_in_range(camera.position) { fail :position }
+// Each of these three fails unless the camera's position and lens make sense. `axes` checks its
+// directions.
+pub fn check_centered(camera: Camera) fails BadCamera {
+  check_position(camera.position)
   if not 0.0 < camera.field_of_view < pi { fail :field_of_view }
   if not 0.0 < camera.aspect < F32.infinity() { fail :aspect }
-  check_depths(camera.near, camera.far)
+  check_perspective_depths(camera.near, camera.far)
 }
 
 pub fn check_off_center(camera: OffCenterCamera) fails BadCamera | BadLens {
-  if not is_in_range(camera.position) { fail :position }
-  for i, angle in [camera.left, camera.right, camera.bottom, camera.top] {
-    if not angle.abs() < pi / 2.0 { fail :angle(Edge.all[i]) }
-  }
+  check_position(camera.position)
+  check_edges([camera.left, camera.right, camera.bottom, camera.top], (edge, angle) => {
+    if not angle.abs() < pi / 2.0 { fail BadLens.angle(edge) }
+  })
 
-  if camera.left >= camera.right { fail :left_and_right }
-  if camera.bottom >= camera.top { fail :bottom_and_top }
-  check_depths(camera.near, camera.far)
+  check_perspective_depths(camera.near, camera.far)
 }
 
 pub fn check_orthographic(camera: OrthographicCamera) fails BadCamera | BadLens {
-  if not is_in_range(camera.position) { fail :position }
-  for i, distance in [camera.left, camera.right, camera.bottom, camera.top] {
-    if not distance.abs() <= max_length { fail :distance(Edge.all[i]) }
-  }
+  check_position(camera.position)
+  check_edges([camera.left, camera.right, camera.bottom, camera.top], (edge, distance) => {
+    if not distance.abs() <= max_length { fail BadLens.distance(edge) }
+  })
 
-  if camera.left >= camera.right { fail :left_and_right }
-  if camera.bottom >= camera.top { fail :bottom_and_top }
   if not camera.near < F32.infinity() { fail :box_near }
   if not camera.far > camera.near { fail :far }
 }
 
+fn check_position(position: Vector) fails BadCamera {
+  if not is_in_range(position) { fail :position }
+}
+
+// Takes a number for each Edge, and the lens's own check of one of them.
+fn check_edges(edges: [F32; 4], check_one: fn(Edge, F32) fails BadLens) fails BadLens {
+  for i, edge in Edge.all { check_one(edge, edges[i]) }
+
+  [left, right, bottom, top] = edges
+  if left >= right { fail :left_and_right }
+  if bottom >= top { fail :bottom_and_top }
+}
+
 // A perspective view can't begin behind its camera.
-fn check_depths(near: F32, far: F32) fails BadCamera {
+fn check_perspective_depths(near: F32, far: F32) fails BadCamera {
   if not 0.0 <= near < F32.infinity() { fail :near }
   if not far > near { fail :far }
 }
@@ -144,7 +154,7 @@ pub fn axes(ahead: Vector, up: Vector, handedness: Handedness = :right_handed) -
 }
 
 // Half the height of the view, one unit ahead of the camera.
-pub fn half_height(camera: Camera) -> F64 { (F64(camera.field_of_view) / 2.0).tan() }
+pub fn centered_half_height(camera: Camera) -> F64 { (F64(camera.field_of_view) / 2.0).tan() }
 
 pub fn off_center_half_height(camera: OffCenterCamera) -> F64 {
   (F64(camera.top).tan() - F64(camera.bottom).tan()) / 2.0

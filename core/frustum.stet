@@ -6,7 +6,7 @@
 part proofs/frustum
 
 import vectors { Vec3 }
-import ./camera as cameras { BadCamera, Camera, OffCenterCamera, OrthographicCamera, half_height }
+import ./camera as cameras { Axes, BadCamera, Camera, OffCenterCamera, OrthographicCamera }
 import ./mask { smaller }
 import ./proofs/rounding { is_offset, offset_error }
 import ./sphere { Sphere, Vector, is_in_range }
@@ -35,41 +35,59 @@ pub type PlaneSet = u32
 
 pub const all_planes: PlaneSet = (1 << plane_count) - 1
 
-pub fn faces(camera: Camera) -> [Face; plane_count] fails BadCamera {
+pub fn centered_faces(camera: Camera) -> [Face; plane_count] fails BadCamera {
   axes = cameras.axes(camera.forward, camera.up)
-  height = half_height(camera)
+  height = cameras.centered_half_height(camera)
   width = height * camera.aspect
-  [
-    side(axes.forward, axes.right, width),
-    side(axes.forward, -axes.right, width),
-    side(axes.forward, axes.up, height),
-    side(axes.forward, -axes.up, height),
-    Face { normal: axes.forward, camera_depth: -camera.near },
-    Face { normal: -axes.forward, camera_depth: camera.far },
-  ]
+  sides = perspective_sides(axes, left: -width, right: width, bottom: -height, top: height)
+  with_ends(sides, axes.forward, camera.near, camera.far)
 }
 
 pub fn off_center_faces(camera: OffCenterCamera) -> [Face; plane_count] fails BadCamera {
   axes = cameras.axes(camera.forward, camera.up, camera.handedness)
-  [
-    side(axes.forward, axes.right, -F64(camera.left).tan()),
-    side(axes.forward, -axes.right, F64(camera.right).tan()),
-    side(axes.forward, axes.up, -F64(camera.bottom).tan()),
-    side(axes.forward, -axes.up, F64(camera.top).tan()),
-    Face { normal: axes.forward, camera_depth: -camera.near },
-    Face { normal: -axes.forward, camera_depth: camera.far },
-  ]
+  sides = perspective_sides(
+    axes,
+    left: F64(camera.left).tan(),
+    right: F64(camera.right).tan(),
+    bottom: F64(camera.bottom).tan(),
+    top: F64(camera.top).tan(),
+  )
+
+  with_ends(sides, axes.forward, camera.near, camera.far)
 }
 
 pub fn orthographic_faces(camera: OrthographicCamera) -> [Face; plane_count] fails BadCamera {
   axes = cameras.axes(camera.forward, camera.up, camera.handedness)
-  [
+  sides = [
     Face { normal: axes.right, camera_depth: -camera.left },
     Face { normal: -axes.right, camera_depth: camera.right },
     Face { normal: axes.up, camera_depth: -camera.bottom },
     Face { normal: -axes.up, camera_depth: camera.top },
-    Face { normal: axes.forward, camera_depth: -camera.near },
-    Face { normal: -axes.forward, camera_depth: camera.far },
+  ]
+
+  with_ends(sides, axes.forward, camera.near, camera.far)
+}
+
+// Adds the near and far faces to the four sides.
+inline fn with_ends(
+  sides: [Face; 4],
+  forward: Vec3<F64>,
+  near: F32,
+  far: F32,
+) -> [Face; plane_count] {
+  [left, right, bottom, top] = sides
+  near_face = Face { normal: forward, camera_depth: -near }
+  far_face = Face { normal: -forward, camera_depth: far }
+  [left, right, bottom, top, near_face, far_face]
+}
+
+// Takes where the edges are, one unit ahead of the camera.
+inline fn perspective_sides(axes: Axes, left: F64, right: F64, bottom: F64, top: F64) -> [Face; 4] {
+  [
+    side(axes.forward, axes.right, -left),
+    side(axes.forward, -axes.right, right),
+    side(axes.forward, axes.up, -bottom),
+    side(axes.forward, -axes.up, top),
   ]
 }
 

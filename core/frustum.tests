@@ -9,7 +9,7 @@ import ../tests/geometry {
 test "the faces are where the view ends, to within 1e-10" (seed: u64) {
   var rng = random.new(seed)
   camera = if each(false, true) { any_odd_camera(edit rng) } else { any_camera(edit rng) }
-  all = faces(camera)
+  all = centered_faces(camera)
   for i, which in geometry.Face.all { expect all[i].touches(any_contact(edit rng, camera, which)) }
 }
 
@@ -40,8 +40,8 @@ test "an up that's almost parallel to forward gives the same faces" (seed: u64) 
   // These are whole numbers, so that their sum is exact in an F32.
   forward = vec3(F32(rng.between(1, 16_000_000)), F32(rng.between(1, 16_000_000)), -12_345_679.0)
   up = vec3(F32(rng.between(1, 2)), F32(rng.between(-2, 2)), 0.0)
-  upright = faces(Camera { ..simple_camera, forward, up })
-  for i, face in faces(Camera { ..simple_camera, forward, up: forward + up }) {
+  upright = centered_faces(Camera { ..simple_camera, forward, up })
+  for i, face in centered_faces(Camera { ..simple_camera, forward, up: forward + up }) {
     expect (face.normal - upright[i].normal).length() <= 1e-10
   }
 }
@@ -58,7 +58,7 @@ test "the most extreme cameras are accepted, and have planes" {
     far: F32.infinity(),
   }
 
-  cameras.check(camera)
-  expect planes(faces(camera), proof_only(camera.position))
+  cameras.check_centered(camera)
+  expect planes(centered_faces(camera), proof_only(camera.position))
     .all(plane => (plane.normal.length() - 1.0).abs() <= 1e-6)
 }

@@ -45,12 +45,16 @@ const default_cutoffs: [F32] = [0.2, 0.05, 0.01]
 pub fn View.new(camera: Camera, cutoffs: [F32] = default_cutoffs) -> View
     fails BadCamera | BadCutoffs {
   claim if succeeds { result.level_count() == cutoffs.size + 1 }
-  claim if succeeds { result.keeps_to(frustum.faces(camera), camera.position) }
+  claim if succeeds {
+    result.keeps_to(frustum.centered_faces(camera), camera.position)
+  }
+
   claim if succeeds { identical(result.eye.position(), some(camera.position)) }
 
-  cameras.check(camera)
-  faces = frustum.faces(camera)
-  View.of(camera.position, faces, cutoffs, cameras.half_height(camera), eye: :own(camera.position))
+  cameras.check_centered(camera)
+  faces = frustum.centered_faces(camera)
+  half_height = cameras.centered_half_height(camera)
+  View.of(camera.position, faces, cutoffs, half_height, eye: :own(camera.position))
 }
 
 pub fn View.off_center(camera: OffCenterCamera, cutoffs: [F32] = default_cutoffs) -> View
@@ -86,7 +90,8 @@ pub fn View.orthographic(camera: OrthographicCamera, cutoffs: [F32] = default_cu
 
   cameras.check_orthographic(camera)
   faces = frustum.orthographic_faces(camera)
-  View.of(camera.position, faces, cutoffs, cameras.orthographic_half_height(camera), eye: :absent)
+  half_height = cameras.orthographic_half_height(camera)
+  View.of(camera.position, faces, cutoffs, half_height, eye: :absent)
 }
 
 fn View.of(
