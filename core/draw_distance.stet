@@ -62,8 +62,8 @@ pub inline fn admits_quickly(position: Vector, draw_distance: F32, sphere: Spher
   squared <= most
 }
 
-// `simd` keeps this from being inlined. If it were, a caller's loop that becomes vector code would
-// run it for every sphere, even with no draw distance.
+// `simd` is only here to keep this out of line. Inlined, a caller's loop that becomes vector code
+// would run it for every sphere, even with no draw distance.
 simd fn settle(position: Vector, draw_distance: F32, sphere: Sphere) -> Bool {
   claim result == admits(position, draw_distance, sphere)
 

@@ -20,8 +20,6 @@ pub fn Overflow.new() -> Overflow {
   Overflow {}
 }
 
-pub fn Overflow.is_empty(self) -> Bool { @current.is_empty() and @set_aside.is_empty() }
-
 pub inline fn Overflow.get(self, id: Id) -> Size? {
   if not @current.is_empty() and @current.get(id) is some(slot) { return slot }
   if @set_aside.is_empty() { none } else { @set_aside.get(id) }

@@ -164,7 +164,7 @@ pub fn Scene.cull(self, view: View, edit visible: Visible) {
   }
 }
 
-// `simd` also keeps this from being inlined, where it would crowd the caller's loop.
+// `simd` keeps this out of line, where it can't crowd the caller's loop of puts.
 simd fn Scene.put_now(edit self, id: Id, sphere: Packed) {
   claim every other: Id {
     identical(
@@ -206,6 +206,7 @@ fn Scene.apply_queue(edit self) {
   @has_changed = true
 }
 
+// This is `simd` for the wider vectors, with which one instruction grows a box.
 simd fn Scene.apply(edit self, id: Id, sphere: Packed) {
   claim identical(@queue, old @queue)
   claim every other: Id {
@@ -219,7 +220,7 @@ simd fn Scene.apply(edit self, id: Id, sphere: Packed) {
 }
 
 // Applies the puts whose slots are quick to find, and returns a mask of the rest. All the puts for
-// one id are treated alike, so they stay in order.
+// one id are treated alike, so they stay in order. It's `simd` for the same reason as `apply`.
 simd fn move_most(puts: Queue, slots: Slots, edit batches: Batches) -> Mask {
   require batches.has_every_box()
   proved require agree(slots, batches)
@@ -238,7 +239,7 @@ simd fn move_most(puts: Queue, slots: Slots, edit batches: Batches) -> Mask {
     }
 
     proof put_is_overridden_or_last(puts, i)
-    if slots.find_in_entries(puts.ids[i]) is some(slot) {
+    if slots.find_quickly(puts.ids[i]) is some(slot) {
       batches.move(slot, puts.spheres[i])
     } else {
       rest |= Mask(1) << i
@@ -248,7 +249,7 @@ simd fn move_most(puts: Queue, slots: Slots, edit batches: Batches) -> Mask {
   rest
 }
 
-simd fn Scene.add(edit self, id: Id, sphere: Packed) {
+fn Scene.add(edit self, id: Id, sphere: Packed) {
   proved require @slots.find(id) is none
   claim identical(@queue, old @queue)
   claim every other: Id {

@@ -65,8 +65,8 @@ pub inline fn Slots.find(self, id: Id) -> Size? { @entries.find(@key(id)) else @
 // Says that this id will be looked up soon.
 pub inline fn Slots.prefetch(self, id: Id) { @entries.prefetch(@key(id)) }
 
-// This is quicker, and misses a few ids.
-pub inline fn Slots.find_in_entries(self, id: Id) -> Size? {
+// This misses the `others`, and the ids that a doubling has moved until it has finished.
+pub inline fn Slots.find_quickly(self, id: Id) -> Size? {
   claim result is none or result == @find(id)
 
   @entries.find_quickly(@key(id))

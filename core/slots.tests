@@ -1,5 +1,8 @@
 import random
 
+// Whether none of these ids has had to do without an entry.
+fn Slots.has_entries_for(self, ids: [Id]) -> Bool { ids.all(id => @others.get(id) is none) }
+
 type Step = add(u8) | remove(u8) | make_room(u8) | tidy
 
 test "slots are found as in a Map, however the ids collide" (steps: List<Step>, scale: u32) {
@@ -37,14 +40,15 @@ test "a slot of any size is kept, under any id" {
 }
 
 test "ids that are counted out in order don't collide" {
+  ids = List.filled_by(1000, n => Id(4_000_000_000 + n))
   var slots = Slots()
-  for slot in 0..1000 {
+  for slot, id in ids {
     slots.make_room(slot + 1)
-    slots.add(Id(4_000_000_000 + slot), slot)
+    slots.add(id, slot)
     slots.tidy()
   }
 
-  expect slots.others.is_empty()
+  expect slots.has_entries_for(ids)
 }
 
 test "ids are found and removed while a table doubles, a step at a time" (seed: u64) {
@@ -70,12 +74,13 @@ test "ids are found and removed while a table doubles, a step at a time" (seed: 
 }
 
 test "an id that collided gets an entry once the table has doubled" {
+  ids = List.filled_by(50, n => Id(n / 2 + n % 2 * 512))
   var slots = Slots()
-  for slot in 0..50 { slots.add(Id(slot / 2 + slot % 2 * 512), slot) }
-  expect not slots.others.is_empty()
+  for slot, id in ids { slots.add(id, slot) }
+  expect not slots.has_entries_for(ids)
   slots.make_room(128)
   while slots.is_untidy { slots.tidy() }
-  expect slots.others.is_empty()
+  expect slots.has_entries_for(ids)
 }
 
 // A stretch of a run's life, in which it gains ids at one end and loses them at the other.
@@ -115,7 +120,8 @@ test "a run keeps to the front of the table, however it grows, shrinks and moves
 
     expect run.all(((id, slot)) => slots.find(id) == slot)
     if run.size > 1 and most >= 256 {
-      expect not slots.entries.reaches(u32(most + most / 4 + 128)) and slots.others.is_empty()
+      expect not slots.entries.reaches(u32(most + most / 4 + 128))
+      expect slots.has_entries_for(run.map(((id, _)) => id))
     }
   }
 }
@@ -142,7 +148,7 @@ test "indexes that a run has left behind can be used again, even under a new gen
   ids = run + List.filled_by(4096, i => Id(generation + i))
   var slots = Slots.for_ids(run, List.filled(64, mask.all_lanes))
   for slot, id in ids { slots.add(id, slot) }
-  expect every slot, id in ids { slots.find_in_entries(id) == slot }
+  expect every slot, id in ids { slots.find_quickly(id) == slot }
   expect not slots.entries.reaches(8192 + 1024)
 }
 
@@ -153,5 +159,5 @@ test "ids that count down with gaps get entries, once they're too spread out to 
   expect every slot, id in ids { slots.find(id) == slot }
 
   // A few have to do without, while the list grows out to the end of the table.
-  expect ids.count(id => slots.find_in_entries(id) is none) <= 20
+  expect ids.count(id => slots.find_quickly(id) is none) <= 20
 }

@@ -35,7 +35,7 @@ spec fn Scene.sphere_of(self, id: Id) -> Packed? { latest(@queue, @slots, @batch
 // The mask has those of the first `count` puts whose slots aren't quick to find.
 spec fn is_left(mask: Mask, puts: Queue, slots: Slots, count: Int) -> Bool {
   every at in 0..lanes {
-    has_bit(mask, at) == (at < count and slots.find_in_entries(puts.ids[at]) is none)
+    has_bit(mask, at) == (at < count and slots.find_quickly(puts.ids[at]) is none)
   }
 }
 
