@@ -3,9 +3,9 @@ part proofs/scene
 
 import ./batches { Batches }
 import ./grouping { Regions }
-import ./mask { Mask, each_lane, has_lane, lanes }
+import ./mask { Mask, each_lane, lanes }
 import ./queue { Queue }
-import ./slots { Slots }
+import ./slots { Slots, agree }
 import ./sphere { Packed, Sphere }
 import ./view { View }
 import ./visible { Id, Visible }
@@ -14,7 +14,6 @@ import ./visible { Id, Visible }
 pub type Scene {
   // Puts that aren't in the other fields yet, and that override them.
   queue: Queue = Queue(),
-  count: Size = 0,
   batches: Batches = Batches(),
   slots: Slots = Slots(),
   // A batch that has a region holds neighbors. The rest are "loose", and take the new objects that
@@ -36,7 +35,7 @@ pub fn Scene.new() -> Scene {
 }
 
 pub fn Scene.size(self) -> Size {
-  var size = @count
+  var size = @slots.count
   for at, id in @queue.ids[..@queue.size] {
     if @slots.find(id) is none and @queue.is_latest(at) { size += 1 }
   }
@@ -71,7 +70,6 @@ pub fn Scene.remove(edit self, id: Id) {
   batch = slot / lanes
   if batch >= @regions.count() and @batches.is_full(batch) { @open.push(batch) }
   @batches.remove(slot)
-  @count -= 1
   @has_changed = true
 }
 
@@ -88,7 +86,7 @@ pub fn Scene.regroup(edit self) {
   spec before = self
   @slots = Slots()  // Grouping can use its memory in the meantime.
   @regions = @batches.regroup(spare)
-  @slots = slots_of(@batches)
+  @slots = Slots.of(@batches)
   prove every id: Id {
     identical(stored(@slots, @batches, id), stored(before.slots, before.batches, id))
   } by {
@@ -99,24 +97,6 @@ pub fn Scene.regroup(edit self) {
   @arrivals = 0
   @open = []
   @has_changed = false
-}
-
-fn slots_of(batches: Batches) -> Slots {
-  proved require batches.has_no_id_twice()
-  claim agree(result, batches)
-
-  var slots = Slots.for_ids(batches.ids, batches.used)
-  for batch, used in batches.used {
-    for lane in 0..lanes {
-      invariant agree_up_to(slots, batches, batch * lanes + lane)
-
-      slot = batch * lanes + lane
-      prove batches.has(slot) == has_lane(used, lane)
-      if has_lane(used, lane) { slots.add(batches.ids[slot], slot) }
-    }
-  }
-
-  slots
 }
 
 // Replaces what's in `visible` with the objects that may be in view, and their levels.
@@ -174,13 +154,13 @@ simd fn Scene.put_now(edit self, id: Id, sphere: Packed) {
   }
 
   @apply_queue()
-  count_before = @count
+  count_before = @slots.count
   @apply(id, sphere)
   @has_changed = true
 
   // The queue only speeds up moves, so there's none while a game is adding objects. Each cull has
   // to go through it, so a smaller scene gets a shorter one.
-  @queue.set_limit(if @count > count_before { 0 } else { @count / 256 })
+  @queue.set_limit(if @slots.count > count_before { 0 } else { @slots.count / 256 })
 }
 
 fn Scene.apply_queue(edit self) {
@@ -202,7 +182,7 @@ fn Scene.apply_queue(edit self) {
   })
 
   @queue.clear()
-  @slots.tidy()
+  @slots.tidy()  // Moves are slower during a doubling, so they help to finish it.
   @has_changed = true
 }
 
@@ -265,12 +245,9 @@ fn Scene.add(edit self, id: Id, sphere: Packed) {
     @open.last() else @open_a_batch()
   }
 
-  if @count == 1 { @slots.start_run(id) }
   @slots.add(id, @batches.add(batch, id, sphere))
   if batch >= @regions.count() and @batches.is_full(batch) { @open.pop() }
-  @count += 1
   @arrivals += 1
-  @slots.tidy()
 }
 
 // If n objects come to a batch at random and as many go, it gains or loses about the root of n.
@@ -287,7 +264,6 @@ fn Scene.open_a_batch(edit self) -> Size {
 
   batch = @batches.count()
   @batches.add_empty()
-  @slots.make_room(@batches.count() * lanes)
   @open.push(batch)
   batch
 }

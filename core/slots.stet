@@ -1,12 +1,17 @@
 // Finds where each id's object is stored, almost always with one read of four bytes.
 //
-// Work on all the ids at once would make a frame late, so `tidy` does it a step at a time.
+// The table grows and follows its ids by itself. Work on all of them at once would make a frame
+// late, so each `add` does one step of it.
+part proofs/slots
+
+import ./batches { Batches }
 import ./entries { Entries, mask_for }
-import ./mask { Mask, lanes }
+import ./mask { has_lane, lanes }
 import ./overflow { Overflow }
 import ./visible { Id }
 
 pub type Slots {
+  pub readonly count: Size = 0,
   // An id's key is how far it is past this one. It follows a run of ids as that moves, so that the
   // run has the lowest keys, and the fewest entries.
   first: Id = 0,
@@ -29,28 +34,50 @@ pub fn Slots.new() -> Slots {
   Slots {}
 }
 
-// An empty table that's ready for the ids in the `used` lanes, which are first in their batches.
-pub simd fn Slots.for_ids(ids: [Id], used: [Mask]) -> Slots {
+// A table of the objects in these batches, as a regroup leaves them. It's made at its full size, so
+// it takes none of the steps that `add` does.
+pub fn Slots.of(batches: Batches) -> Slots {
+  proved require batches.has_no_id_twice()
+  claim agree(result, batches)
+
+  var slots = Slots.ready_for(batches)
+  for batch, used in batches.used {
+    for lane in 0..lanes {
+      invariant agree_up_to(slots, batches, batch * lanes + lane)
+
+      slot = batch * lanes + lane
+      prove batches.has(slot) == has_lane(used, lane)
+      if has_lane(used, lane) { slots.place(batches.ids[slot], slot) }
+    }
+
+    slots.count += used.count_ones()
+  }
+
+  slots
+}
+
+// An empty table with entries for these objects, which are first in their batches.
+simd fn Slots.ready_for(batches: Batches) -> Slots {
   claim every id: Id { result.find(id) is none }
 
   // Measuring from the opposite id keeps a run in one piece, even if it wraps to 0.
-  opposite = (ids.first() else return Slots()) ^ (1 << 31)
-  (low, high) = range_of(ids, used, id => id -% opposite)
-  count = used.size * lanes
+  opposite = (batches.ids.first() else return Slots()) ^ (1 << 31)
+  (low, high) = range_of(batches, id => id -% opposite)
+  count = batches.count() * lanes
   mask = mask_for(count)
   (first, last_entry) = if high - low <= mask / 2 {
     (opposite +% low, high - low)
   } else {
-    (Id(0), range_of(ids, used, id => id & mask).1)
+    (Id(0), range_of(batches, id => id & mask).1)
   }
 
   Slots { first, entries: Entries.for_count(count, Size(last_entry) + 1) }
 }
 
-inline fn range_of(ids: [Id], used: [Mask], measure: fn(Id) -> u32) -> (u32, u32) {
+inline fn range_of(batches: Batches, measure: fn(Id) -> u32) -> (u32, u32) {
   var low = u32.max_value(), high: u32 = 0
-  for index, members in used {
-    for id in ids.chunk(index, lanes)[..members.count_ones()] {
+  for index, members in batches.used {
+    for id in batches.ids.chunk(index, lanes)[..members.count_ones()] {
       (low, high) = (min(low, measure(id)), max(high, measure(id)))
     }
   }
@@ -77,12 +104,34 @@ pub inline fn Slots.add(edit self, id: Id, slot: Size) {
   claim @find(id) == slot
   claim every other: Id { other == id or @find(other) == (old self).find(other) }
 
-  if not @entries.try_add(@key(id), slot) { @add_slowly(id, slot) }
+  // The second id may start a run, and a new batch may need a larger table.
+  if @count == 1 or slot % lanes == 0 { @prepare_and_place(id, slot) } else { @place(id, slot) }
+  @count += 1
+  @tidy()
 }
 
-// `simd` keeps this and the other rare steps from being inlined, where they would crowd the common
-// one.
-simd fn Slots.add_slowly(edit self, id: Id, slot: Size) {
+// `simd` is only here to keep this rare step out of line, where it can't crowd the common one.
+simd fn Slots.prepare_and_place(edit self, id: Id, slot: Size) {
+  proved require @find(id) is none
+  claim @find(id) == slot
+  claim every other: Id { other == id or @find(other) == (old self).find(other) }
+
+  @make_room(slot + lanes)
+  if @count == 1 { @start_run(id) }
+  @place(id, slot)
+}
+
+// Gives an id an entry if it can have one, and otherwise puts it with the others.
+inline fn Slots.place(edit self, id: Id, slot: Size) {
+  proved require @find(id) is none
+  claim @find(id) == slot
+  claim every other: Id { other == id or @find(other) == (old self).find(other) }
+
+  if not @entries.try_add(@key(id), slot) { @place_slowly(id, slot) }
+}
+
+// `simd` is only here to keep this out of line too.
+simd fn Slots.place_slowly(edit self, id: Id, slot: Size) {
   proved require @find(id) is none
   claim @find(id) == slot
   claim every other: Id { other == id or @find(other) == (old self).find(other) }
@@ -97,15 +146,15 @@ simd fn Slots.add_slowly(edit self, id: Id, slot: Size) {
   if @others.is_full() { @is_untidy = true }
 }
 
-// Call this before adding the second id. If the two are in a row, keys start from there. One id
+// If the first two ids are in a row, keys start from there. One id
 // isn't enough to go by, since it may be any of the lowest ids, in a shuffled order.
-pub simd fn Slots.start_run(edit self, second: Id) {
+fn Slots.start_run(edit self, second: Id) {
   claim every id: Id { @find(id) == (old self).find(id) }
 
   for neighbor in [second -% 1, second +% 1] {
-    slot = @remove(neighbor) else continue
+    slot = @take_out(neighbor) else continue
     if @entries.shrink_if_empty() { @first = neighbor }
-    @add(neighbor, slot)
+    @place(neighbor, slot)
   }
 }
 
@@ -114,24 +163,36 @@ pub fn Slots.remove(edit self, id: Id) -> ignorable Size? {
   claim result == (old self).find(id) and @find(id) is none
   claim every other: Id { other == id or @find(other) == (old self).find(other) }
 
+  slot = try @take_out(id)
+  @count -= 1
+  slot
+}
+
+// The reverse of `place`.
+inline fn Slots.take_out(edit self, id: Id) -> Size? {
+  claim result == (old self).find(id) and @find(id) is none
+  claim every other: Id { other == id or @find(other) == (old self).find(other) }
+
   @entries.remove(@key(id)) else @others.remove(id)
 }
 
-// Keeps collisions rare while there are up to `count` slots. It only affects speed.
-pub fn Slots.make_room(edit self, count: Size) {
+// Starts a doubling, if the table is small for this many slots.
+fn Slots.make_room(edit self, count: Size) {
   claim every id: Id { @find(id) == (old self).find(id) }
 
   @entries.make_room(count)
   if @entries.is_doubling { @is_untidy = true }
 }
 
-// Takes one step of any work that's left. Call it for each id that's added, so that it keeps up.
+// Takes one step of any work that's left. `add` keeps up by itself, so another call only gets the
+// work done sooner.
 pub inline fn Slots.tidy(edit self) {
   claim every id: Id { @find(id) == (old self).find(id) }
 
   if @is_untidy { @take_a_step() }
 }
 
+// `simd` is only here to keep this out of line too.
 simd fn Slots.take_a_step(edit self) {
   claim every id: Id { @find(id) == (old self).find(id) }
 
@@ -150,6 +211,6 @@ simd fn Slots.take_a_step(edit self) {
       return
     }
 
-    @add(id, @others.remove(id) else panic("it was just found"))
+    @place(id, @others.remove(id) else panic("it was just found"))
   }
 }

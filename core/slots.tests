@@ -1,4 +1,21 @@
 import random
+import ./sphere { placeholder }
+
+// Adds the ids in turn, each with its position as its slot.
+fn Slots.add_all(edit self, ids: [Id]) {
+  for id in ids { @add(id, @count) }
+}
+
+// The table that a regroup makes for these ids, each with its position as its slot.
+fn regrouped(ids: [Id]) -> Slots {
+  var batches = Batches()
+  for slot, id in ids {
+    if slot % lanes == 0 { batches.add_empty() }
+    _ = batches.add(slot / lanes, id, placeholder)
+  }
+
+  Slots.of(batches)
+}
 
 // Whether none of these ids has had to do without an entry.
 fn Slots.has_entries_for(self, ids: [Id]) -> Bool { ids.all(id => @others.get(id) is none) }
@@ -21,6 +38,7 @@ test "slots are found as in a Map, however the ids collide" (steps: List<Step>, 
     }
   }
 
+  expect slots.count == model.size
   for n in 0..256 {
     expect slots.find(u32(n) *% stride) == model.get(u32(n) *% stride)
   }
@@ -30,7 +48,6 @@ test "a slot of any size is kept, under any id" {
   id = each(Id(0), Id.max_value())
   slot = each(0, 62, 63, 64, 510, 511, 512, 1 << 32)
   var slots = Slots()
-  slots.make_room(15)
   expect slots.find(id) is none
   slots.add(id, slot)
   expect slots.find(id) == slot
@@ -42,13 +59,13 @@ test "a slot of any size is kept, under any id" {
 test "ids that are counted out in order don't collide" {
   ids = List.filled_by(1000, n => Id(4_000_000_000 + n))
   var slots = Slots()
-  for slot, id in ids {
-    slots.make_room(slot + 1)
-    slots.add(id, slot)
-    slots.tidy()
-  }
-
+  slots.add_all(ids)
   expect slots.has_entries_for(ids)
+}
+
+fn Slots.add_without_a_step(edit self, id: Id, slot: Size) {
+  @place(id, slot)
+  @count += 1
 }
 
 test "ids are found and removed while a table doubles, a step at a time" (seed: u64) {
@@ -58,13 +75,11 @@ test "ids are found and removed while a table doubles, a step at a time" (seed: 
   for slot in 0..2500 {
     id = if rng.chance(0.1) { Id(rng.below(1 << 32)) } else { first +% (Id(slot) *% stride) }
     if model.has(id) { continue }
-    slots.make_room(slot + 1)
-    slots.add(id, slot)
     model[id] = slot
     ids.push(id)
 
-    // Taking few steps leaves plenty of time for calls between them.
-    if rng.chance(0.1) { slots.tidy() }
+    // Most ids skip the step that `add` takes, which leaves plenty of time for calls between steps.
+    if rng.chance(0.1) { slots.add(id, slot) } else { slots.add_without_a_step(id, slot) }
     other = ids[rng.below(ids.size)]
     expect slots.find(other) == model.get(other)
     if rng.chance(0.2) { expect slots.remove(other) == model.swap_remove(other) }
@@ -76,7 +91,7 @@ test "ids are found and removed while a table doubles, a step at a time" (seed: 
 test "an id that collided gets an entry once the table has doubled" {
   ids = List.filled_by(50, n => Id(n / 2 + n % 2 * 512))
   var slots = Slots()
-  for slot, id in ids { slots.add(id, slot) }
+  slots.add_all(ids)
   expect not slots.has_entries_for(ids)
   slots.make_room(128)
   while slots.is_untidy { slots.tidy() }
@@ -111,10 +126,7 @@ test "a run keeps to the front of the table, however it grows, shrinks and moves
 
       slot = run.size
       most = max(most, run.size + 1)
-      slots.make_room(most)
-      if run.size == 1 { slots.start_run(id) }
       slots.add(id, slot)
-      slots.tidy()
       if stretch.is_upward { run.push_back((id, slot)) } else { run.push_front((id, slot)) }
     }
 
@@ -129,13 +141,7 @@ test "a run keeps to the front of the table, however it grows, shrinks and moves
 test "the lowest ids aren't taken for a run that starts higher, if they come shuffled" {
   var rng = random.new(u64(each(0..4))), slots = Slots(), ids = List.filled_by(3000, id => Id(id))
   rng.shuffle(edit ids)
-  for slot, id in ids {
-    slots.make_room(slot + 1)
-    if slot == 1 { slots.start_run(id) }
-    slots.add(id, slot)
-    slots.tidy()
-  }
-
+  slots.add_all(ids)
   expect every slot, id in ids { slots.find(id) == slot }
 
   // The first few may slide back, by up to half of a new table's 512 entries.
@@ -145,17 +151,17 @@ test "the lowest ids aren't taken for a run that starts higher, if they come shu
 test "indexes that a run has left behind can be used again, even under a new generation" {
   generation = each(0, 1 << 24)
   run = List.filled_by(4096, i => Id(4096 + i))
-  ids = run + List.filled_by(4096, i => Id(generation + i))
-  var slots = Slots.for_ids(run, List.filled(64, mask.all_lanes))
-  for slot, id in ids { slots.add(id, slot) }
-  expect every slot, id in ids { slots.find_quickly(id) == slot }
+  reused = List.filled_by(4096, i => Id(generation + i))
+  var slots = regrouped(run)
+  slots.add_all(reused)
+  expect every slot, id in run + reused { slots.find_quickly(id) == slot }
   expect not slots.entries.reaches(8192 + 1024)
 }
 
 test "ids that count down with gaps get entries, once they're too spread out to slide" {
   ids = List.filled_by(31_000, n => Id(1_000_000 - 2 * n))
-  var slots = Slots.for_ids(ids[..470 * 64], List.filled(470, mask.all_lanes))
-  for slot, id in ids { slots.add(id, slot) }
+  var slots = regrouped(ids[..470 * lanes])
+  slots.add_all(ids[470 * lanes..])
   expect every slot, id in ids { slots.find(id) == slot }
 
   // A few have to do without, while the list grows out to the end of the table.

@@ -1,22 +1,6 @@
 // How a scene's queue, table and batches together give each id its sphere.
 part of scene
 
-// The table has the slot of each object before `end`, and nothing else.
-spec fn agree_up_to(slots: Slots, batches: Batches, end: Int) -> Bool {
-  (every id: Id {
-    if slots.find(id) is some(slot) { slot < end and batches.has(slot) and batches.ids[slot] == id }
-  })
-    and every slot in 0..end {
-      if batches.has(slot) {
-        slots.find(batches.ids[slot]) is some(found) and found == slot
-      }
-    }
-}
-
-spec fn agree(slots: Slots, batches: Batches) -> Bool {
-  agree_up_to(slots, batches, batches.used.size * lanes)
-}
-
 // An id's sphere, apart from any puts in the queue.
 spec fn stored(slots: Slots, batches: Batches, id: Id) -> Packed? {
   if slots.find(id) is some(slot) and slot < batches.spheres.size {
