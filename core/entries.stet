@@ -6,14 +6,12 @@ part proofs/entries
 // apart.
 pub type Entries {
   // The low bits. A key whose entry would be past the end of the list doesn't have one.
-  mask: u32 = mask_for(64),
+  pub readonly mask: u32 = mask_for(64),
   list: List<u32> = [],
   // Doubling a large table at once would make a frame late, so a sweep splits a few entries at a
   // time. Keys that would be in the first `swept` entries go by one more bit than the mask has.
   pub readonly is_doubling: Bool = false,
   swept: Size = 0,
-  // Once the list is this long, it's time to see whether the keys have left its front.
-  next_look: Size = 0,
 }
   claim if @is_doubling { @mask < 1 << 31 } else { @swept == 0 }
   claim is_table(@list, @mask, @swept)
@@ -52,6 +50,8 @@ pub fn mask_for(count: Size) -> u32 {
 
   u32((1 << min((count * entries_per_slot).bit_width(), 32)) - 1)
 }
+
+pub inline fn Entries.size(self) -> Size { @list.size }
 
 // The bits that pick this key's entry.
 inline fn Entries.bits_of(self, key: u32) -> u32 {
@@ -178,36 +178,20 @@ inline fn split(edit list: List<u32>, mask: u32, at: u32) -> Bool {
   true
 }
 
-// Slides a run of keys along the list, if this one is just off either end of it. Returns how much
-// that took off each key. Scattered keys fill the table, so they stay where they are.
-pub fn Entries.follow(edit self, key: u32) -> u32 {
-  claim every other: u32 { @find(other -% result) == (old self).find(other) }
+// How many entries at the front of the list are vacant.
+pub fn Entries.vacant_count(self) -> Size {
+  claim @is_vacant_up_to(result)
 
-  longest = Size(@mask / 2)
-  if @list.size > longest { return 0 }
-
-  // A slide moves the whole list, so each has to gain a share of it, and they're few and far
-  // between.
-  if key == @list.size >= @next_look {
-    unused = @list.find_where(entry => entry != vacant) else @list.size
-    distance = if unused > @list.size / 16 { unused } else { 0 }
-    @slide_forward(distance)
-    @next_look = @list.size + @list.size / 16
-    return u32(distance)
-  }
-
-  // Going back at most doubles the list, which limits the pause.
-  behind = Size((0 -% key) & @mask)
-  distance = behind + @list.size / 8
-  if behind == 0 or behind > @list.size or @list.size + distance > longest { return 0 }
-  @list.truncate((@list.find_last_where(entry => entry != vacant) else -1) + 1)
-  proof padding(@list, old @list, @mask, @swept)
-  @slide_back(distance)
-  0 -% u32(distance)
+  @list.find_where(entry => entry != vacant) else @list.size
 }
 
-fn Entries.slide_forward(edit self, distance: Size) {
-  proved require distance <= @list.size <= @mask, every at in 0..distance { @list[at] == vacant }
+pub spec fn Entries.is_vacant_up_to(self, end: Int) -> Bool {
+  end <= @list.size and every at in 0..end { @list[at] == vacant }
+}
+
+// Takes this much off every key, by dropping vacant entries from the front.
+pub fn Entries.slide_forward(edit self, distance: Size) {
+  proved require @size() <= @mask, @is_vacant_up_to(distance)
   claim every key: u32 { @find(key -% u32(distance)) == (old self).find(key) }
 
   @list.remove_range(0, distance)
@@ -215,15 +199,20 @@ fn Entries.slide_forward(edit self, distance: Size) {
   @swept = 0
 }
 
-fn Entries.slide_back(edit self, distance: Size) {
-  proved require @list.size + distance <= @mask
+// Adds this much to every key, by putting vacant entries in front. It drops any from the end.
+pub fn Entries.slide_back(edit self, distance: Size) {
+  proved require @size() + distance <= @mask
   claim every key: u32 { @find(key +% u32(distance)) == (old self).find(key) }
 
+  @list.truncate((@list.find_last_where(entry => entry != vacant) else -1) + 1)
+  proof padding(@list, old @list, @mask, @swept)
+
+  spec trimmed = @list
   size = @list.size
   @list.grow_by(distance, vacant)
   @list.copy_items(0, distance, size)
   @list[..distance].fill(vacant)
-  proof sliding(@list, old @list, @mask, @swept, distance)
+  proof sliding(@list, trimmed, @mask, @swept, distance)
   @swept = 0
 }
 
@@ -236,6 +225,5 @@ pub fn Entries.shrink_if_empty(edit self) -> Bool {
 
   if @list.any(entry => entry != vacant) { return false }
   @list.clear()
-  @next_look = 0
   true
 }

@@ -2,7 +2,7 @@
 //
 // The table grows and follows its ids by itself. Work on all of them at once would make a frame
 // late, so each `add` does one step of it.
-part proofs/slots
+part runs, proofs/slots
 
 import ./batches { Batches }
 import ./entries { Entries, mask_for }
@@ -12,9 +12,10 @@ import ./visible { Id }
 
 pub type Slots {
   pub readonly count: Size = 0,
-  // An id's key is how far it is past this one. It follows a run of ids as that moves, so that the
-  // run has the lowest keys, and the fewest entries.
+  // An id's key is how far it is past this one. Only runs.stet changes this and `next_look`.
   first: Id = 0,
+  // Once there are this many entries, it's time to see whether a run has left their front.
+  next_look: Size = 0,
   entries: Entries = Entries(),
   // The ids that couldn't have an entry.
   others: Overflow = Overflow(),
@@ -54,35 +55,6 @@ pub fn Slots.of(batches: Batches) -> Slots {
   }
 
   slots
-}
-
-// An empty table with entries for these objects, which are first in their batches.
-simd fn Slots.ready_for(batches: Batches) -> Slots {
-  claim every id: Id { result.find(id) is none }
-
-  // Measuring from the opposite id keeps a run in one piece, even if it wraps to 0.
-  opposite = (batches.ids.first() else return Slots()) ^ (1 << 31)
-  (low, high) = range_of(batches, id => id -% opposite)
-  count = batches.count() * lanes
-  mask = mask_for(count)
-  (first, last_entry) = if high - low <= mask / 2 {
-    (opposite +% low, high - low)
-  } else {
-    (Id(0), range_of(batches, id => id & mask).1)
-  }
-
-  Slots { first, entries: Entries.for_count(count, Size(last_entry) + 1) }
-}
-
-inline fn range_of(batches: Batches, measure: fn(Id) -> u32) -> (u32, u32) {
-  var low = u32.max_value(), high: u32 = 0
-  for index, members in batches.used {
-    for id in batches.ids.chunk(index, lanes)[..members.count_ones()] {
-      (low, high) = (min(low, measure(id)), max(high, measure(id)))
-    }
-  }
-
-  (low, high)
 }
 
 inline fn Slots.key(self, id: Id) -> u32 { id -% @first }
@@ -137,25 +109,13 @@ simd fn Slots.place_slowly(edit self, id: Id, slot: Size) {
   claim every other: Id { other == id or @find(other) == (old self).find(other) }
 
   if not @entries.reaches(@key(id)) {
-    @first +%= @entries.follow(@key(id))
+    @follow_run(id)
     @entries.grow_toward(@key(id))
     if @entries.try_add(@key(id), slot) { return }
   }
 
   @others.put(id, slot)
   if @others.is_full() { @is_untidy = true }
-}
-
-// If the first two ids are in a row, keys start from there. One id
-// isn't enough to go by, since it may be any of the lowest ids, in a shuffled order.
-fn Slots.start_run(edit self, second: Id) {
-  claim every id: Id { @find(id) == (old self).find(id) }
-
-  for neighbor in [second -% 1, second +% 1] {
-    slot = @take_out(neighbor) else continue
-    if @entries.shrink_if_empty() { @first = neighbor }
-    @place(neighbor, slot)
-  }
 }
 
 // Returns the slot that the id had.
