@@ -217,8 +217,8 @@ ids. The run may start anywhere, count up or down, wrap past the largest id and 
 
 To measure these:
 
-    stet build demo/pauses.stet -o tmp/pauses && tmp/pauses
-    stet build demo/peak.stet -o tmp/peak && tmp/peak 1000000 0 1 3000000 150000 0 fresh
+    stet build measure/pauses.stet -o tmp/pauses && tmp/pauses
+    stet build measure/peak.stet -o tmp/peak && tmp/peak --replace 3000000
 
 ## What's proved, and what's tested
 **Proved,** for every scene, every sphere and every kind of view:
@@ -271,3 +271,15 @@ to a million objects, and what the two programs on this page print.
 - Two facts that the proofs rely on but can't show, since they can't follow `tan`: each plane's
   normal is at most 1 along each axis, and the distances at which levels change are numbers and in
   order. A bug there would panic. Tests try the most extreme cameras and cutoffs.
+
+## Where things are
+| Place | What's there |
+|-|-|
+| visibility.stet | It lists the types that a game can import. |
+| core/ | This is the package's code. A .tests file there tests the inside of the module beside it. |
+| core/proofs/ | These are the lemmas behind the claims. The prover saves its longest searches in proofs/. |
+| demo/ | These are examples to read and run: the sample flight, a game and a benchmark. |
+| tests/ | These are quick tests of what a game can call, and their helpers. `stet test` runs them. |
+| test/ | These are slower scripts that run whole programs at real sizes. `stet test --scripts` runs them too. |
+| measure/ | These programs measure time and memory for the scripts in test/. |
+| NOTES.md | It has the rules that any change has to keep. |

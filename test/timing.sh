@@ -4,6 +4,6 @@ set -eu
 work=$(mktemp -d)
 trap 'rm -rf "$work"' EXIT
 for check in pauses plain_speed; do
-  stet build "demo/$check.stet" -o "$work/$check"
+  stet build "measure/$check.stet" -o "$work/$check"
   "$work/$check"
 done

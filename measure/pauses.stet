@@ -1,5 +1,5 @@
-// Checks that no put or remove takes over a quarter as long as a regroup, at a million objects. It
-// prints the longest pause of each game.
+// Checks that no put or remove takes over a quarter as long as a regroup, at a million objects, for
+// test/timing.sh. It prints the longest pause of each game.
 import random { Rng }
 import visibility { Id, Scene }
 import ./turnover { Asteroids, Stride }

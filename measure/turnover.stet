@@ -3,7 +3,7 @@ import random { Rng }
 import vectors { vec3 }
 import visibility { Id, Scene, Sphere, View, Visible }
 import ../tests/compare { Mismatch }
-import ./sample
+import ../demo/sample
 
 // Ids that go up by a step, and wrap.
 pub data Stride { first: Id = 0, step: Id = 1 }

@@ -1,10 +1,11 @@
-// Checks that the plain test doesn't pay for a draw distance that a view doesn't have. It's timed
-// beside a test of six planes and nothing else, which is what it was before there were any.
+// Checks that the plain test doesn't pay for a draw distance that a view doesn't have, for
+// test/timing.sh. It's timed beside a test of six planes and nothing else.
 import vectors { Vec3, vec3 }
 import visibility { Camera, OffCenterCamera, OrthographicCamera, Sphere, View }
 import extra/timing
-import ./sample
+import ../demo/sample
 
+// These share no code with the package, so that what slows it down can't slow them too.
 data Plane { normal: Vec3<F32>, camera_depth: F32 }
 data SixPlanes { position: Vec3<F32>, planes: [Plane; 6] }
 
