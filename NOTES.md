@@ -1,7 +1,8 @@
 # Notes
 
 ## Open questions
-None.
+Is a copy of a scene meant to keep rule 8? README.md says that the first put into one can take 15
+ms, which is over a quarter of a 40 ms regroup. The scripts don't time copies.
 
 ## Rules that must always hold
 These hold for every sphere that's accepted, however large or small, and for every kind of view:
@@ -33,9 +34,6 @@ or none.
   distance under near is kept too, though nothing is in view.
 - A radius under about 1e-23 gets the level of a point, through any lens.
 - If several of a camera's values are wrong, the refusal names just one of them.
-- Levels have no memory, so an object that hovers at a cutoff can change level in each frame.
-- Removing an id that isn't in the scene does nothing.
-- A scene never regroups by itself, since that could make a frame late.
 - A scene keeps the memory of removed objects for new ones, though a gap among regrouped objects
   only takes a new one from the same part of the world. A regroup frees that memory once the scene
   has halved, however many regroups that took. The process may still keep it for its own later use.
